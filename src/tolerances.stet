@@ -1,0 +1,50 @@
+// When two parts, or two tools, are equivalent.
+import ./measures { Dimension }
+import ./tools { Cutter, Holder, Tool }
+
+pub data Tolerances {
+  diameter: Dimension = 0.005,  // Reamers come in steps of 0.01 mm, and have to stay apart.
+  length: Dimension = 0.5,
+  reach: Dimension = 2,
+  angle: Dimension = 0.5,
+}
+
+// A blank could stand for anything, so it matches only another blank.
+fn is_within(a: Dimension?, b: Dimension?, tolerance: Dimension) -> Bool {
+  claim if a is some(x) and b is some(y) {
+    result == (x - y <= tolerance and y - x <= tolerance)
+  } else {
+    result == (a is none and b is none)
+  }
+
+  if a is some(x) and b is some(y) { max(x, y) - min(x, y) <= tolerance } else { a == b }
+}
+
+pub fn Tolerances.cutters_match(self, a: Cutter, b: Cutter) -> Bool {
+  is_within(a.diameter, b.diameter, @diameter)
+    and a.kind.key == b.kind.key
+    and is_within(a.corner_radius, b.corner_radius, @diameter)
+    and is_within(a.angle, b.angle, @angle)
+    and a.pitch == b.pitch
+    and is_within(a.shank_diameter, b.shank_diameter, @diameter)
+    and a.flutes == b.flutes
+    and a.material.key == b.material.key
+    and is_within(a.cutting_length, b.cutting_length, @length)
+}
+
+pub fn Tolerances.holders_match(self, a: Holder, b: Holder) -> Bool {
+  is_within(a.length, b.length, @length)
+    and is_within(a.diameter, b.diameter, @diameter)
+    and a.kind.key == b.kind.key
+    and a.taper.key == b.taper.key
+}
+
+pub fn Tolerances.tools_match(self, a: Tool, b: Tool) -> Bool {
+  is_within(a.reach, b.reach, @reach)
+    and @cutters_match(a.cutter, b.cutter)
+    and @holders_match(a.holder, b.holder)
+}
+
+claim every tolerances: Tolerances, a: Tool, b: Tool {
+  tolerances.tools_match(a, a) and tolerances.tools_match(a, b) == tolerances.tools_match(b, a)
+}

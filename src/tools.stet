@@ -1,0 +1,55 @@
+// A tool as one machine's list describes it, broken down into its parts.
+import ./measures { Dimension, Measure }
+import ./terms { Term }
+
+// Numbers start at 1, since T0 is a control's word for an empty spindle.
+pub type ToolNumber = Int where it >= 1
+
+// What a list leaves blank is none, or an empty term.
+pub data Cutter {
+  kind: Term,
+  diameter: Dimension,
+  corner_radius: Dimension? = none,
+  angle: Dimension? = none,
+  pitch: Dimension? = none,
+  shank_diameter: Dimension? = none,
+  flutes: Int? = none,
+  material: Term = Term(""),
+  cutting_length: Dimension? = none,
+}
+
+pub data Holder {
+  kind: Term,
+  taper: Term = Term(""),
+  diameter: Dimension? = none,
+  length: Dimension? = none,
+}
+
+// These were measured for one physical tool on one machine, and mean nothing on another.
+pub data Corrections {
+  length: Measure? = none,
+  length_wear: Measure? = none,
+  radius: Measure? = none,
+}
+
+// What a tool was called before the lists were united.
+pub data ToolId { machine: Text, number: ToolNumber }
+
+ToolId is Ordered
+
+pub ToolId is Shown {
+  fn text(self) -> Text { "{@machine} T{@number}" }
+}
+
+// A cell from a column that the library has no place for.
+pub data Setting { heading: Text, value: Text }
+
+pub data Tool {
+  id: ToolId,
+  description: Text = "",
+  cutter: Cutter,
+  holder: Holder,
+  reach: Dimension,  // How far the cutter sticks out of the holder.
+  corrections: Corrections = Corrections {},
+  other_settings: List<Setting> = [],
+}
