@@ -1,0 +1,25 @@
+// Puts items into groups in which every pair fits. Being within tolerance doesn't carry over from
+// one pair to the next, so fitting one member of a group isn't enough.
+
+pub fn singles<T: Copy>(items: [T]) -> List<List<T>> { items.map(item => List.filled(1, item)) }
+
+// Adds each group to the first earlier one that it fits. `fits` is asked about a pair in one order
+// only, so the order mustn't matter to it.
+pub fn merge<T: Key + Copy>(groups: [List<T>], fits: fn(T, T) -> Bool) -> List<List<T>> {
+  claim every item: T {
+    result.any(group => group.has(item)) == groups.any(group => group.has(item))
+  }
+
+  claim if groups.all(group => group.size > 0) { result.all(group => group.size > 0) }
+  claim if every group in groups, a in group, b in group { fits(a, b) or fits(b, a) } {
+    every group in result, a in group, b in group { fits(a, b) or fits(b, a) }
+  }
+
+  var merged = List<List<T>>()
+  for group in groups {
+    home = merged.find_where(members => members.all(a => group.all(b => fits(a, b))))
+    if home is some(at) { merged[at].extend(group) } else { merged.push(group) }
+  }
+
+  merged
+}
