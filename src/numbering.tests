@@ -1,0 +1,74 @@
+fn wish(number: ToolNumber, steps: Int, lists: Int = 1) -> Wish {
+  Wish { number, usage: Usage { steps, lists } }
+}
+
+test "a number goes to the assembly that most job steps mean by it, and then most lists" {
+  expect assign([[wish(12, 3, lists: 4)], [wish(12, 4)]]) == [1, 12]
+  expect assign([[wish(12, 3)], [wish(12, 3, lists: 2)]]) == [1, 12]
+}
+
+test "the most-used number isn't given up to save two lesser ones" {
+  expect assign([[wish(1, 10), wish(2, 6)], [wish(1, 6)]]) == [1, 3]
+}
+
+test "owners move to numbers that are just as good, if that lets another keep its own" {
+  expect assign([[wish(1, 9), wish(2, 9)], [wish(2, 5), wish(3, 5)], [wish(1, 0)]]) == [2, 3, 1]
+}
+
+test "a new number is the lowest that no list has had" {
+  largest = Int.max_value()
+  expect assign([
+    [wish(largest, 2), wish(1, 0), wish(3, 0)],
+    [wish(largest, 1)],
+    [wish(largest, 1)],
+  ]) == [largest, 2, 4]
+}
+
+type Few = Int where 0 <= it <= 5
+type Steps = Int where 0 <= it <= 2
+
+test "a number is only lost to an assembly that uses it at least as much" (
+  drawn: List<(Few, Few, Steps)>,
+) {
+  var wishes = List.filled(6, List<Wish>())
+  for (assembly, below, steps) in drawn {
+    if wishes[assembly].all(had => had.number != below + 1) {
+      wishes[assembly].push(wish(below + 1, steps))
+    }
+  }
+
+  numbers = assign(wishes)
+  kept = List.filled_by(6, at => wishes[at].first_where(had => had.number == numbers[at])?.usage)
+  for assembly, its_wishes in wishes {
+    for lost in its_wishes {
+      if kept[assembly] is some(own) and own >= lost.usage { continue }
+      expect numbers.find(lost.number) is some(winner)
+        and kept[winner] is some(usage)
+        and usage >= lost.usage
+    }
+  }
+}
+
+// Tries every way to give the assemblies their old numbers.
+fn most_kept(wishes: [List<Wish>], taken: [ToolNumber]) -> Int {
+  first = wishes.first() else return 0
+  var best = most_kept(wishes[1..], taken)
+  for option in first {
+    if not taken.has(option.number) {
+      best = max(best, 1 + most_kept(wishes[1..], taken + [option.number]))
+    }
+  }
+
+  best
+}
+
+test "of numbers that are used equally, as many as possible are kept" (drawn: List<(Few, Few)>) {
+  var wishes = List.filled(6, List<Wish>())
+  for (assembly, below) in drawn { wishes[assembly].push_unique(wish(below + 1, 0)) }
+  var kept = 0
+  for assembly, number in assign(wishes) {
+    if wishes[assembly].has(wish(number, 0)) { kept += 1 }
+  }
+
+  expect kept == most_kept(wishes, [])
+}
