@@ -1,0 +1,122 @@
+import ./samples { end_mill }
+import ./terms { Term }
+
+fn outline(tools: [Tool], calls: Calls = Map()) -> List<Text> {
+  unite(tools, calls, Tolerances {}).assemblies.map(assembly => {
+    "{assembly.number}: {assembly.tools.map(tool => "{tool.id}").sorted().join(", ")}"
+  })
+}
+
+expect outline([]).is_empty()
+
+test "tool twelve stays with the cutter that's called for most" {
+  tools = [end_mill("A", 12, diameter: 6), end_mill("B", 12), end_mill("C", 7, diameter: 6)]
+  expect outline(tools, Map.of_pairs([(tools[0].id, 2), (tools[1].id, 3)]))
+    == ["7: A T12, C T7", "12: B T12"]
+  expect outline(tools, Map.of_pairs([(tools[0].id, 4), (tools[1].id, 3)]))
+    == ["1: B T12", "12: A T12, C T7"]
+}
+
+test "an assembly takes the longest reach, cutter and holder, even from different tools" {
+  library = unite(
+    [
+      end_mill("A", 1, reach: 36),
+      end_mill("B", 1, cutting_length: 22.5),
+      end_mill("C", 1, holder_length: 70.5),
+    ],
+    Map(),
+    Tolerances {},
+  )
+
+  expect library.assemblies.map(assembly => assembly.reach) == [36]
+  expect library.cutters.map(cutter => cutter.cutting_length) == [22.5]
+  expect library.holders.map(holder => holder.length) == [70.5]
+}
+
+test "tools that are only linked by a third stay apart" {
+  expect outline([
+    end_mill("A", 1, reach: 32),
+    end_mill("B", 2, reach: 30),
+    end_mill("C", 3, reach: 34),
+  ]) == ["1: A T1, B T2", "3: C T3"]
+}
+
+test "two of a kind on one machine stay apart, and each joins its namesake" {
+  expect outline([end_mill("A", 5), end_mill("A", 6), end_mill("B", 6)])
+    == ["5: A T5", "6: A T6, B T6"]
+}
+
+// Neighbouring levels are within tolerance of each other, and the outer two aren't.
+type Level = Int where 0 <= it <= 2
+
+data Sketch {
+  machine: Level,
+  is_drill: Bool,
+  diameter: Level,
+  reach: Level,
+  cutting_length: Level,
+  holder_length: Level,
+  calls: Level,
+}
+
+const one_level = Tolerances { diameter: 1, length: 1, reach: 1 }
+
+fn workshop_of(sketches: [Sketch]) -> (List<Tool>, Calls) {
+  var tools = List<Tool>(), calls: Calls = Map()
+  for at, sketch in sketches {
+    var tool = end_mill(
+      "M{sketch.machine}",
+      1 + sketches[..at].count(earlier => earlier.machine == sketch.machine),
+      Dimension(sketch.diameter),
+      Dimension(sketch.reach),
+      Dimension(sketch.cutting_length),
+      Dimension(sketch.holder_length),
+    )
+
+    if sketch.is_drill { tool.cutter.kind = Term("Bohrer") }
+    tool.corrections.length = Dimension(100 + at)
+    calls[tool.id] = sketch.calls
+    tools.push(tool)
+  }
+
+  (tools, calls)
+}
+
+fn are_neighbours(a: Sketch, b: Sketch) -> Bool {
+  differences = [
+    a.diameter - b.diameter,
+    a.reach - b.reach,
+    a.cutting_length - b.cutting_length,
+    a.holder_length - b.holder_length,
+  ]
+
+  a.is_drill == b.is_drill and differences.all(difference => difference.abs() <= 1)
+}
+
+test "any workshop can be united, and only neighbours on different machines merge" (
+  sketches: List<Sketch>,
+) {
+  (tools, calls) = workshop_of(sketches)
+  numbers = unite(tools, calls, one_level).new_numbers()
+  expect numbers.size == tools.size
+  for i, a in sketches {
+    for j, b in sketches[..i] {
+      if numbers[tools[i].id] == numbers[tools[j].id] {
+        expect a.machine != b.machine and are_neighbours(a, b)
+      }
+    }
+  }
+}
+
+test "machines with the same list merge completely, and keep every number" (
+  sketches: List<Sketch>,
+) {
+  (tools, calls) = workshop_of(sketches.flat_map(sketch => List.filled_by(3, machine => Sketch {
+    ..sketch,
+    machine,
+  })))
+
+  library = unite(tools, calls, one_level)
+  expect library.assemblies.size == sketches.size
+  expect library.new_numbers().all((id, number) => number == id.number)
+}
