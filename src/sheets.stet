@@ -69,6 +69,18 @@ pub fn Sheet.required_column(self, names: [Str]) -> Size {
     else fail Problem { message: "no column has the heading \"{names.join("\" or \"")}\"" }
 }
 
+pub data BadRows { problems: List<Problem> }
+
+// Goes on past a bad row, so that a person can mend them all at once.
+pub fn Sheet.each_row(self, visit: fn(Row) fails Problem) {
+  var problems = List<Problem>()
+  for row in @rows {
+    visit(row) catch problem { problems.push(Problem { ..problem, row: row.number }) }
+  }
+
+  if not problems.is_empty() { fail BadRows { problems } }
+}
+
 pub data Change { row: Size, column: Size, value: Text }
 
 // Returns the file with these cells changed, and every other byte as it was.

@@ -5,6 +5,15 @@ import ./terms { Term }
 // Numbers start at 1, since T0 is a control's word for an empty spindle.
 pub type ToolNumber = Int where it >= 1
 
+// Reads 12, T12 or T012.
+pub fn parse_number(text: Str) -> ToolNumber? {
+  digits = text.strip_prefix("T") else text.strip_prefix("t") else text
+  ToolNumber.of(try digits.trim().parse_digits(10))
+}
+
+expect parse_number(each("12", "T12", "t 012")) == 12
+expect parse_number(each("", "T", "T0", "-1", "12.1", "TT1", "9223372036854775808")) is none
+
 // What a list leaves blank is none, or an empty term.
 pub data Cutter {
   kind: Term,

@@ -1,0 +1,152 @@
+// Reads one machine's tool list, and breaks each row down into its parts.
+import ./measures { Dimension, Measure }
+import ./sheets { Problem, Row, Sheet }
+import ./terms { Term }
+import ./tools { Corrections, Cutter, Holder, Setting, Tool, ToolId, ToolNumber }
+
+// The length correction's column is required, so that a misspelled heading can't leave a machine
+// without its corrections.
+table Column        | is_required: Bool | headings: Str {
+  number            | true              | "T,number,tool,T-Nr,Nr,Werkzeug,Werkzeugnummer"
+  description       | false             | "description,name,Bezeichnung"
+  kind              | true              | "kind,type,Typ,Art"
+  diameter          | true              | "diameter,Durchmesser,D,Ø"
+  corner_radius     | false             | "corner radius,Eckenradius,Eckradius,R2"
+  angle             | false             | "angle,Winkel,Spitzenwinkel"
+  pitch             | false             | "pitch,Steigung"
+  shank_diameter    | false             | "shank diameter,Schaftdurchmesser"
+  flutes            | false             | "flutes,Schneiden,Zähne"
+  material          | false             | "material,Schneidstoff"
+  cutting_length    | false             | "cutting length,Schneidenlänge,LCUTS"
+  holder            | true              | "holder,Halter"
+  taper             | false             | "taper,Aufnahme,Kegel"
+  holder_diameter   | false             | "holder diameter,Halterdurchmesser"
+  holder_length     | false             | "holder length,Halterlänge,A-Maß"
+  reach             | true              | "reach,Ausspannlänge,Auskraglänge"
+  length_correction | true              | "length correction,Längenkorrektur,L"
+  length_wear       | false             | "length wear,Längenverschleiß,DL"
+  radius_correction | false             | "radius correction,Radiuskorrektur,DR"
+}
+
+// Returns the tools in order of their numbers, so that the order of the rows decides nothing.
+pub fn parse(machine: Str, bytes: [u8]) -> List<Tool> {
+  sheet = sheets.parse(bytes)
+  positions = find_columns(sheet)
+  var listed = List<Tool>(), row_of = Map<ToolNumber, Size>()
+  sheet.each_row(row => {
+    cells = Cells { sheet, positions, row }
+    if cells.is_empty_pocket() { return }
+    tool = cells.tool(machine)
+    if row_of.get(tool.id.number) is some(first) {
+      fail Problem { message: "T{tool.id.number} is already in row {first}" }
+    }
+
+    row_of[tool.id.number] = row.number
+    listed.push(tool)
+  })
+
+  listed.sorted_by(tool => tool.id.number)
+}
+
+fn find_columns(sheet: Sheet) -> Map<Column, Size> {
+  var positions = Map<Column, Size>()
+  for column in Column.all {
+    names = column.headings.split(',').list()
+    if column.is_required {
+      positions[column] = sheet.required_column(names)
+    } else if sheet.find_column(names) is some(at) {
+      positions[column] = at
+    }
+  }
+
+  positions
+}
+
+// One row, read by what its columns mean.
+data Cells { sheet: read Sheet, positions: read Map<Column, Size>, row: read Row }
+
+fn Cells.is_empty_pocket(self) -> Bool {
+  tools.parse_number(@text(:number)) is not none
+    and @row.cells.count(cell => not cell.is_empty()) == 1
+}
+
+fn Cells.tool(self, machine: Str) -> Tool {
+  number = tools.parse_number(@text(:number)) else fail @expected(:number, "a tool number from 1")
+  Tool {
+    id: ToolId { machine, number },
+    description: @text(:description),
+    cutter: Cutter {
+      kind: @required_term(:kind),
+      diameter: @required_dimension(:diameter),
+      corner_radius: @dimension(:corner_radius),
+      angle: @dimension(:angle),
+      pitch: @dimension(:pitch),
+      shank_diameter: @dimension(:shank_diameter),
+      flutes: @count(:flutes),
+      material: Term(@text(:material)),
+      cutting_length: @dimension(:cutting_length),
+    },
+    holder: Holder {
+      kind: @required_term(:holder),
+      taper: Term(@text(:taper)),
+      diameter: @dimension(:holder_diameter),
+      length: @dimension(:holder_length),
+    },
+    reach: @required_dimension(:reach),
+    corrections: Corrections {
+      length: @measure(:length_correction),
+      length_wear: @measure(:length_wear),
+      radius: @measure(:radius_correction),
+    },
+    other_settings: @other_settings(),
+  }
+}
+
+fn Cells.other_settings(self) -> List<Setting> {
+  var settings = List<Setting>()
+  for at, value in @row.cells {
+    if value.is_empty() or @positions.any((_, known) => known == at) { continue }
+    heading = if @sheet.headings[at].is_empty() { "column {at + 1}" } else { @sheet.headings[at] }
+    settings.push(Setting { heading, value })
+  }
+
+  settings
+}
+
+// A column that the list doesn't have reads as blank.
+fn Cells.text(self, column: Column) -> Str {
+  if @positions.get(column) is some(at) { @row.cells[at] } else { "" }
+}
+
+fn Cells.required_term(self, column: Column) -> Term {
+  term = Term(@text(column))
+  if term.key.is_empty() { fail @expected(column, "a name") }
+  term
+}
+
+fn Cells.count(self, column: Column) -> Int? {
+  if @text(column).is_empty() { return none }
+  if @text(column).to_int() is some(count) and count >= 0 { return count }
+  fail @expected(column, "a whole number")
+}
+
+fn Cells.measure(self, column: Column) -> Measure? {
+  if @text(column).is_empty() { return none }
+  measures.parse(@text(column)) else fail @expected(column, "a number with up to 4 decimal places")
+}
+
+fn Cells.dimension(self, column: Column) -> Dimension? {
+  Dimension.of(try @measure(column)) else fail @expected(column, "a number that isn't negative")
+}
+
+// A 0 here could only stand for "unknown", and would let unlike tools merge.
+fn Cells.required_dimension(self, column: Column) -> Dimension {
+  if @measure(column) is some(measure) and measure > 0 { return measure }
+  fail @expected(column, "a number above 0")
+}
+
+fn Cells.expected(self, column: Column, what: Str) -> Problem {
+  Problem {
+    message: "{@sheet.headings[@positions[column]]} has to be {what}, but is \"{@text(column)}\"",
+  }
+}

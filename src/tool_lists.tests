@@ -1,0 +1,82 @@
+import ./sheets { BadRows }
+
+const german = "T;Bezeichnung;Typ;Durchmesser;Eckenradius;Winkel;Steigung;Schaftdurchmesser;Zähne;"
+  + "Schneidstoff;Schneidenlänge;Halter;Aufnahme;Halterdurchmesser;A-Maß;Ausspannlänge;L;DL;DR;IKZ;Platz;"
+
+const english = "number;description;kind;diameter;corner radius;angle;pitch;shank diameter;flutes;"
+  + "material;cutting length;holder;taper;holder diameter;holder length;reach;length correction;"
+  + "length wear;radius correction;IKZ;Platz;"
+
+test "every column reaches its own field, and the others are kept as settings" {
+  row = "T12;GF M10;Gewindefräser;8,2;0.1;60;1,5;10;3;VHM;22;ER32;SK40;50;70;35;105,1234;-0,02;0,01;ja;;alt"
+  expect parse("DMU", "{each(german, english)}\n{row}\n") == [
+    Tool {
+      id: ToolId { machine: "DMU", number: 12 },
+      description: "GF M10",
+      cutter: Cutter {
+        kind: Term("Gewindefräser"),
+        diameter: 8.2,
+        corner_radius: 0.1,
+        angle: 60,
+        pitch: 1.5,
+        shank_diameter: 10,
+        flutes: 3,
+        material: Term("VHM"),
+        cutting_length: 22,
+      },
+      holder: Holder { kind: Term("ER32"), taper: Term("SK40"), diameter: 50, length: 70 },
+      reach: 35,
+      corrections: Corrections { length: 105.1234, length_wear: -0.02, radius: 0.01 },
+      other_settings: [
+        Setting { heading: "IKZ", value: "ja" },
+        Setting { heading: "column 22", value: "alt" },
+      ],
+    },
+  ]
+}
+
+const short = "T;Typ;D;Halter;reach;L;flutes;angle\n"
+
+test "tools are sorted, empty pockets are skipped, and a tool needn't have been measured" {
+  listed = parse("A", "{short}9;Bohrer;5;ER16;40;;;\n3;;;;;;;\n2;Bohrer;6;ER16;40;99;;\n")
+  expect listed.map(tool => tool.id.number) == [2, 9] and listed[1].corrections.length is none
+}
+
+expect parse("A", "T;Typ;D;Halter;reach;Längenkorr\n") fails Problem {
+  message: `no column has the heading "length correction" or "Längenkorrektur" or "L"`,
+  ..,
+}
+
+test "every bad row is reported" {
+  rows = """
+    1;Bohrer;5;ER16;40;;;
+    T01;Bohrer;6;ER16;40;;;
+    0;Bohrer;5;ER16;40;;;
+    4;-;5;ER16;40;;;
+    5;Bohrer;0;ER16;40;;;
+    6;Bohrer;5;ER16;;;;
+    7;Bohrer;5;ER16;40;1,00001;;
+    8;Bohrer;5;ER16;40;;2,5;
+    9;Bohrer;5;ER16;40;;;-118
+    """
+
+  _ = parse("A", short + rows) catch BadRows(bad) {
+    expect bad.problems == [
+      Problem { row: 3, message: "T1 is already in row 2" },
+      Problem { row: 4, message: `T has to be a tool number from 1, but is "0"` },
+      Problem { row: 5, message: `Typ has to be a name, but is "-"` },
+      Problem { row: 6, message: `D has to be a number above 0, but is "0"` },
+      Problem { row: 7, message: `reach has to be a number above 0, but is ""` },
+      Problem {
+        row: 8,
+        message: `L has to be a number with up to 4 decimal places, but is "1,00001"`,
+      },
+      Problem { row: 9, message: `flutes has to be a whole number, but is "2,5"` },
+      Problem { row: 10, message: `angle has to be a number that isn't negative, but is "-118"` },
+    ]
+
+    return
+  }
+
+  panic("the list was accepted")
+}
