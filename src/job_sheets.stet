@@ -1,0 +1,59 @@
+// An apprentice's job sheet: a row for each step, which names a machine and one of its tools.
+import ./sheets { Change, Problem, Row, Sheet }
+import ./terms
+import ./tools { Tool, ToolId, ToolNumber }
+
+const machine_headings: [Str] = ["machine", "Maschine"]
+const tool_headings: [Str] = ["T", "tool", "T-Nr", "Werkzeug", "Werkzeugnummer"]
+
+pub data Machine { name: Text, tools: List<Tool> }
+
+// The keys are folded names, so that a sheet may write "dmu 50" for DMU50.
+pub type Machines = Map<Text, Machine>
+
+pub data Step { row: Row, tool: ToolId }
+
+pub type JobSheet {
+  pub readonly steps: List<Step>,  // A step with no tool, such as deburring by hand, is left out.
+  sheet: Sheet,
+  tool_column: Size,
+}
+
+// A tool that isn't in its machine's list is refused. Left as it is, its number would call for
+// whatever the library has there.
+pub fn parse(bytes: [u8], machines: Machines) -> JobSheet {
+  sheet = sheets.parse(bytes)
+  machine_column = sheet.required_column(machine_headings)
+  tool_column = sheet.required_column(tool_headings)
+  var steps = List<Step>()
+  sheet.each_row(row => {
+    if row.cells[tool_column] is "" | "-" | "–" { return }
+    tool = find_tool(machines, row.cells[machine_column], row.cells[tool_column])
+    steps.push(Step { row, tool })
+  })
+
+  JobSheet { steps, sheet, tool_column }
+}
+
+fn find_tool(machines: Machines, machine_cell: Str, tool_cell: Str) -> ToolId {
+  machine = machines.get(terms.fold(machine_cell))
+    else fail Problem { message: "there's no list for the machine \"{machine_cell}\"" }
+  number = tools.parse_number(tool_cell)
+    else fail Problem { message: "\"{tool_cell}\" isn't a tool number" }
+  tool = machine.tools.first_where(listed => listed.id.number == number)
+    else fail Problem { message: "T{number} isn't in the list of {machine.name}" }
+  tool.id
+}
+
+// Returns the file with each step's new number. A cell that had a T before its number keeps it.
+pub fn JobSheet.remapped(self, new_numbers: Map<ToolId, ToolNumber>) -> List<u8> {
+  var changes = List<Change>()
+  for step in @steps {
+    number = new_numbers[step.tool]
+    if number == step.tool.number { continue }
+    prefix = if step.row.cells[@tool_column][0].is_letter() { "T" } else { "" }
+    changes.push(Change { row: step.row.number, column: @tool_column, value: "{prefix}{number}" })
+  }
+
+  @sheet.with_changes(changes)
+}

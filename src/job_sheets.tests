@@ -1,0 +1,52 @@
+import ./samples { end_mill }
+import ./sheets { BadRows }
+
+const two_machines: Machines = Map.of_pairs([
+  ("dmu50", Machine { name: "DMU50", tools: [end_mill("DMU50", 1), end_mill("DMU50", 12)] }),
+  ("fp4", Machine { name: "FP4", tools: [end_mill("FP4", 12)] }),
+])
+
+// The DMU's two tools swap their numbers.
+fn remap(sheet: Str) -> Text {
+  new_numbers: Map<ToolId, ToolNumber> = Map.of_pairs([
+    (ToolId { machine: "DMU50", number: 1 }, 12),
+    (ToolId { machine: "DMU50", number: 12 }, 1),
+    (ToolId { machine: "FP4", number: 12 }, 12),
+  ])
+
+  parse(sheet, two_machines).remapped(new_numbers).utf8_lossy()
+}
+
+test "each step is remapped once, by its own machine's list" {
+  expect remap("Nr;Werkzeug;Maschine\n12;T12;dmu 50\n1;1;DMU50\n3;T012;FP4\n")
+    == "Nr;Werkzeug;Maschine\n12;T1;dmu 50\n1;12;DMU50\n3;T012;FP4\n"
+}
+
+table Line  | before: Str               | after: Str {
+  moved     | "DMU50;12;T12"            | "DMU50;1;T12"
+  kept      | "FP4; 12 ;=1+1"           | "FP4; 12 ;=1+1"
+  quoted    | "DMU50;\"T1\";\"a;\"\"\"" | "DMU50;\"T12\";\"a;\"\"\""
+  two_lines | "DMU50;1;\"a\n\nb\""      | "DMU50;12;\"a\n\nb\""
+  by_hand   | "Werkbank;-;entgraten"    | "Werkbank;-;entgraten"
+  remark    | ";;prüfen"                | ";;prüfen"
+  no_cells  | ";;"                      | ";;"
+  blank     | ""                        | ""
+}
+
+test "nothing changes but the tool numbers" (lines: List<Line>, is_windows: Bool) {
+  (mark, ending) = if is_windows { ("\u{feff}", "\r\n") } else { ("", "\n") }
+  top = "{mark}machine;tool;note{ending}"
+  expect remap(top + lines.map(line => line.before).join(ending))
+    == top + lines.map(line => line.after).join(ending)
+}
+
+test "a step whose tool can't be found is refused" {
+  expect remap("machine;tool\nFP4;1\nFP5;12\n;12\nFP4;T12 T1\n") fails BadRows {
+    problems: [
+      Problem { row: some(2), message: "T1 isn't in the list of FP4" },
+      Problem { row: some(3), message: `there's no list for the machine "FP5"` },
+      Problem { row: some(4), message: `there's no list for the machine ""` },
+      Problem { row: some(5), message: `"T12 T1" isn't a tool number` },
+    ],
+  }
+}
