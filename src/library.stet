@@ -98,3 +98,24 @@ pub fn Library.new_numbers(self) -> Map<ToolId, ToolNumber> {
 
   numbers
 }
+
+// One machine's tools, each with the assembly that stands for it.
+pub fn Library.tools_on(self, machine: Str) -> List<(Assembly, Tool)> {
+  var found = List<(Assembly, Tool)>()
+  for assembly in @assemblies {
+    for tool in assembly.tools {
+      if tool.id.machine == machine { found.push((assembly, tool)) }
+    }
+  }
+
+  found
+}
+
+// The description that most of the lists give, or in a tie that of the first machine by name.
+pub fn Assembly.description(self) -> Text {
+  described = @tools.filter(tool => not tool.description.is_empty())
+  usual = described.min_by(
+    tool => (-described.count(other => other.description == tool.description), tool.id)
+  )
+  usual?.description else ""
+}

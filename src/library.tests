@@ -120,3 +120,10 @@ test "machines with the same list merge completely, and keep every number" (
   expect library.assemblies.size == sketches.size
   expect library.new_numbers().all((id, number) => number == id.number)
 }
+
+test "an assembly has the description that most lists give, and blanks don't count" {
+  descriptions = ["", "", "", "Schrupper", "SF 10", "SF 10"]
+  tools = List.filled_by(6, at => Tool { ..end_mill("M{at}", 1), description: descriptions[at] })
+  expect unite(tools, Map(), Tolerances {}).assemblies[0].description() == "SF 10"
+  expect unite(tools[..5], Map(), Tolerances {}).assemblies[0].description() == "Schrupper"
+}

@@ -44,7 +44,7 @@ pub data Corrections {
 // What a tool was called before the lists were united.
 pub data ToolId { machine: Text, number: ToolNumber }
 
-ToolId is Ordered
+pub ToolId is Ordered
 
 pub ToolId is Shown {
   fn text(self) -> Text { "{@machine} T{@number}" }
