@@ -1,0 +1,102 @@
+// Reads the workshop's folder, which has a list in machines/ for each machine, and job sheets
+// anywhere below jobs/.
+import io
+import ./job_sheets { JobSheet, Machine, Machines }
+import ./library { Calls }
+import ./sheets { BadRows, Problem }
+import ./terms
+import ./tool_lists
+import ./tools { Tool }
+
+// Files are named from the workshop's folder, as in jobs/anna/flansch.csv.
+pub data Job { file: Text, sheet: JobSheet }
+
+pub data Workshop {
+  machines: Machines = Map(),
+  jobs: List<Job> = [],
+  skipped_files: List<Text> = [],
+}
+
+// Each message starts with the name of a file.
+pub data Mistakes { messages: List<Text> }
+
+pub fn Workshop.tools(self) -> List<Tool> { @machines.values().flat_map(machine => machine.tools) }
+
+pub fn Workshop.calls(self) -> Calls {
+  var calls: Calls = Map()
+  for job in @jobs {
+    for step in job.sheet.steps { calls.increment(step.tool) }
+  }
+
+  calls
+}
+
+// The job sheets wait until the lists are sound, or one bad row would be blamed on all of them.
+pub fn load(folder: Path) -> Workshop {
+  var workshop = Workshop {}
+  skipped_lists = read_each(folder, "machines", (file, bytes) => workshop.add_list(file, bytes))
+  if workshop.machines.is_empty() {
+    fail Mistakes { messages: ["machines: there's no .csv file in it"] }
+  }
+
+  skipped_jobs = read_each(folder, "jobs", (file, bytes) => workshop.add_job(file, bytes))
+  workshop.skipped_files = skipped_lists + skipped_jobs
+  workshop
+}
+
+pub fn Workshop.add_list(edit self, file: Str, bytes: [u8]) {
+  (name, _) = base_name(file).cut_last('.')
+  key = terms.fold(name)
+  if key.is_empty() {
+    fail Problem { message: "a list has to be named after its machine" }
+  }
+
+  if @machines.get(key) is some(other) {
+    fail Problem { message: "{other.name} already has a list" }
+  }
+
+  @machines[key] = Machine { name, tools: tool_lists.parse(name, bytes) }
+}
+
+pub fn Workshop.add_job(edit self, file: Str, bytes: [u8]) {
+  @jobs.push(Job { file, sheet: job_sheets.parse(bytes, @machines) })
+}
+
+// Passes `add` every CSV file below a subfolder, and returns the names of the other files there.
+fn read_each(
+  folder: Path,
+  subfolder: Str,
+  add: fn(Str, [u8]) fails Problem | BadRows,
+) -> List<Text> {
+  var skipped = List<Text>(), messages = List<Text>()
+  for entry in io.walk("{folder}/{subfolder}", below => not is_hidden(below)) {
+    file = "{subfolder}/{entry.name}"
+    if entry.stat.kind is :folder or is_hidden(file) { continue }
+    if not file.lower_ascii().ends_with(".csv") or entry.stat.kind is not :file | :link {
+      skipped.push(file)
+      continue
+    }
+
+    bytes = io.read(folder.inside(file) else panic("a walk stays inside its folder"))
+    add(file, bytes) catch e {
+      match e {
+        Problem(problem) => messages.push(describe(file, problem))
+        BadRows(bad) => messages += bad.problems.map(problem => describe(file, problem))
+      }
+    }
+  }
+
+  if not messages.is_empty() { fail Mistakes { messages } }
+  skipped
+}
+
+fn base_name(file: Str) -> Str { file.cut_last('/').1 else file }
+fn is_hidden(file: Str) -> Bool { base_name(file).starts_with(".") }
+
+fn describe(file: Str, problem: Problem) -> Text {
+  if problem.row is some(row) {
+    "{file}: row {row}: {problem.message}"
+  } else {
+    "{file}: {problem.message}"
+  }
+}
