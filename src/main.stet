@@ -5,6 +5,7 @@ import io
 import system
 import ./library
 import ./measures { Dimension }
+import ./reports
 import ./results
 import ./tolerances { Tolerances }
 import ./workshops { Mistakes }
@@ -55,6 +56,7 @@ fn run(options: Options) {
   workshop = workshops.load(source)
   united = library.unite(workshop.tools(), workshop.calls(), options.tolerances())
   results.save(out, results.files(workshop, united))
+  Console.print(reports.summary(workshop, united))
 }
 
 fn stop(exit_code: u8, message: Str) -> u8 {

@@ -40,6 +40,24 @@ test "the lists are united, the sheets remapped, and the workshop's files left a
   })
 }
 
+test "the report states the tolerances, and names the files that were skipped" with scenarios {
+  with_workshop(() => {
+    write_file("w/jobs/ben.xlsx", "")
+    write_file("w/jobs/.old/ben.csv", "")
+    write_file("w/machines/._A.csv", "")
+    expect run_command("w out --angle-tolerance 1").stdout.lines() == [
+      "Read:       2 lists, 1 job sheet",
+      "Library:    2 cutters, 1 holder, 2 assemblies",
+      "Renumbered: 1 of 3 tools, 1 of 3 job steps",
+      "Skipped:    1 file",
+    ]
+
+    report = read_file("out/report.txt") else panic("it's missing")
+    expect report.contains("\njobs/ben.xlsx\n")
+    expect report.contains("0,005 mm\nCutting and holder lengths: 0,5 mm\nReach: 2 mm\nAngles: 1°")
+  })
+}
+
 table Tighter | option: Str {
   diameter    | "--diameter-tolerance 0.0009"
   length      | "--length-tolerance 0.4"

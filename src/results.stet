@@ -2,6 +2,7 @@
 import file_trees
 import system
 import ./library { Library }
+import ./reports
 import ./tables
 import ./workshops { Workshop }
 
@@ -9,6 +10,7 @@ pub data File { name: Text, contents: List<u8> }
 
 pub fn files(workshop: Workshop, library: Library) -> List<File> {
   var made: List<File> = [
+    text_file("report.txt", reports.write(workshop, library)),
     text_file("library/cutters.csv", tables.cutters(library)),
     text_file("library/holders.csv", tables.holders(library)),
     text_file("library/assemblies.csv", tables.assemblies(library)),

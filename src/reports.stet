@@ -1,0 +1,129 @@
+// The report for the instructor: what changed, what conflicted, and what had no place.
+import printf
+import ./library { Library }
+import ./measures { format }
+import ./tables { old_names }
+import ./terms
+import ./tools { Tool, ToolNumber }
+import ./workshops { Workshop }
+
+// A tool from a machine's list, and its number in the library.
+data Placed { tool: Tool, number: ToolNumber }
+
+fn place(workshop: Workshop, library: Library) -> List<Placed> {
+  new_numbers = library.new_numbers()
+  workshop.tools().map(tool => Placed { tool, number: new_numbers[tool.id] })
+}
+
+fn Placed.is_renumbered(self) -> Bool { @number != @tool.id.number }
+
+pub fn summary(workshop: Workshop, library: Library) -> Text {
+  placed = place(workshop, library)
+  renumbered = placed.filter(one => one.is_renumbered())
+  calls = workshop.calls()
+  changed_steps = renumbered.sum(one => calls.get(one.tool.id) else 0)
+  assemblies = count(library.assemblies.size, "assembly", "assemblies")
+  lines: List<Text> = [
+    "Read:       {count(workshop.machines.size, "list")}, {count(workshop.jobs.size, "job sheet")}",
+    "Library:    {count(library.cutters.size, "cutter")}, {count(library.holders.size, "holder")}, {assemblies}",
+    "Renumbered: {renumbered.size} of {count(placed.size, "tool")}, {changed_steps} of {count(calls.values().sum(), "job step")}",
+    "Skipped:    {count(workshop.skipped_files.size, "file")}",
+  ]
+
+  lines.join("\n")
+}
+
+// A comma between thousands would read as a decimal comma here.
+fn count(amount: Int, noun: Str, plural: Str? = none) -> Text {
+  if amount == 1 { "1 {noun}" } else { "{amount} {plural else "{noun}s"}" }
+}
+
+pub fn write(workshop: Workshop, library: Library) -> Text {
+  placed = place(workshop, library)
+  sections = [
+    summary(workshop, library) + "\n",
+    section("Tolerances", stated_tolerances(library)),
+    section("Renumbered tools", placed.filter(one => one.is_renumbered()).map(outcome)),
+    section("Conflicts: one number for different tools", contested_numbers(placed)),
+    section("Conflicts: one description for different tools", shared_descriptions(placed)),
+    section("Conflicts: different descriptions for one tool", dropped_descriptions(library)),
+    section("Settings that had no place in the library", placed.flat_map(other_settings)),
+    section("Files that were skipped, since they aren't CSV", workshop.skipped_files),
+  ]
+
+  sections.join("\n")
+}
+
+fn section(title: Str, lines: [Text]) -> Text {
+  var text = "{title}\n{"-".repeat(title.size)}\n"
+  if lines.is_empty() { text.add("None.\n") }
+  for line in lines {
+    text.add("{printf.replace_control_chars(line.lines().join(" "))}\n")
+  }
+
+  text
+}
+
+fn stated_tolerances(library: Library) -> List<Text> {
+  [
+    "Diameters and corner radii: {format(library.tolerances.diameter)} mm",
+    "Cutting and holder lengths: {format(library.tolerances.length)} mm",
+    "Reach: {format(library.tolerances.reach)} mm",
+    "Angles: {format(library.tolerances.angle)}°",
+  ]
+}
+
+fn outcome(one: Placed) -> Text {
+  tool = one.tool
+  what = "{tool.cutter.kind.spelling} Ø{format(tool.cutter.diameter)}, {tool.holder.kind.spelling}"
+  verb = if one.is_renumbered() { "is now" } else { "stays" }
+  "{tool.id} ({what}, reach {format(tool.reach)}) {verb} T{one.number}"
+}
+
+// Lists tools that had something in common, unless they became one assembly.
+fn conflict(in_common: Str, group: [Placed]) -> List<Text> {
+  if group.all(one => one.number == group[0].number) { return [] }
+  ["{in_common}:"] + group.map(one => "  {outcome(one)}")
+}
+
+fn contested_numbers(placed: [Placed]) -> List<Text> {
+  var lines = List<Text>()
+  for number, group in placed
+      .sorted_by(one => one.tool.id.number)
+      .group_by(one => one.tool.id.number) {
+    lines += conflict("T{number}", group)
+  }
+
+  lines
+}
+
+fn shared_descriptions(placed: [Placed]) -> List<Text> {
+  var lines = List<Text>()
+  for key, group in placed.group_by(one => terms.fold(one.tool.description)) {
+    if not key.is_empty() { lines += conflict("\"{group[0].tool.description}\"", group) }
+  }
+
+  lines
+}
+
+fn dropped_descriptions(library: Library) -> List<Text> {
+  var lines = List<Text>()
+  for assembly in library.assemblies {
+    chosen = assembly.description()
+    others =
+      assembly.tools.filter(tool => tool.description != chosen and not tool.description.is_empty())
+    if others.is_empty() { continue }
+    lines.push("T{assembly.number} is called \"{chosen}\", but was also:")
+    for description, group in others.group_by(tool => tool.description) {
+      lines.push("  \"{description}\" ({old_names(group)})")
+    }
+  }
+
+  lines
+}
+
+fn other_settings(one: Placed) -> List<Text> {
+  one.tool.other_settings.map(
+    setting => "{one.tool.id} (now T{one.number}): {setting.heading} = {setting.value}"
+  )
+}

@@ -1,0 +1,46 @@
+import ./tolerances { Tolerances }
+
+const headings = "T;Name;Typ;D;Halter;reach;L;Kühlung\n"
+
+// The lists are those of the machines M1, M2 and so on.
+fn report_of(lists: [Str], steps: Str = "") -> Text {
+  var workshop = Workshop {}
+  for at, rows in lists { workshop.add_list("M{at + 1}.csv", headings + rows) }
+  workshop.add_job("jobs/a.csv", "machine;tool;note\n{steps}")
+  write(workshop, library.unite(workshop.tools(), workshop.calls(), Tolerances {}))
+}
+
+fn lines_under(title: Str, report: Str) -> List<Text> {
+  found = report.split_text("\n\n").first_where(part => part.starts_with(title))
+    else panic("there's no such section")
+  found.lines()[2..].map(line => copy line)
+}
+
+test "a number and a description that meant different tools" {
+  report = report_of(["12;Fräser;SF;10;ER;35;;", "12;FRAESER;SF;6,5;ER;30;;"], "M2;12;")
+  outcomes: List<Text> = [
+    "  M1 T12 (SF Ø10, ER, reach 35) is now T1",
+    "  M2 T12 (SF Ø6,5, ER, reach 30) stays T12",
+  ]
+  expect lines_under("Conflicts: one number", report) == ["T12:"] + outcomes
+  expect lines_under("Conflicts: one description", report) == [`"Fräser":`] + outcomes
+  expect lines_under("Renumbered tools", report) == [outcomes[0].trim()]
+}
+
+test "tools that merge lose no description and no setting" {
+  report = report_of([
+    "1;a;SF;10;ER;35;;Luft", "1;a;SF;10;ER;35;;", "2;b;SF;10;ER;35;;\"Öl\nviel\"",
+    "3;;SF;10;ER;35;;",
+  ])
+  expect lines_under("Conflicts: different", report)
+    == [`T1 is called "a", but was also:`, `  "b" (M3 T2)`]
+  expect lines_under("Settings", report)
+    == ["M1 T1 (now T1): Kühlung = Luft", "M3 T2 (now T1): Kühlung = Öl viel"]
+  expect lines_under("Conflicts: one number", report) == ["None."]
+  expect lines_under("Conflicts: one description", report) == ["None."]
+}
+
+test "blank descriptions don't conflict" {
+  report = report_of(["1;;SF;10;ER;35;;\n2;;SF;12;ER;35;;"])
+  expect lines_under("Conflicts: one description", report) == ["None."]
+}
