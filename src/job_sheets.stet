@@ -1,4 +1,5 @@
 // An apprentice's job sheet: a row for each step, which names a machine and one of its tools.
+import unicode
 import ./sheets { Change, Problem, Row, Sheet }
 import ./terms
 import ./tools { Tool, ToolId, ToolNumber }
@@ -56,4 +57,38 @@ pub fn JobSheet.remapped(self, new_numbers: Map<ToolId, ToolNumber>) -> List<u8>
   }
 
   @sheet.with_changes(changes)
+}
+
+pub data Mention { row: Size, tool: ToolId }
+
+// Finds words such as T12 outside the tool column. In a step, one means a tool of that step's
+// machine, and in any other row it could mean one of any machine that the sheet uses.
+pub fn JobSheet.mentions(self) -> List<Mention> {
+  machine_in_row = Map.of(@steps, step => (step.row.number, step.tool.machine))
+  all_machines = Set.of(machine_in_row.values()).keys()
+  var found = Set<Mention>()
+  for row in @sheet.rows {
+    machines: List<Text> = if machine_in_row.get(row.number) is some(own) {
+      [own]
+    } else {
+      all_machines
+    }
+
+    for column, cell in row.cells {
+      if column == @tool_column { continue }
+      for number in numbers_in(cell) {
+        for machine in machines {
+          found.add(Mention { row: row.number, tool: ToolId { machine, number } })
+        }
+      }
+    }
+  }
+
+  found.keys()
+}
+
+fn numbers_in(remark: Str) -> List<ToolNumber> {
+  words =
+    unicode.split_where(remark, letter => not (unicode.is_letter(letter) or letter.is_digit()))
+  words.filter(word => word.starts_with("T")).filter_map(word => tools.parse_number(word))
 }

@@ -1,7 +1,9 @@
 // The report for the instructor: what changed, what conflicted, and what had no place.
+part follow_ups
+
 import printf
 import ./library { Library }
-import ./measures { format }
+import ./measures { Dimension, format }
 import ./tables { old_names }
 import ./terms
 import ./tools { Tool, ToolNumber }
@@ -48,6 +50,9 @@ pub fn write(workshop: Workshop, library: Library) -> Text {
     section("Conflicts: one description for different tools", shared_descriptions(placed)),
     section("Conflicts: different descriptions for one tool", dropped_descriptions(library)),
     section("Settings that had no place in the library", placed.flat_map(other_settings)),
+    section("Tools that differ from their assembly", deviations(library)),
+    section("Equivalent tools that were kept apart", kept_apart(placed, library)),
+    section("Remarks that may still name an old number", stale_remarks(workshop, library)),
     section("Files that were skipped, since they aren't CSV", workshop.skipped_files),
   ]
 

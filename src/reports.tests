@@ -44,3 +44,27 @@ test "blank descriptions don't conflict" {
   report = report_of(["1;;SF;10;ER;35;;\n2;;SF;12;ER;35;;"])
   expect lines_under("Conflicts: one description", report) == ["None."]
 }
+
+test "a tool that differs from its assembly is named, with how it differs" {
+  report = report_of(["1;;SF;10;ER;35;;", "2;;SF;10,002;ER;36,5;;", "3;;SF;10;ER;36,5;;"])
+  expect lines_under("Tools that differ", report) == [
+    "M1 T1 (now T1): reach 35, library 36,5",
+    "M2 T2 (now T1): diameter 10,002, library 10",
+    "Measure each of these again when you set it up as the library says.",
+  ]
+}
+
+test "tools that are within tolerance and weren't merged are named" {
+  report = report_of(["1;;SF;10;ER;30;;", "2;;SF;10;ER;32;;", "3;;SF;10;ER;34;;"])
+  expect lines_under("Equivalent tools", report) is ["M3 T3 (now T3) and M2 T2 (now T1)", _]
+}
+
+test "an old number in a remark is pointed out" {
+  report = report_of(
+    ["1;;SF;10;ER;30;;", "1;;SF;12;ER;30;;"],
+    "M1;1;T1\nM1;1;\nM1;1;\nM2;T1;ST1 T10 1\nM2;1;erst (T1), dann T1\n;;T1 reinigen",
+  )
+
+  expect lines_under("Remarks", report)
+    == ["jobs/a.csv, row 6: M2 T1 is now T2", "jobs/a.csv, row 7: M2 T1 is now T2"]
+}

@@ -1,0 +1,72 @@
+// The sections of the report that ask a person to look at something.
+part of reports
+
+// A correction belongs to the tool as it was measured, and is wrong once that's set up differently.
+fn deviations(library: Library) -> List<Text> {
+  var lines = List<Text>()
+  for assembly in library.assemblies {
+    (cutter, holder) = (library.cutters[assembly.cutter], library.holders[assembly.holder])
+    for tool in assembly.tools {
+      differences = [
+        difference("reach", tool.reach, assembly.reach),
+        difference("diameter", tool.cutter.diameter, cutter.diameter),
+        difference("corner radius", tool.cutter.corner_radius, cutter.corner_radius),
+        difference("angle", tool.cutter.angle, cutter.angle),
+        difference("shank diameter", tool.cutter.shank_diameter, cutter.shank_diameter),
+        difference("cutting length", tool.cutter.cutting_length, cutter.cutting_length),
+        difference("holder diameter", tool.holder.diameter, holder.diameter),
+        difference("holder length", tool.holder.length, holder.length),
+      ].filter_map(found => found)
+
+      if not differences.is_empty() {
+        lines.push("{tool.id} (now T{assembly.number}): {differences.join("; ")}")
+      }
+    }
+  }
+
+  if not lines.is_empty() {
+    lines.push("Measure each of these again when you set it up as the library says.")
+  }
+
+  lines
+}
+
+fn difference(what: Str, own: Dimension?, in_library: Dimension?) -> Text? {
+  if own == in_library { return none }
+  "{what} {format(try own)}, library {format(try in_library)}"
+}
+
+// Names at most one earlier tool for each, so that the section can't outgrow the lists.
+fn kept_apart(placed: [Placed], library: Library) -> List<Text> {
+  var lines = List<Text>()
+  for at, one in placed {
+    twin = placed[..at].first_where(other => {
+      other.number != one.number and library.tolerances.tools_match(other.tool, one.tool)
+    }) else continue
+
+    lines.push("{one.tool.id} (now T{one.number}) and {twin.tool.id} (now T{twin.number})")
+  }
+
+  if not lines.is_empty() {
+    lines.push(
+      "Merging these would join two tools of one machine, or a pair that's out of tolerance."
+    )
+  }
+
+  lines
+}
+
+// Only a step's tool column is remapped, since T12 in a remark could as well be a depth of 12 mm.
+fn stale_remarks(workshop: Workshop, library: Library) -> List<Text> {
+  new_numbers = library.new_numbers()
+  var lines = List<Text>()
+  for job in workshop.jobs {
+    for mention in job.sheet.mentions() {
+      if new_numbers.get(mention.tool) is some(number) and number != mention.tool.number {
+        lines.push("{job.file}, row {mention.row}: {mention.tool} is now T{number}")
+      }
+    }
+  }
+
+  lines
+}
