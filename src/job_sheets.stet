@@ -68,12 +68,8 @@ pub fn JobSheet.mentions(self) -> List<Mention> {
   all_machines = Set.of(machine_in_row.values()).keys()
   var found = Set<Mention>()
   for row in @sheet.rows {
-    machines: List<Text> = if machine_in_row.get(row.number) is some(own) {
-      [own]
-    } else {
-      all_machines
-    }
-
+    own = machine_in_row.get(row.number)
+    machines = all_machines.filter(machine => own is none or own == machine)
     for column, cell in row.cells {
       if column == @tool_column { continue }
       for number in numbers_in(cell) {
