@@ -1,0 +1,122 @@
+#!/usr/bin/env python3
+"""Unites a workshop far larger than a real one, and checks the rules on the files that come out."""
+import csv
+import os
+import random
+import subprocess
+from collections import Counter, defaultdict
+from decimal import Decimal
+from itertools import combinations
+from pathlib import Path
+
+MACHINES = [f"M{n}" for n in range(20)]
+TOOLS_PER_MACHINE, SHEETS, STEPS_PER_SHEET = 500, 500, 100
+TOLERANCES = {
+    "diameter": Decimal("0.005"),
+    "cutting length": Decimal("0.5"),
+    "holder length": Decimal("0.5"),
+    "reach": Decimal(2),
+}
+rng = random.Random(12)
+
+
+def write_csv(path, rows):
+    Path(path).parent.mkdir(parents=True, exist_ok=True)
+    with open(path, "w", encoding="cp1252", newline="") as file:
+        writer = csv.writer(file, delimiter=";")
+        writer.writerow(rows[0])
+        writer.writerows([str(cell).replace(".", ",") for cell in row.values()] for row in rows)
+
+
+def read_csv(path, encoding="utf-8-sig"):
+    with open(path, encoding=encoding, newline="") as file:
+        return list(csv.DictReader(file, delimiter=";"))
+
+
+def number(cell):
+    return Decimal(cell.replace(",", "."))
+
+
+def random_tool():
+    """Each size comes from a chain whose neighbours are within tolerance, and whose ends aren't."""
+    return {
+        "kind": rng.choice(["Schaftfräser", "Bohrer", "Reibahle"]),
+        "holder": rng.choice(["ER32", "Weldon"]),
+        "diameter": rng.randint(3, 20) + Decimal("0.004") * rng.randrange(3),
+        "cutting length": 20 + Decimal("0.4") * rng.randrange(3),
+        "holder length": 70 + Decimal("0.5") * rng.randrange(3),
+        "reach": Decimal(rng.randint(30, 36)),
+        "length correction": Decimal(rng.randrange(900_000, 1_500_000)) / 10_000,
+    }
+
+
+def read_library():
+    cutters = {row["cutter"]: row for row in read_csv("out/library/cutters.csv")}
+    holders = {row["holder"]: row for row in read_csv("out/library/holders.csv")}
+    library = {}
+    for row in read_csv("out/library/assemblies.csv"):
+        assert int(row["T"]) not in library, f"T{row['T']} means two assemblies"
+        cutter, holder = cutters[row["cutter"]], holders[row["holder"]]
+        library[int(row["T"])] = {
+            "kind": cutter["kind"],
+            "holder": holder["kind"],
+            "diameter": number(cutter["diameter"]),
+            "cutting length": number(cutter["cutting length"]),
+            "holder length": number(holder["length"]),
+            "reach": number(row["reach"]),
+        }
+    return library
+
+
+def are_equivalent(a, b):
+    return (a["kind"], a["holder"]) == (b["kind"], b["holder"]) and all(
+        abs(a[size] - b[size]) <= tolerance for size, tolerance in TOLERANCES.items()
+    )
+
+
+old_numbers = range(1, TOOLS_PER_MACHINE + 1)
+tools = {(machine, old): random_tool() for machine in MACHINES for old in old_numbers}
+jobs = [rng.choices(list(tools), k=STEPS_PER_SHEET) for _ in range(SHEETS)]
+for machine in MACHINES:
+    write_csv(f"in/machines/{machine}.csv", [{"T": old, **tools[machine, old]} for old in old_numbers])
+for n, steps in enumerate(jobs):
+    write_csv(f"in/jobs/{n}.csv", [{"Maschine": m, "T": old, "Text": "fräsen"} for m, old in steps])
+
+subprocess.run([os.environ["PROGRAM"], "in", "out"], check=True)
+library = read_library()
+
+# Every tool is still on its machine, with its own correction and a number of its own.
+new_number = {}
+for machine in MACHINES:
+    rows = read_csv(f"out/corrections/{machine}.csv")
+    assert sorted(int(row["old T"]) for row in rows) == list(old_numbers), machine
+    assert len({row["T"] for row in rows}) == len(rows), machine
+    for row in rows:
+        tool = machine, int(row["old T"])
+        assert number(row["length correction"]) == tools[tool]["length correction"], tool
+        new_number[tool] = int(row["T"])
+
+# Every step calls for the same kind and size, with at least the same reach.
+for n, steps in enumerate(jobs):
+    rows = read_csv(f"out/jobs/{n}.csv", "cp1252")
+    assert len(rows) == len(steps), n
+    for tool, row in zip(steps, rows):
+        assert row == {"Maschine": tool[0], "T": str(new_number[tool]), "Text": "fräsen"}, row
+        before, after = tools[tool], library[int(row["T"])]
+        assert are_equivalent(before, after), tool
+        assert all(after[size] >= before[size] for size in TOLERANCES if size != "diameter"), tool
+
+# Tools do merge, and every pair that did is within tolerance.
+groups = defaultdict(list)
+for tool, new in new_number.items():
+    groups[new].append(tools[tool])
+assert groups.keys() == library.keys() and len(groups) < len(tools) / 2
+for new, group in groups.items():
+    assert all(are_equivalent(a, b) for a, b in combinations(group, 2)), new
+
+# A tool's number changes only for one that's used at least as much, or to a rival that is.
+calls = Counter((new_number[tool], tool[1]) for steps in jobs for tool in steps)
+lists = Counter((new, old) for (_, old), new in new_number.items())
+usage = defaultdict(lambda: (0, 0), {wish: (calls[wish], lists[wish]) for wish in lists})
+for new, old in lists:
+    assert max(usage[new, new], usage[old, old]) >= usage[new, old], (old, new)
