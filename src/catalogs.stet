@@ -38,7 +38,7 @@ pub data Catalog<T: Key> {
 
 // A group's entry is its longest member. An average would be a part that nobody owns, and would be
 // too short for some of the jobs.
-pub fn collect<T: Part + Key + Copy>(parts: [T], tolerances: Tolerances) -> Catalog<T> {
+pub fn collect<T: Part + Key + Copy + Owned>(parts: [T], tolerances: Tolerances) -> Catalog<T> {
   claim every part in parts {
     result.entry_of.get(part) is some(at)
       and result.entries.get(at) is some(entry)
@@ -48,11 +48,25 @@ pub fn collect<T: Part + Key + Copy>(parts: [T], tolerances: Tolerances) -> Cata
 
   in_order = Set.of(parts).keys().sorted_by(part => part.sort_key())
   groups = grouping.merge(grouping.singles(in_order), (a, b) => a.matches(b, tolerances))
-  var entries = List<T>(), entry_of = Map<T, Size>()
-  for group in groups {
-    for part in group { entry_of[part] = entries.size }
-    entries.push(group.max_by(part => part.depth()) else panic("a group has a member"))
+  prove every group in groups, a in group, b in group { a.matches(b, tolerances) }
+  prove every part in parts { groups.any(group => group.has(part)) }
+  Catalog { entries: groups.map(group => longest(group)), entry_of: group_positions(groups) }
+}
+
+fn longest<T: Part + Key + Copy>(group: [T]) -> T {
+  claim group.has(result) and group.all(part => part.depth() <= result.depth())
+
+  group.max_by(part => part.depth()) else panic("a group has a member")
+}
+
+fn group_positions<T: Key + Copy>(groups: [List<T>]) -> Map<T, Size> {
+  claim every group in groups, part in group { result.has(part) }
+  claim every part, at in result { at < groups.size and groups[at].has(part) }
+
+  var positions = Map<T, Size>()
+  for at, group in groups {
+    for part in group { positions[part] = at }
   }
 
-  Catalog { entries, entry_of }
+  positions
 }

@@ -1,7 +1,12 @@
 // Puts items into groups in which every pair fits. Being within tolerance doesn't carry over from
 // one pair to the next, so fitting one member of a group isn't enough.
 
-pub fn singles<T: Copy>(items: [T]) -> List<List<T>> { items.map(item => List.filled(1, item)) }
+pub fn singles<T: Key + Copy>(items: [T]) -> List<List<T>> {
+  claim every item: T { result.any(group => group.has(item)) == items.has(item) }
+  claim result.all(group => group.size == 1)
+
+  items.map(item => List.filled(1, item))
+}
 
 // Adds each group to the first earlier one that it fits. `fits` is asked about a pair in one order
 // only, so the order mustn't matter to it.

@@ -20,6 +20,38 @@ pub type Library {
   pub readonly holders: List<Holder>,
   pub readonly assemblies: List<Assembly>,  // In order of their numbers.
 }
+  // A number means one assembly.
+  claim every i in 0..@assemblies.size, j in 0..i { @assemblies[i].number != @assemblies[j].number }
+  // An assembly can do the work of each tool that it stands for.
+  claim every assembly in @assemblies, tool in assembly.tools {
+    @cutters.get(assembly.cutter) is some(cutter)
+      and @holders.get(assembly.holder) is some(holder)
+      and parts_serve(cutter, holder, tool, @tolerances)
+      and 0 <= assembly.reach - tool.reach <= @tolerances.reach
+  }
+  // Every pair of merged tools is within tolerance, and no machine has two tools under one number.
+  claim every assembly in @assemblies, a in assembly.tools, b in assembly.tools {
+    @tolerances.tools_match(a, b) and (a.id.machine != b.id.machine or a == b)
+  }
+
+// These parts are equivalent to the tool's own, and no shorter.
+pub spec fn parts_serve(
+  cutter: Cutter,
+  holder: Holder,
+  tool: Tool,
+  tolerances: Tolerances,
+) -> Bool {
+  tolerances.cutters_match(cutter, tool.cutter)
+    and tolerances.holders_match(holder, tool.holder)
+    and (cutter.cutting_length else 0) >= (tool.cutter.cutting_length else 0)
+    and (holder.length else 0) >= (tool.holder.length else 0)
+}
+
+// No tool is lost, invented or altered, and that includes its machine and its corrections.
+pub spec fn holds_exactly(library: Library, tools: [Tool]) -> Bool {
+  (every tool in tools { library.assemblies.any(assembly => assembly.tools.has(tool)) })
+    and every assembly in library.assemblies, tool in assembly.tools { tools.has(tool) }
+}
 
 // How many job steps call for each tool. One that no step calls for may be left out.
 pub type Calls = Map<ToolId, Int>
@@ -28,6 +60,8 @@ pub type Calls = Map<ToolId, Int>
 data Member { tool: Tool, cutter: Size, holder: Size }
 
 pub fn unite(tools: [Tool], calls: Calls, tolerances: Tolerances) -> Library {
+  claim holds_exactly(result, tools) and result.tolerances == tolerances
+
   cutters = catalogs.collect(tools.map(tool => tool.cutter), tolerances)
   holders = catalogs.collect(tools.map(tool => tool.holder), tolerances)
   members = tools.map(tool => Member {
@@ -36,9 +70,35 @@ pub fn unite(tools: [Tool], calls: Calls, tolerances: Tolerances) -> Library {
     holder: holders.entry_of[tool.holder],
   })
 
+  prove every member in members {
+    cutters.entries.get(member.cutter) is some(cutter)
+      and holders.entries.get(member.holder) is some(holder)
+      and parts_serve(cutter, holder, member.tool, tolerances)
+  }
+
   groups = group_members(members, tolerances)
+  prove every group in groups, member in group { members.has(member) }
+  prove every group in groups, member in group { tools.has(member.tool) }
+  prove every tool in tools {
+    any member in members { member.tool == tool }
+  }
+
+  prove every tool in tools {
+    any group in groups, member in group { member.tool == tool }
+  }
+
   numbers = numbering.assign(groups.map(group => wishes_of(group, calls)))
   assemblies = List.filled_by(groups.size, at => assemble(groups[at], numbers[at]))
+  prove every assembly in assemblies, tool in assembly.tools { tools.has(tool) }
+  prove every at, group in groups {
+    every member in group { assemblies[at].tools.has(member.tool) }
+  }
+
+  prove every tool in tools { assemblies.any(assembly => assembly.tools.has(tool)) }
+  prove every assembly in assemblies, tool in assembly.tools {
+    members.has(Member { tool, cutter: assembly.cutter, holder: assembly.holder })
+  }
+
   Library {
     tolerances,
     cutters: cutters.entries,
@@ -58,6 +118,12 @@ fn can_merge(a: Member, b: Member, tolerances: Tolerances) -> Bool {
 // Tools that already share a number merge first. So where a machine has two of a kind, each pairs
 // up with its namesake on the other machines.
 fn group_members(members: [Member], tolerances: Tolerances) -> List<List<Member>> {
+  claim every member: Member {
+    result.any(group => group.has(member)) == members.has(member)
+  }
+
+  claim every group in result, a in group, b in group { can_merge(a, b, tolerances) }
+
   in_order = members.sorted_by(member => (member.cutter, member.holder, member.tool.reach))
   namesakes = grouping.merge(
     grouping.singles(in_order),
@@ -79,6 +145,17 @@ fn wishes_of(group: [Member], calls: Calls) -> List<Wish> {
 }
 
 fn assemble(group: [Member], number: ToolNumber) -> Assembly {
+  claim result.number == number
+  claim every tool: Tool {
+    result.tools.has(tool) == group.any(member => member.tool == tool)
+  }
+
+  claim group.all(member => member.tool.reach <= result.reach)
+  claim any member in group {
+    (result.cutter, result.holder, result.reach)
+      == (member.cutter, member.holder, member.tool.reach)
+  }
+
   longest = group.max_by(member => member.tool.reach) else panic("a group has a member")
   Assembly {
     number,
@@ -91,6 +168,13 @@ fn assemble(group: [Member], number: ToolNumber) -> Assembly {
 
 // The number that each of the machines' tools has in the library.
 pub fn Library.new_numbers(self) -> Map<ToolId, ToolNumber> {
+  claim every assembly in @assemblies, tool in assembly.tools { result.has(tool.id) }
+  claim every id, number in result {
+    any assembly in @assemblies, tool in assembly.tools {
+      tool.id == id and assembly.number == number
+    }
+  }
+
   var numbers = Map<ToolId, ToolNumber>()
   for assembly in @assemblies {
     for tool in assembly.tools { numbers[tool.id] = assembly.number }
@@ -99,13 +183,32 @@ pub fn Library.new_numbers(self) -> Map<ToolId, ToolNumber> {
   numbers
 }
 
+// Whichever tool a job step called for, its new number means an assembly that can do the work.
+pub proof fn new_number_serves(tools: [Tool], library: Library, tool: Tool) {
+  require holds_exactly(library, tools)  // `unite` claims this.
+  require tools.has(tool), every other in tools { other.id != tool.id or other == tool }
+  claim library.new_numbers().get(tool.id) is some(number)
+    and library.assemblies.first_where(one => one.number == number) is some(assembly)
+    and parts_serve(
+      library.cutters[assembly.cutter],
+      library.holders[assembly.holder],
+      tool,
+      library.tolerances,
+    )
+    and assembly.reach >= tool.reach
+}
+
 // One machine's tools, each with the assembly that stands for it.
 pub fn Library.tools_on(self, machine: Str) -> List<(Assembly, Tool)> {
+  claim every assembly: Assembly, tool: Tool {
+    result.has((assembly, tool))
+      == (tool.id.machine == machine and assembly.tools.has(tool) and @assemblies.has(assembly))
+  }
+
   var found = List<(Assembly, Tool)>()
   for assembly in @assemblies {
-    for tool in assembly.tools {
-      if tool.id.machine == machine { found.push((assembly, tool)) }
-    }
+    tool = assembly.tools.first_where(own => own.id.machine == machine) else continue
+    found.push((assembly, tool))
   }
 
   found

@@ -21,6 +21,13 @@ fn is_within(a: Dimension?, b: Dimension?, tolerance: Dimension) -> Bool {
 }
 
 pub fn Tolerances.cutters_match(self, a: Cutter, b: Cutter) -> Bool {
+  // Nobody is handed another kind of cutter, another size or another thread.
+  claim if result {
+    a.kind.key == b.kind.key
+      and -@diameter <= a.diameter - b.diameter <= @diameter
+      and a.pitch == b.pitch
+  }
+
   is_within(a.diameter, b.diameter, @diameter)
     and a.kind.key == b.kind.key
     and is_within(a.corner_radius, b.corner_radius, @diameter)
