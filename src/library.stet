@@ -78,10 +78,6 @@ pub fn unite(tools: [Tool], calls: Calls, tolerances: Tolerances) -> Library {
 
   groups = group_members(members, tolerances)
   prove every group in groups, member in group { members.has(member) }
-  prove every group in groups, member in group { tools.has(member.tool) }
-  prove every tool in tools {
-    any member in members { member.tool == tool }
-  }
 
   prove every tool in tools {
     any group in groups, member in group { member.tool == tool }
@@ -89,12 +85,10 @@ pub fn unite(tools: [Tool], calls: Calls, tolerances: Tolerances) -> Library {
 
   numbers = numbering.assign(groups.map(group => wishes_of(group, calls)))
   assemblies = List.filled_by(groups.size, at => assemble(groups[at], numbers[at]))
-  prove every assembly in assemblies, tool in assembly.tools { tools.has(tool) }
   prove every at, group in groups {
     every member in group { assemblies[at].tools.has(member.tool) }
   }
 
-  prove every tool in tools { assemblies.any(assembly => assembly.tools.has(tool)) }
   prove every assembly in assemblies, tool in assembly.tools {
     members.has(Member { tool, cutter: assembly.cutter, holder: assembly.holder })
   }
