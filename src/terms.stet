@@ -27,6 +27,7 @@ pub fn fold(text: Str) -> Text {
 table usual_word(folded: Str) -> Str {
   "endmill"                                 => "schaftfraeser"
   "ballendmill" or "kugelkopffraeser" or "vollradiusfraeser" => "kugelfraeser"
+  "bullnoseendmill"                         => "torusfraeser"
   "facemill" or "planmesserkopf"            => "planfraeser"
   "chamfermill" or "fasfraeser"             => "fasenfraeser"
   "drill" or "twistdrill" or "spiralbohrer" => "bohrer"

@@ -37,6 +37,11 @@ pub fn parse(machine: Str, bytes: [u8]) -> List<Tool> {
     cells = Cells { sheet, positions, row }
     if cells.is_empty_pocket() { return }
     tool = cells.tool(machine)
+    if defining_column(tool.cutter.kind) is some(column) and cells.text(column).is_empty() {
+      missing = column.name.replace("_", " ")
+      fail Problem { message: "this {tool.cutter.kind.spelling} needs its {missing}" }
+    }
+
     if row_of.get(tool.id.number) is some(first) {
       fail Problem { message: "T{tool.id.number} is already in row {first}" }
     }
@@ -46,6 +51,16 @@ pub fn parse(machine: Str, bytes: [u8]) -> List<Tool> {
   })
 
   listed.sorted_by(tool => tool.id.number)
+}
+
+// For these kinds a diameter doesn't give the size. Without a pitch, M8 would merge with M8x1.
+fn defining_column(kind: Term) -> Column? {
+  if ["gewindebohrer", "gewindeformer"].any(word => kind.key.contains(word)) { return :pitch }
+  if ["fasenfraeser", "kegelsenker", "anbohrer"].any(word => kind.key.contains(word)) {
+    return :angle
+  }
+
+  if kind.key.contains("torusfraeser") { :corner_radius } else { none }
 }
 
 fn find_columns(sheet: Sheet) -> Map<Column, Size> {

@@ -80,3 +80,22 @@ test "every bad row is reported" {
 
   panic("the list was accepted")
 }
+
+test "a cutter whose diameter doesn't give its size needs the dimension that does" {
+  (kind, needed) = each(
+    ("tap", "pitch"),
+    ("Maschinengewindebohrer", "pitch"),
+    ("Fasenfräser", "angle"),
+    ("countersink", "angle"),
+    ("NC-Anbohrer", "angle"),
+    ("bull nose end mill", "corner radius"),
+  )
+
+  list = "T;Typ;D;Halter;reach;L;{needed}\n1;{kind};8;ER32;50;120;"
+  expect parse("A", list + "1").size == 1
+  expect parse("A", list) fails BadRows { problems: [Problem { row: some(2), .. }] }
+}
+
+expect parse("A", "{short}1;tap;8;ER32;50;120;;") fails BadRows {
+  problems: [Problem { message: "this tap needs its pitch", .. }],
+}
