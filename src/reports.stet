@@ -24,11 +24,12 @@ pub fn summary(workshop: Workshop, library: Library) -> Text {
   renumbered = placed.filter(one => one.is_renumbered())
   calls = workshop.calls()
   changed_steps = renumbered.sum(one => calls.get(one.tool.id) else 0)
-  assemblies = count(library.assemblies.size, "assembly", "assemblies")
+  parts = "{count(library.cutters.size, "cutter")}, {count(library.holders.size, "holder")}"
+  all_steps = count(calls.values().sum(), "job step")
   lines: List<Text> = [
     "Read:       {count(workshop.machines.size, "list")}, {count(workshop.jobs.size, "job sheet")}",
-    "Library:    {count(library.cutters.size, "cutter")}, {count(library.holders.size, "holder")}, {assemblies}",
-    "Renumbered: {renumbered.size} of {count(placed.size, "tool")}, {changed_steps} of {count(calls.values().sum(), "job step")}",
+    "Library:    {parts}, {count(library.assemblies.size, "assembly", "assemblies")}",
+    "Renumbered: {renumbered.size} of {count(placed.size, "tool")}, {changed_steps} of {all_steps}",
     "Skipped:    {count(workshop.skipped_files.size, "file")}",
   ]
 
