@@ -10,13 +10,35 @@
   but identical tools. Tolerances of 0 make it exact.
 - **What makes a number "most-used"?** The job steps that call for it, and then the machines that
   list it.
+- **Should the output be in German?** Its words are English, like SPEC.md. Its tables have semicolons
+  and decimal commas, for a German spreadsheet.
 
 ## Rules that always hold
 1. Every job step still calls for a tool of the same kind and size, with at least the same reach.
 2. A measured length correction stays with its own tool on its own machine, unchanged.
 3. Tools merge only when every pair in the group is within tolerance.
 4. A number means one assembly in the whole workshop, and every tool has one.
-5. A tool loses its number only to one that's used at least as much.
+5. A tool's number changes only if its assembly keeps one that's used at least as much, or another
+   assembly uses that number at least as much.
 6. Nothing is lost silently: a job sheet changes only in its tool numbers, and a setting that has no
    place in the library is in the report.
 7. The workshop's own files are never changed, and the result appears whole or not at all.
+
+## Other rules
+- Two tools of one machine never merge, since each has its own corrections. They may share parts.
+- Parts are grouped first, by kind and size, and tools merge only if both their parts did. Tools that
+  share a number merge before others. So the library isn't always the smallest possible.
+- A library part is the longest real part of its group, with that part's diameter and spelling. An
+  assembly has the longest reach of its tools, and the description that most lists give.
+- A blank matches only a blank. Descriptions and unknown columns never keep tools apart.
+- A tap needs a pitch, a chamfer mill, countersink or spot drill an angle, and a bull nose end mill a
+  corner radius. Diameter and reach have to be above 0. More than four decimal places are refused.
+- Case, spaces, hyphens, underscores and ä/ae don't matter in names and headings. Common German and
+  English words for a kind of cutter are synonyms (src/terms.stet), and any other kind is accepted.
+- Two headings that mean the same column are refused.
+- An assembly that can keep none of its numbers gets the lowest that no listed tool had.
+- Tool numbers start at 1. A list's row that has only a number is an empty pocket, and is ignored.
+- A job step whose tool is blank or a dash is left alone. An unknown machine or tool stops the run.
+- A number such as T12 in a remark isn't changed, but the report points it out.
+- Files that don't end in .csv are skipped and named in the report. Hidden ones are ignored.
+- OUT can't be inside machines/ or jobs/, and the folder that holds it has to exist.
