@@ -136,3 +136,62 @@ test "whatever fails, the result is whole or isn't there" with scenarios {
 test "two runs at once don't mix their results" with scenarios {
   with_workshop(() => check_concurrent("w out", "w out --reach-tolerance 0", busy: ["busy"]))
 }
+
+// Runs the command on one job sheet, and on the lists of the machines A, B and so on.
+fn after_uniting(lists: [Str], steps: Str, inspect: fn(CommandResult)) {
+  scenarios.run(main, autostart: false, () => {
+    for at, list in lists { write_file("w/machines/{"ABCD"[at..at + 1]}.csv", list) }
+    write_file("w/jobs/1.csv", "Maschine;Werkzeug\n{steps}")
+    inspect(run_command("w out"))
+  })
+}
+
+fn united(lists: Str, library: Str, renumbered: Str) -> CommandResult {
+  CommandResult {
+    stdout: "Read:       {lists}, 1 job sheet\nLibrary:    {library}\n"
+      + "Renumbered: {renumbered}\nSkipped:    0 files\n",
+  }
+}
+
+const described = "T;Bezeichnung;Typ;D;Halter;Ausspannlänge;L"
+
+test "T-slot cutters of two widths are two cutters" with scenarios {
+  list = "{described};Breite\n1;T-Nut;T-Nutenfräser;20;ER32;40;"
+  after_uniting([list + "110,1;6\n", list + "110,2;8\n"], "A;1\nA;1\nB;1\n", outcome => {
+    expect outcome
+      == united("2 lists", "2 cutters, 1 holder, 2 assemblies", "1 of 2 tools, 1 of 3 job steps")
+    expect rows_of("out/library/cutters.csv")
+      == ["C1;T-Nutenfräser;20;;;;;;;;6", "C2;T-Nutenfräser;20;;;;;;;;8"]
+    expect rows_of("out/jobs/1.csv") == ["A;1", "A;1", "B;2"]
+  })
+}
+
+test "widths merge within the diameter's tolerance, and never with a blank" with scenarios {
+  row = "1;Scheibe;Scheibenfräser;80;Dorn 27;40;110"
+  lists: List<Str> = [
+    "{described};Breite\n{row};6\n",
+    "{described};width\n{row};6.005\n",
+    "{described};Schneidenbreite\n{row};6,0101\n",
+    "{described};Breite\n{row};\n",
+  ]
+
+  after_uniting(lists, "A;1\nB;1\nC;1\n", outcome => {
+    expect outcome
+      == united("4 lists", "3 cutters, 1 holder, 3 assemblies", "2 of 4 tools, 1 of 3 job steps")
+    report = read_file("out/report.txt") else panic("it's missing")
+    expect report.contains("\nB T1 (now T1): width 6,005, library 6\n")
+    expect not report.contains(" = ")  // No width is a setting that had no place.
+  })
+}
+
+test "a bad width is refused" with scenarios {
+  after_uniting(
+    ["{described};Breite\n1;T-Nut;T-Nutenfräser;20;ER32;40;110;-6\n"],
+    "A;1\n",
+    outcome => {
+      expect outcome == refused(
+        `machines/A.csv: row 2: Breite has to be a number that isn't negative, but is "-6"`
+      )
+    },
+  )
+}
