@@ -26,6 +26,12 @@ pub fn Tolerances.cutters_match(self, a: Cutter, b: Cutter) -> Bool {
     a.kind.key == b.kind.key
       and -@diameter <= a.diameter - b.diameter <= @diameter
       and a.pitch == b.pitch
+      and is_within(a.width, b.width, @diameter)
+  }
+
+  // Nothing that a cutter has is overlooked: with no tolerance, only spellings can differ.
+  claim if result and @diameter == 0 and @length == 0 and @angle == 0 {
+    Cutter { ..a, kind: b.kind, material: b.material } == b and a.material.key == b.material.key
   }
 
   is_within(a.diameter, b.diameter, @diameter)

@@ -10,6 +10,7 @@ table Field       | tolerance: Dimension {
   pitch           | 0
   shank_diameter  | 0.01
   cutting_length  | 0.5
+  width           | 0.01
   holder_diameter | 0.01
   holder_length   | 0.5
   reach           | 2
@@ -24,6 +25,7 @@ fn tool_with(field: Field, value: Dimension) -> Tool {
     :pitch => tool.cutter.pitch = value
     :shank_diameter => tool.cutter.shank_diameter = value
     :cutting_length => tool.cutter.cutting_length = value
+    :width => tool.cutter.width = value
     :holder_diameter => tool.holder.diameter = value
     :holder_length => tool.holder.length = value
     :reach => tool.reach = value

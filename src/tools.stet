@@ -25,6 +25,7 @@ pub data Cutter {
   flutes: Int? = none,
   material: Term = Term(""),
   cutting_length: Dimension? = none,
+  width: Dimension? = none,
 }
 
 pub data Holder {
