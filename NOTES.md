@@ -23,19 +23,20 @@
 6. Nothing is lost silently: a job sheet changes only in its tool numbers, and a setting that has no
    place in the library is in the report.
 7. The workshop's own files are never changed, and the result appears whole or not at all.
+8. No job step gets a cutter whose width is out of tolerance of the one that it called for.
 
 ## Other rules
 - Two tools of one machine never merge, since each has its own corrections. They may share parts.
 - Parts are grouped first, by kind and size, and tools merge only if both their parts did. Tools that
   share a number merge before others. So the library isn't always the smallest possible.
-- A library part is the longest real part of its group, with that part's diameter and spelling. An
+- A library part is the longest real part of its group, with that part's sizes and spelling. An
   assembly has the longest reach of its tools, and the description that most lists give.
 - A blank matches only a blank. Descriptions and unknown columns never keep tools apart.
 - A tap needs a pitch, a chamfer mill, countersink or spot drill an angle, and a bull nose end mill a
   corner radius. Diameter and reach have to be above 0. More than four decimal places are refused.
 - Case, spaces, hyphens, underscores and ä/ae don't matter in names and headings. Common German and
   English words for a kind of cutter are synonyms (src/terms.stet), and any other kind is accepted.
-- Two headings that mean the same column are refused.
+- Two headings that mean the same column, such as Breite and Schneidenbreite, are refused.
 - An assembly that can keep none of its numbers gets the lowest that no listed tool had.
 - Tool numbers start at 1. A list's row that has only a number is an empty pocket, and is ignored.
 - A job step whose tool is blank or a dash is left alone. An unknown machine or tool stops the run.

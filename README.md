@@ -11,7 +11,7 @@ Build it with `stet build -o tmp/unite-tools`, and try it on the example worksho
 
 | Option | Default | Applies to |
 |-|-|-|
-| `--diameter-tolerance` | 0.005 mm | the diameters of cutters, shanks and holders, and corner radii |
+| `--diameter-tolerance` | 0.005 mm | the diameters of cutters, shanks and holders, widths, and corner radii |
 | `--length-tolerance` | 0.5 mm | cutting lengths and holder lengths |
 | `--reach-tolerance` | 2 mm | how far a cutter sticks out of its holder |
 | `--angle-tolerance` | 0.5° | point and chamfer angles |
@@ -41,6 +41,7 @@ Sizes are in millimetres and degrees, with a decimal comma or point.
 | flutes | Schneiden, Zähne |
 | material | Schneidstoff |
 | cutting length | Schneidenlänge, LCUTS |
+| width | Breite, Schneidenbreite |
 | **holder** | Halter |
 | taper | Aufnahme, Kegel |
 | holder diameter | Halterdurchmesser |
@@ -75,8 +76,8 @@ OUT has to be a new or empty folder.
   machine's table are exactly that machine's.
 - No two assemblies have the same number.
 
-"Within tolerance" is proved to cover a cutter's kind, diameter and pitch. That it covers each of the
-other columns too is only tested.
+"Within tolerance" is proved to cover a cutter's kind, diameter, width and pitch. That each of the
+other columns has its own tolerance is only tested.
 
 **Enforced as it runs:** it can change no file but those of OUT, and of a hidden folder beside it in
 which OUT is put together.

@@ -14,6 +14,7 @@ fn deviations(library: Library) -> List<Text> {
         difference("angle", tool.cutter.angle, cutter.angle),
         difference("shank diameter", tool.cutter.shank_diameter, cutter.shank_diameter),
         difference("cutting length", tool.cutter.cutting_length, cutter.cutting_length),
+        difference("width", tool.cutter.width, cutter.width),
         difference("holder diameter", tool.holder.diameter, holder.diameter),
         difference("holder length", tool.holder.length, holder.length),
       ].filter_map(found => found)

@@ -20,7 +20,7 @@ const defaults = Tolerances {}
 data Options {
   workshop: cli.File,  // the folder with machines/ and jobs/, which is only read
   out: cli.File,  // a new folder for the result
-  diameter_tolerance: Dimension = defaults.diameter,  // for diameters and corner radii
+  diameter_tolerance: Dimension = defaults.diameter,  // for diameters, widths and corner radii
   length_tolerance: Dimension = defaults.length,  // for cutting lengths and holder lengths
   reach_tolerance: Dimension = defaults.reach,  // for how far a cutter sticks out of its holder
   angle_tolerance: Dimension = defaults.angle,  // for point and chamfer angles

@@ -72,7 +72,7 @@ fn section(title: Str, lines: [Text]) -> Text {
 
 fn stated_tolerances(library: Library) -> List<Text> {
   [
-    "Diameters and corner radii: {format(library.tolerances.diameter)} mm",
+    "Diameters, widths and corner radii: {format(library.tolerances.diameter)} mm",
     "Cutting and holder lengths: {format(library.tolerances.length)} mm",
     "Reach: {format(library.tolerances.reach)} mm",
     "Angles: {format(library.tolerances.angle)}°",

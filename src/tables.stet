@@ -14,7 +14,7 @@ pub fn old_names(tools: [Tool]) -> Text {
 pub fn cutters(library: Library) -> Text {
   var out = new_table([
     "cutter", "kind", "diameter", "corner radius", "angle", "pitch", "shank diameter", "flutes",
-    "material", "cutting length",
+    "material", "cutting length", "width",
   ])
 
   for at, cutter in library.cutters {
@@ -29,6 +29,7 @@ pub fn cutters(library: Library) -> Text {
       cutter.flutes.map(flutes => "{flutes}") else "",
       cutter.material.spelling,
       cell(cutter.cutting_length),
+      cell(cutter.width),
     ])
   }
 

@@ -21,13 +21,15 @@ test "each of a part's values is under its own heading" {
     flutes: 3,
     material: Term("VHM"),
     cutting_length: 22,
+    width: 4,
   }
 
   holder = Holder { kind: Term("ER32"), taper: Term("SK40"), diameter: 50, length: 70 }
   one_tool = united([Tool { ..end_mill("A", 1), cutter, holder }])
   expect rows(cutters(one_tool)) == [
-    "cutter;kind;diameter;corner radius;angle;pitch;shank diameter;flutes;material;cutting length",
-    "C1;Gewindefräser;8,2;0,1;60;1,5;10;3;VHM;22",
+    "cutter;kind;diameter;corner radius;angle;pitch;shank diameter;flutes;material;cutting length;"
+      + "width",
+    "C1;Gewindefräser;8,2;0,1;60;1,5;10;3;VHM;22;4",
   ]
 
   expect rows(holders(one_tool)) == ["holder;kind;taper;diameter;length", "H1;ER32;SK40;50;70"]

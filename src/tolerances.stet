@@ -43,6 +43,7 @@ pub fn Tolerances.cutters_match(self, a: Cutter, b: Cutter) -> Bool {
     and a.flutes == b.flutes
     and a.material.key == b.material.key
     and is_within(a.cutting_length, b.cutting_length, @length)
+    and is_within(a.width, b.width, @diameter)
 }
 
 pub fn Tolerances.holders_match(self, a: Holder, b: Holder) -> Bool {

@@ -18,6 +18,7 @@ table Column        | is_required: Bool | headings: Str {
   flutes            | false             | "flutes,Schneiden,Zähne"
   material          | false             | "material,Schneidstoff"
   cutting_length    | false             | "cutting length,Schneidenlänge,LCUTS"
+  width             | false             | "width,Breite,Schneidenbreite"
   holder            | true              | "holder,Halter"
   taper             | false             | "taper,Aufnahme,Kegel"
   holder_diameter   | false             | "holder diameter,Halterdurchmesser"
@@ -100,6 +101,7 @@ fn Cells.tool(self, machine: Str) -> Tool {
       flutes: @count(:flutes),
       material: Term(@text(:material)),
       cutting_length: @dimension(:cutting_length),
+      width: @dimension(:width),
     },
     holder: Holder {
       kind: @required_term(:holder),

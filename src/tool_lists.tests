@@ -1,14 +1,15 @@
 import ./sheets { BadRows }
 
 const german = "T;Bezeichnung;Typ;Durchmesser;Eckenradius;Winkel;Steigung;Schaftdurchmesser;Zähne;"
-  + "Schneidstoff;Schneidenlänge;Halter;Aufnahme;Halterdurchmesser;A-Maß;Ausspannlänge;L;DL;DR;IKZ;Platz;"
+  + "Schneidstoff;Schneidenlänge;Breite;Halter;Aufnahme;Halterdurchmesser;A-Maß;Ausspannlänge;"
+  + "L;DL;DR;IKZ;Platz;"
 
 const english = "number;description;kind;diameter;corner radius;angle;pitch;shank diameter;flutes;"
-  + "material;cutting length;holder;taper;holder diameter;holder length;reach;length correction;"
-  + "length wear;radius correction;IKZ;Platz;"
+  + "material;cutting length;width;holder;taper;holder diameter;holder length;reach;"
+  + "length correction;length wear;radius correction;IKZ;Platz;"
 
 test "every column reaches its own field, and the others are kept as settings" {
-  row = "T12;GF M10;Gewindefräser;8,2;0.1;60;1,5;10;3;VHM;22;ER32;SK40;50;70;35;105,1234;-0,02;0,01;ja;;alt"
+  row = "T12;GF M10;Gewindefräser;8,2;0.1;60;1,5;10;3;VHM;22;4;ER32;SK40;50;70;35;105,1234;-0,02;0,01;ja;;alt"
   expect parse("DMU", "{each(german, english)}\n{row}\n") == [
     Tool {
       id: ToolId { machine: "DMU", number: 12 },
@@ -23,13 +24,14 @@ test "every column reaches its own field, and the others are kept as settings" {
         flutes: 3,
         material: Term("VHM"),
         cutting_length: 22,
+        width: 4,
       },
       holder: Holder { kind: Term("ER32"), taper: Term("SK40"), diameter: 50, length: 70 },
       reach: 35,
       corrections: Corrections { length: 105.1234, length_wear: -0.02, radius: 0.01 },
       other_settings: [
         Setting { heading: "IKZ", value: "ja" },
-        Setting { heading: "column 22", value: "alt" },
+        Setting { heading: "column 23", value: "alt" },
       ],
     },
   ]

@@ -13,10 +13,12 @@ MACHINES = [f"M{n}" for n in range(20)]
 TOOLS_PER_MACHINE, SHEETS, STEPS_PER_SHEET = 500, 500, 100
 TOLERANCES = {
     "diameter": Decimal("0.005"),
+    "width": Decimal("0.005"),
     "cutting length": Decimal("0.5"),
     "holder length": Decimal("0.5"),
     "reach": Decimal(2),
 }
+LENGTHS = ["cutting length", "holder length", "reach"]
 rng = random.Random(12)
 
 
@@ -43,6 +45,7 @@ def random_tool():
         "kind": rng.choice(["Schaftfräser", "Bohrer", "Reibahle"]),
         "holder": rng.choice(["ER32", "Weldon"]),
         "diameter": rng.randint(3, 20) + Decimal("0.004") * rng.randrange(3),
+        "width": 6 + Decimal("0.004") * rng.randrange(3),
         "cutting length": 20 + Decimal("0.4") * rng.randrange(3),
         "holder length": 70 + Decimal("0.5") * rng.randrange(3),
         "reach": Decimal(rng.randint(30, 36)),
@@ -61,6 +64,7 @@ def read_library():
             "kind": cutter["kind"],
             "holder": holder["kind"],
             "diameter": number(cutter["diameter"]),
+            "width": number(cutter["width"]),
             "cutting length": number(cutter["cutting length"]),
             "holder length": number(holder["length"]),
             "reach": number(row["reach"]),
@@ -104,7 +108,7 @@ for n, steps in enumerate(jobs):
         assert row == {"Maschine": tool[0], "T": str(new_number[tool]), "Text": "fräsen"}, row
         before, after = tools[tool], library[int(row["T"])]
         assert are_equivalent(before, after), tool
-        assert all(after[size] >= before[size] for size in TOLERANCES if size != "diameter"), tool
+        assert all(after[size] >= before[size] for size in LENGTHS), tool
 
 # Tools do merge, and every pair that did is within tolerance.
 groups = defaultdict(list)
