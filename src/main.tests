@@ -195,3 +195,38 @@ test "a bad width is refused" with scenarios {
     },
   )
 }
+
+test "taps with a pitch of 0 are refused, as they are with none" with scenarios {
+  pitch = each("0", "")
+  lists: List<Str> = [
+    "{described};Steigung\n1;M8;Gewindebohrer;8;ER32;55;125;{pitch}\n",
+    "{described};Steigung\n1;M8x1;Gewindebohrer;8;ER32;55;126;{pitch}\n",
+  ]
+
+  after_uniting(lists, "A;1\nB;1\n", outcome => {
+    expect outcome == refused("""
+      machines/A.csv: row 2: this Gewindebohrer needs its pitch
+      machines/B.csv: row 2: this Gewindebohrer needs its pitch
+      """)
+  })
+}
+
+test "a chamfer mill with an angle of 0 is refused" with scenarios {
+  list = "{described};Winkel\n1;Fase;Fasenfräser;10;ER32;35;105;0,000\n"
+  after_uniting([list], "A;1\n", outcome => {
+    expect outcome == refused("machines/A.csv: row 2: this Fasenfräser needs its angle")
+  })
+}
+
+test "end mills merge, whatever their descriptions, with 0 for sizes that they don't need"
+    with scenarios {
+  lists: List<Str> = [
+    "{described};Steigung;Winkel;R2;Platz\n1;SF 10;Schaftfräser;10;ER32;35;105;0;0;0;3\n",
+    "{described};Steigung;Winkel;R2;Platz\n2;Schlichter;end mill;10;ER32;36;106;0;0;0;7\n",
+  ]
+
+  after_uniting(lists, "A;1\nA;1\nB;2\n", outcome => {
+    expect outcome
+      == united("2 lists", "1 cutter, 1 holder, 1 assembly", "1 of 2 tools, 1 of 3 job steps")
+  })
+}
