@@ -31,6 +31,10 @@ table Column        | is_required: Bool | headings: Str {
 
 // Returns the tools in order of their numbers, so that the order of the rows decides nothing.
 pub fn parse(machine: Str, bytes: [u8]) -> List<Tool> {
+  claim if succeeds {
+    every tool in result { has_needed_sizes(tool.cutter) }
+  }
+
   sheet = sheets.parse(bytes)
   positions = find_columns(sheet)
   var listed = List<Tool>(), row_of = Map<ToolNumber, Size>()
@@ -52,6 +56,16 @@ pub fn parse(machine: Str, bytes: [u8]) -> List<Tool> {
   })
 
   listed.sorted_by(tool => tool.id.number)
+}
+
+// Many lists have 0 where nothing was entered, so a 0 says no more than a blank.
+spec fn has_needed_sizes(cutter: Cutter) -> Bool {
+  cutter.diameter > 0 and match cutter.kind.key {
+    "gewindebohrer" => (cutter.pitch else 0) > 0
+    "fasenfraeser" | "kegelsenker" | "ncanbohrer" => (cutter.angle else 0) > 0
+    "torusfraeser" => (cutter.corner_radius else 0) > 0
+    else => true
+  }
 }
 
 // For these kinds a diameter doesn't give the size. Without a pitch, M8 would merge with M8x1.

@@ -98,6 +98,30 @@ test "a cutter whose diameter doesn't give its size needs the dimension that doe
   expect parse("A", list) fails BadRows { problems: [Problem { row: some(2), .. }] }
 }
 
+test "a tool is refused just if the size that its kind needs is blank or 0" {
+  (kind, needed) = each(
+    ("Gewindebohrer", "pitch"),
+    ("Maschinengewindebohrer", "pitch"),
+    ("Gewindeformer", "pitch"),
+    ("chamfer mill", "angle"),
+    ("Kegelsenker", "angle"),
+    ("spot drill", "angle"),
+    ("Torusfräser", "corner radius"),
+    ("Bohrer", ""),
+    ("T-Nutenfräser", ""),
+  )
+
+  sizes: List<Str> = ["pitch", "angle", "corner radius", "width"]
+  (unknown, nothing) = (each(sizes), each("", "0", "0,000", "-0.0"))
+  cells = sizes.map(size => if size == unknown { nothing } else { "0,0001" })
+  list = "T;Typ;D;Halter;reach;L;{sizes.join(";")}\n1;{kind};8;ER32;50;120;{cells.join(";")}"
+  if unknown == needed {
+    expect parse("A", list) fails BadRows { problems: [Problem { row: some(2), .. }] }
+  } else {
+    expect parse("A", list).size == 1
+  }
+}
+
 expect parse("A", "{short}1;tap;8;ER32;50;120;;") fails BadRows {
   problems: [Problem { message: "this tap needs its pitch", .. }],
 }
