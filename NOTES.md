@@ -24,6 +24,7 @@
    place in the library is in the report.
 7. The workshop's own files are never changed, and the result appears whole or not at all.
 8. No job step gets a cutter whose width is out of tolerance of the one that it called for.
+9. No tool is accepted with a blank or a 0 for a size that its kind needs.
 
 ## Other rules
 - Two tools of one machine never merge, since each has its own corrections. They may share parts.
@@ -33,7 +34,9 @@
   assembly has the longest reach of its tools, and the description that most lists give.
 - A blank matches only a blank. Descriptions and unknown columns never keep tools apart.
 - A tap needs a pitch, a chamfer mill, countersink or spot drill an angle, and a bull nose end mill a
-  corner radius. Diameter and reach have to be above 0. More than four decimal places are refused.
+  corner radius. So does a kind whose name contains the German word, as Maschinengewindebohrer does,
+  and a Gewindeformer needs a pitch. Where a kind doesn't need a size, 0 is accepted, and isn't a blank.
+- Diameter and reach have to be above 0. More than four decimal places are refused.
 - Case, spaces, hyphens, underscores and ä/ae don't matter in names and headings. Common German and
   English words for a kind of cutter are synonyms (src/terms.stet), and any other kind is accepted.
 - Two headings that mean the same column, such as Breite and Schneidenbreite, are refused.

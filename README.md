@@ -51,6 +51,9 @@ Sizes are in millimetres and degrees, with a decimal comma or point.
 | length wear | Längenverschleiß, DL |
 | radius correction | Radiuskorrektur, DR |
 
+A tap needs a pitch, a chamfer mill, countersink or spot drill an angle, and a bull nose end mill a
+corner radius. A blank or a 0 there is refused.
+
 **WORKSHOP/jobs/** holds the job sheets, in any subfolders. Each has a column **machine** (or
 Maschine), a column **tool** (or T, T-Nr, Werkzeug, Werkzeugnummer), and any others.
 
@@ -79,10 +82,14 @@ OUT has to be a new or empty folder.
 "Within tolerance" is proved to cover a cutter's kind, diameter, width and pitch. That each of the
 other columns has its own tolerance is only tested.
 
+**Proved** of reading a list: no tap, chamfer mill, countersink, spot drill or bull nose end mill is
+accepted with a blank or a 0 for the size that it needs. That related kinds, such as a
+Maschinengewindebohrer, are refused too is only tested.
+
 **Enforced as it runs:** it can change no file but those of OUT, and of a hidden folder beside it in
 which OUT is put together.
 
-**Only tested:** reading the files, which includes matching spellings and refusing a repeated number;
+**Only tested:** the rest of reading the files, which includes matching spellings and refusing a repeated number;
 writing the tables and the report; putting the new numbers into the job sheets and changing nothing
 else; that equivalent tools do merge; that the most-used numbers are kept; that it doesn't crash; and
 that OUT appears whole or not at all after a kill or a power cut. One test unites 10,000 tools and

@@ -39,11 +39,12 @@ pub fn parse(machine: Str, bytes: [u8]) -> List<Tool> {
   positions = find_columns(sheet)
   var listed = List<Tool>(), row_of = Map<ToolNumber, Size>()
   sheet.each_row(row => {
+    invariant every tool in listed { has_needed_sizes(tool.cutter) }
+
     cells = Cells { sheet, positions, row }
     if cells.is_empty_pocket() { return }
     tool = cells.tool(machine)
-    if defining_column(tool.cutter.kind) is some(column) and cells.text(column).is_empty() {
-      missing = column.name.replace("_", " ")
+    if missing_size(tool.cutter) is some(missing) {
       fail Problem { message: "this {tool.cutter.kind.spelling} needs its {missing}" }
     }
 
@@ -69,13 +70,21 @@ spec fn has_needed_sizes(cutter: Cutter) -> Bool {
 }
 
 // For these kinds a diameter doesn't give the size. Without a pitch, M8 would merge with M8x1.
-fn defining_column(kind: Term) -> Column? {
-  if ["gewindebohrer", "gewindeformer"].any(word => kind.key.contains(word)) { return :pitch }
-  if ["fasenfraeser", "kegelsenker", "anbohrer"].any(word => kind.key.contains(word)) {
-    return :angle
+fn missing_size(cutter: Cutter) -> Text? {
+  claim if result is none and cutter.diameter > 0 { has_needed_sizes(cutter) }
+
+  kind = cutter.kind.key
+  (name, size) = if ["gewindebohrer", "gewindeformer"].any(word => kind.contains(word)) {
+    ("pitch", cutter.pitch)
+  } else if ["fasenfraeser", "kegelsenker", "anbohrer"].any(word => kind.contains(word)) {
+    ("angle", cutter.angle)
+  } else if kind.contains("torusfraeser") {
+    ("corner radius", cutter.corner_radius)
+  } else {
+    return none
   }
 
-  if kind.key.contains("torusfraeser") { :corner_radius } else { none }
+  if (size else 0) > 0 { none } else { name }
 }
 
 fn find_columns(sheet: Sheet) -> Map<Column, Size> {
@@ -101,6 +110,8 @@ fn Cells.is_empty_pocket(self) -> Bool {
 }
 
 fn Cells.tool(self, machine: Str) -> Tool {
+  claim if succeeds { result.cutter.diameter > 0 }
+
   number = tools.parse_number(@text(:number)) else fail @expected(:number, "a tool number from 1")
   Tool {
     id: ToolId { machine, number },
