@@ -230,3 +230,38 @@ test "end mills merge, whatever their descriptions, with 0 for sizes that they d
       == united("2 lists", "1 cutter, 1 holder, 1 assembly", "1 of 2 tools, 1 of 3 job steps")
   })
 }
+
+test "cutters of other kinds stay apart if their descriptions differ" with scenarios {
+  lists: List<Str> = [
+    """
+      {described}
+      1;M8;Gewindefräser;6;ER32;40;110
+      2;R3;Radienfräser;10;ER32;40;111
+      3;Fase 60;Senker;10;ER32;40;112
+      """,
+    """
+      {described}
+      1;M8x1;Gewindefräser;6;ER32;40;113
+      2;R5;Radienfräser;10;ER32;40;114
+      3;Fase 90;Senker;10;ER32;40;115
+      """,
+  ]
+
+  after_uniting(lists, "A;1\nA;2\nA;3\n", outcome => {
+    expect outcome
+      == united("2 lists", "6 cutters, 1 holder, 6 assemblies", "3 of 6 tools, 0 of 3 job steps")
+  })
+}
+
+test "a description's spelling doesn't keep cutters apart, but a blank one does" with scenarios {
+  lists: List<Str> = [
+    "{described}\n1;Radienfräser R3;Radienfräser;10;ER32;40;110\n",
+    "{described}\n2;RADIENFRAESER R 3;Radienfraeser;10;ER32;41;111\n",
+    "{described}\n3;;Radienfräser;10;ER32;40;112\n",
+  ]
+
+  after_uniting(lists, "A;1\nA;1\nB;2\nC;3\n", outcome => {
+    expect outcome
+      == united("3 lists", "2 cutters, 1 holder, 2 assemblies", "1 of 3 tools, 1 of 4 job steps")
+  })
+}
