@@ -3,6 +3,7 @@ import ./catalogs
 import ./grouping
 import ./measures { Dimension }
 import ./numbering { Usage, Wish }
+import ./terms
 import ./tolerances { Tolerances }
 import ./tools { Cutter, Holder, Tool, ToolId, ToolNumber }
 
@@ -190,6 +191,16 @@ pub proof fn new_number_serves(tools: [Tool], library: Library, tool: Tool) {
       library.tolerances,
     )
     and assembly.reach >= tool.reach
+}
+
+// Only its description may give the size of a cutter whose kind isn't standard.
+pub proof fn other_kinds_share_by_description(library: Library, a: Tool, b: Tool) {
+  require not a.cutter.kind.is_standard_kind()
+  require any first in library.assemblies, second in library.assemblies {
+    first.tools.has(a) and second.tools.has(b) and first.cutter == second.cutter
+  }
+
+  claim terms.fold(a.description) == terms.fold(b.description)
 }
 
 // One machine's tools, each with the assembly that stands for it.

@@ -1,5 +1,6 @@
 import ./samples { end_mill }
 import ./terms { Term }
+import ./tool_lists
 
 fn outline(tools: [Tool], calls: Calls = Map()) -> List<Text> {
   unite(tools, calls, Tolerances {}).assemblies.map(assembly => {
@@ -126,4 +127,67 @@ test "an assembly has the description that most lists give, and blanks don't cou
   tools = List.filled_by(6, at => Tool { ..end_mill("M{at}", 1), description: descriptions[at] })
   expect unite(tools, Map(), Tolerances {}).assemblies[0].description() == "SF 10"
   expect unite(tools[..5], Map(), Tolerances {}).assemblies[0].description() == "Schrupper"
+}
+
+// Unites two tools of different machines whose rows differ only in their descriptions.
+fn library_of_pair(kind: Str, first: Str, second: Str) -> Library {
+  list = "T;Typ;D;R2;angle;pitch;Halter;reach;L;name\n1;{kind};8;1;90;1;ER32;50;120;"
+  tools = tool_lists.parse("A", list + first) + tool_lists.parse("B", list + second)
+  unite(tools, Map(), Tolerances {})
+}
+
+test "the ten standard kinds merge whatever their descriptions, under each of their words" {
+  kind = each(
+    "end mill",
+    "Schaftfräser",
+    "ball end mill",
+    "Kugelfräser",
+    "Kugelkopffräser",
+    "Vollradiusfräser",
+    "bull nose end mill",
+    "Torusfräser",
+    "face mill",
+    "Planfräser",
+    "Planmesserkopf",
+    "chamfer mill",
+    "Fasenfräser",
+    "Fasfräser",
+    "drill",
+    "twist drill",
+    "Bohrer",
+    "Spiralbohrer",
+    "spot drill",
+    "NC-Anbohrer",
+    "Anbohrer",
+    "countersink",
+    "Kegelsenker",
+    "reamer",
+    "Reibahle",
+    "tap",
+    "Gewindebohrer",
+  )
+
+  library = library_of_pair(kind, "8 H7", each("8 H8", ""))
+  expect library.cutters.size == 1 and library.assemblies.size == 1
+}
+
+// Two of these are the same if their numbers are. Synonyms don't count in a description.
+const wordings: List<(Text, Int)> = [
+  ("", 0),
+  ("-", 0),
+  ("Fräser R3", 1),
+  ("FRAESER_r-3", 1),
+  ("Fräser R5", 2),
+  ("R1,5", 3),
+  ("R15", 4),
+  ("tap", 5),
+  ("Gewindebohrer", 6),
+]
+
+test "cutters of any other kind merge just if their descriptions are the same" {
+  kind = each("Senker", "Stufenbohrer", "Maschinengewindebohrer", "Kegelreibahle", "VHM")
+  (a, b) = (each(wordings), each(wordings))
+  library = library_of_pair(kind, a.0, b.0)
+  expected = if a.1 == b.1 { 1 } else { 2 }
+  expect library.cutters.size == expected and library.assemblies.size == expected
 }

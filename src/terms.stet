@@ -39,6 +39,13 @@ table usual_word(folded: Str) -> Str {
   else                                      => folded
 }
 
+// The kinds of cutter whose size the columns give. A word that only contains one of these, such as
+// Stufenbohrer, may have a size that no column holds.
+pub fn Term.is_standard_kind(self) -> Bool {
+  @key is "schaftfraeser" | "kugelfraeser" | "torusfraeser" | "planfraeser" | "fasenfraeser"
+    | "bohrer" | "ncanbohrer" | "kegelsenker" | "reibahle" | "gewindebohrer"
+}
+
 test "spellings of one word have one key" {
   spelling = each("SCHAFTFRAESER", "Schaft-Fräser", "schaftfra\u{308}ser", "End mill")
   expect Term(spelling).key == Term("Schaftfräser").key and Term(spelling).spelling == spelling
