@@ -25,6 +25,8 @@
 7. The workshop's own files are never changed, and the result appears whole or not at all.
 8. No job step gets a cutter whose width is out of tolerance of the one that it called for.
 9. No tool is accepted with a blank or a 0 for a size that its kind needs.
+10. Cutters of a kind outside README.md's ten share a library entry only if their descriptions are
+    the same.
 
 ## Other rules
 - Two tools of one machine never merge, since each has its own corrections. They may share parts.
@@ -32,7 +34,8 @@
   share a number merge before others. So the library isn't always the smallest possible.
 - A library part is the longest real part of its group, with that part's sizes and spelling. An
   assembly has the longest reach of its tools, and the description that most lists give.
-- A blank matches only a blank. Descriptions and unknown columns never keep tools apart.
+- A blank matches only a blank. A description of only hyphens or underscores is a blank, and
+  synonyms such as tap and Gewindebohrer don't make two descriptions the same.
 - A tap needs a pitch, a chamfer mill, countersink or spot drill an angle, and a bull nose end mill a
   corner radius. So does a kind whose name contains the German word, as Maschinengewindebohrer does,
   and a Gewindeformer needs a pitch. Where a kind doesn't need a size, 0 is accepted, and isn't a blank.

@@ -18,6 +18,15 @@ Build it with `stet build -o tmp/unite-tools`, and try it on the example worksho
 
 Kind, material, flutes, pitch, kind of holder and taper have to be the same.
 
+Ten standard kinds are compared by their columns alone: end mill, ball end mill, bull nose end mill,
+face mill, chamfer mill, drill, spot drill, countersink, reamer and tap, under the German and English
+words in src/terms.stet. Cutters of any other kind, such as a Gewindefräser, a Senker or a
+Maschinengewindebohrer, also need the same description. Case, spaces, hyphens, underscores and ä/ae
+don't matter there, and a blank matches only a blank.
+
+**Some sizes aren't compared:** one in an unknown column, and, for those ten kinds, one that's only in
+the description, such as a reamer's H7.
+
 It exits with 1 for mistakes in the workshop's files, which it lists, with 2 for a wrong command line
 or a file that can't be read, and with 3 if the result couldn't be saved.
 
@@ -61,7 +70,8 @@ Maschine), a column **tool** (or T, T-Nr, Werkzeug, Werkzeugnummer), and any oth
 
 OUT has to be a new or empty folder.
 
-- **library/** has cutters.csv, holders.csv and assemblies.csv.
+- **library/** has cutters.csv, holders.csv and assemblies.csv. A cutter has a description only if
+  its kind is outside the ten.
 - **corrections/NAME.csv** has each machine's new and old numbers, with its measured corrections.
 - **jobs/** has the job sheets with their new numbers.
 - **report.txt** lists the renumbered tools, conflicting numbers and descriptions, and the settings
@@ -78,6 +88,8 @@ OUT has to be a new or empty folder.
 - No tool is lost, invented or altered, so its corrections stay with it. Those that are picked for a
   machine's table are exactly that machine's.
 - No two assemblies have the same number.
+- Cutters of a kind outside the ten share an entry only if their descriptions are the same. Which
+  words name the ten, and which spellings count as the same, is only tested.
 
 "Within tolerance" is proved to cover a cutter's kind, diameter, width and pitch. That each of the
 other columns has its own tolerance is only tested.

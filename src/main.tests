@@ -161,7 +161,7 @@ test "T-slot cutters of two widths are two cutters" with scenarios {
     expect outcome
       == united("2 lists", "2 cutters, 1 holder, 2 assemblies", "1 of 2 tools, 1 of 3 job steps")
     expect rows_of("out/library/cutters.csv")
-      == ["C1;T-Nutenfräser;20;;;;;;;;6", "C2;T-Nutenfräser;20;;;;;;;;8"]
+      == ["C1;T-Nutenfräser;20;;;;;;;;6;T-Nut", "C2;T-Nutenfräser;20;;;;;;;;8;T-Nut"]
     expect rows_of("out/jobs/1.csv") == ["A;1", "A;1", "B;2"]
   })
 }

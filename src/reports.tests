@@ -29,8 +29,8 @@ test "a number and a description that meant different tools" {
 
 test "tools that merge lose no description and no setting" {
   report = report_of([
-    "1;a;SF;10;ER;35;;Luft", "1;a;SF;10;ER;35;;", "2;b;SF;10;ER;35;;\"Öl\nviel\"",
-    "3;;SF;10;ER;35;;",
+    "1;a;Bohrer;10;ER;35;;Luft", "1;a;Bohrer;10;ER;35;;", "2;b;Bohrer;10;ER;35;;\"Öl\nviel\"",
+    "3;;Bohrer;10;ER;35;;",
   ])
   expect lines_under("Conflicts: different", report)
     == [`T1 is called "a", but was also:`, `  "b" (M3 T2)`]

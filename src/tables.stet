@@ -14,7 +14,7 @@ pub fn old_names(tools: [Tool]) -> Text {
 pub fn cutters(library: Library) -> Text {
   var out = new_table([
     "cutter", "kind", "diameter", "corner radius", "angle", "pitch", "shank diameter", "flutes",
-    "material", "cutting length", "width",
+    "material", "cutting length", "width", "description",
   ])
 
   for at, cutter in library.cutters {
@@ -30,6 +30,7 @@ pub fn cutters(library: Library) -> Text {
       cutter.material.spelling,
       cell(cutter.cutting_length),
       cell(cutter.width),
+      cutter.description.spelling,
     ])
   }
 

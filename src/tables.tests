@@ -1,5 +1,5 @@
 import ./samples { end_mill }
-import ./terms { Term }
+import ./terms { Phrase, Term }
 import ./tolerances { Tolerances }
 import ./tools { Corrections, Cutter, Holder }
 
@@ -22,17 +22,23 @@ test "each of a part's values is under its own heading" {
     material: Term("VHM"),
     cutting_length: 22,
     width: 4,
+    description: Phrase("GF M10"),
   }
 
   holder = Holder { kind: Term("ER32"), taper: Term("SK40"), diameter: 50, length: 70 }
-  one_tool = united([Tool { ..end_mill("A", 1), cutter, holder }])
+  one_tool = united([Tool { ..end_mill("A", 1), description: "GF M10", cutter, holder }])
   expect rows(cutters(one_tool)) == [
     "cutter;kind;diameter;corner radius;angle;pitch;shank diameter;flutes;material;cutting length;"
-      + "width",
-    "C1;Gewindefräser;8,2;0,1;60;1,5;10;3;VHM;22;4",
+      + "width;description",
+    "C1;Gewindefräser;8,2;0,1;60;1,5;10;3;VHM;22;4;GF M10",
   ]
 
   expect rows(holders(one_tool)) == ["holder;kind;taper;diameter;length", "H1;ER32;SK40;50;70"]
+}
+
+test "a cutter of a standard kind has no description" {
+  expect rows(cutters(united([Tool { ..end_mill("A", 1), description: "SF 10" }])))[1..]
+    == ["C1;Schaftfräser;10;;;;;;;22;;"]
 }
 
 test "machines that share an assembly each keep their own corrections" {

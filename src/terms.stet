@@ -6,6 +6,12 @@ pub type Term { pub readonly key: Text, pub readonly spelling: Text }
 
 pub fn Term.new(spelling: Str) -> Term { Term { key: usual_word(fold(spelling)), spelling } }
 
+// Like a term, but no synonyms count.
+pub type Phrase { pub readonly key: Text, pub readonly spelling: Text }
+  claim @key == fold(@spelling)
+
+pub fn Phrase.new(spelling: Str) -> Phrase { Phrase { key: fold(spelling), spelling } }
+
 // Drops what doesn't change a word's meaning: case, spaces, hyphens and how an umlaut is typed.
 pub fn fold(text: Str) -> Text {
   var folded = ""

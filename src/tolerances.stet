@@ -31,7 +31,9 @@ pub fn Tolerances.cutters_match(self, a: Cutter, b: Cutter) -> Bool {
 
   // Nothing that a cutter has is overlooked: with no tolerance, only spellings can differ.
   claim if result and @diameter == 0 and @length == 0 and @angle == 0 {
-    Cutter { ..a, kind: b.kind, material: b.material } == b and a.material.key == b.material.key
+    Cutter { ..a, kind: b.kind, material: b.material, description: b.description } == b
+      and a.material.key == b.material.key
+      and a.description.key == b.description.key
   }
 
   is_within(a.diameter, b.diameter, @diameter)
@@ -44,6 +46,7 @@ pub fn Tolerances.cutters_match(self, a: Cutter, b: Cutter) -> Bool {
     and a.material.key == b.material.key
     and is_within(a.cutting_length, b.cutting_length, @length)
     and is_within(a.width, b.width, @diameter)
+    and a.description.key == b.description.key
 }
 
 pub fn Tolerances.holders_match(self, a: Holder, b: Holder) -> Bool {

@@ -1,7 +1,7 @@
 // Reads one machine's tool list, and breaks each row down into its parts.
 import ./measures { Dimension, Measure }
 import ./sheets { Problem, Row, Sheet }
-import ./terms { Term }
+import ./terms { Phrase, Term }
 import ./tools { Corrections, Cutter, Holder, Setting, Tool, ToolId, ToolNumber }
 
 // The length correction's column is required, so that a misspelled heading can't leave a machine
@@ -113,11 +113,12 @@ fn Cells.tool(self, machine: Str) -> Tool {
   claim if succeeds { result.cutter.diameter > 0 }
 
   number = tools.parse_number(@text(:number)) else fail @expected(:number, "a tool number from 1")
+  kind = @required_term(:kind)
   Tool {
     id: ToolId { machine, number },
     description: @text(:description),
     cutter: Cutter {
-      kind: @required_term(:kind),
+      kind,
       diameter: @required_dimension(:diameter),
       corner_radius: @dimension(:corner_radius),
       angle: @dimension(:angle),
@@ -127,6 +128,7 @@ fn Cells.tool(self, machine: Str) -> Tool {
       material: Term(@text(:material)),
       cutting_length: @dimension(:cutting_length),
       width: @dimension(:width),
+      description: Phrase(tools.cutter_description(kind, @text(:description))),
     },
     holder: Holder {
       kind: @required_term(:holder),

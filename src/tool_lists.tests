@@ -25,6 +25,7 @@ test "every column reaches its own field, and the others are kept as settings" {
         material: Term("VHM"),
         cutting_length: 22,
         width: 4,
+        description: Phrase("GF M10"),
       },
       holder: Holder { kind: Term("ER32"), taper: Term("SK40"), diameter: 50, length: 70 },
       reach: 35,

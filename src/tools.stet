@@ -1,6 +1,6 @@
 // A tool as one machine's list describes it, broken down into its parts.
 import ./measures { Dimension, Measure }
-import ./terms { Term }
+import ./terms { Phrase, Term }
 
 // Numbers start at 1, since T0 is a control's word for an empty spindle.
 pub type ToolNumber = Int where it >= 1
@@ -26,6 +26,12 @@ pub data Cutter {
   material: Term = Term(""),
   cutting_length: Dimension? = none,
   width: Dimension? = none,
+  description: Phrase = Phrase(""),  // Only for the kinds that aren't standard.
+}
+
+// What a tool's description says about which cutter it has. Sizes are never guessed from it.
+pub fn cutter_description(kind: Term, description: Str) -> Str {
+  if kind.is_standard_kind() { "" } else { description }
 }
 
 pub data Holder {
@@ -62,4 +68,4 @@ pub data Tool {
   reach: Dimension,  // How far the cutter sticks out of the holder.
   corrections: Corrections = Corrections {},
   other_settings: List<Setting> = [],
-}
+} where cutter.description.spelling == cutter_description(cutter.kind, description)

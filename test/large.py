@@ -18,6 +18,7 @@ TOLERANCES = {
     "holder length": Decimal("0.5"),
     "reach": Decimal(2),
 }
+STANDARD_KINDS = ["Schaftfräser", "Bohrer", "Reibahle"]
 LENGTHS = ["cutting length", "holder length", "reach"]
 rng = random.Random(12)
 
@@ -42,7 +43,8 @@ def number(cell):
 def random_tool():
     """Each size comes from a chain whose neighbours are within tolerance, and whose ends aren't."""
     return {
-        "kind": rng.choice(["Schaftfräser", "Bohrer", "Reibahle"]),
+        "kind": rng.choice([*STANDARD_KINDS, "Radienfräser"]),
+        "description": rng.choice(["R3", "R5", ""]),
         "holder": rng.choice(["ER32", "Weldon"]),
         "diameter": rng.randint(3, 20) + Decimal("0.004") * rng.randrange(3),
         "width": 6 + Decimal("0.004") * rng.randrange(3),
@@ -62,6 +64,7 @@ def read_library():
         cutter, holder = cutters[row["cutter"]], holders[row["holder"]]
         library[int(row["T"])] = {
             "kind": cutter["kind"],
+            "description": cutter["description"],
             "holder": holder["kind"],
             "diameter": number(cutter["diameter"]),
             "width": number(cutter["width"]),
@@ -73,6 +76,8 @@ def read_library():
 
 
 def are_equivalent(a, b):
+    if a["kind"] not in STANDARD_KINDS and a["description"] != b["description"]:
+        return False
     return (a["kind"], a["holder"]) == (b["kind"], b["holder"]) and all(
         abs(a[size] - b[size]) <= tolerance for size, tolerance in TOLERANCES.items()
     )
