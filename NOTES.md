@@ -36,6 +36,8 @@
   assembly has the longest reach of its tools, and the description that most lists give.
 - A blank matches only a blank. A description of only hyphens or underscores is a blank, and
   synonyms such as tap and Gewindebohrer don't make two descriptions the same.
+- The report says that only descriptions keep two tools apart by looking at that pair alone. It does
+  so even if one of them has merged with another tool of the other's machine.
 - A tap needs a pitch, a chamfer mill, countersink or spot drill an angle, and a bull nose end mill a
   corner radius. So does a kind whose name contains the German word, as Maschinengewindebohrer does,
   and a Gewindeformer needs a pitch. Where a kind doesn't need a size, 0 is accepted, and isn't a blank.

@@ -76,7 +76,8 @@ OUT has to be a new or empty folder.
 - **jobs/** has the job sheets with their new numbers.
 - **report.txt** lists the renumbered tools, conflicting numbers and descriptions, and the settings
   that had no place. It also names the tools that differ from their assembly: measure those again
-  when you set them up as the library says.
+  when you set them up as the library says. Where only their descriptions keep two tools of different
+  machines apart, it names both, so that you can make the descriptions agree if they are one tool.
 
 ## How sure it is
 

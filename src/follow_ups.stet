@@ -57,6 +57,37 @@ fn kept_apart(placed: [Placed], library: Library) -> List<Text> {
   lines
 }
 
+// Names each such tool with one partner, who may come later in the lists. A tool that's been named
+// gets no line of its own, so that the section can't outgrow the lists.
+fn apart_by_description(placed: [Placed], library: Library) -> List<Text> {
+  candidates = placed
+    .filter(one => not one.tool.cutter.kind.is_standard_kind())
+    .map(one => (one, one.tool.without_description()))
+
+  var lines = List<Text>(), named = Set<ToolId>()
+  for (one, bare) in candidates {
+    if named.has(one.tool.id) { continue }
+    (partner, _) = candidates.first_where(((other, other_bare)) => {
+      library.tolerances.tools_match(bare, other_bare)
+        and other.tool.id.machine != one.tool.id.machine
+        and other.tool.cutter.description.key != one.tool.cutter.description.key
+    }) else continue
+
+    named.add(partner.tool.id)
+    lines.push("{with_description(one)} and {with_description(partner)}")
+  }
+
+  if not lines.is_empty() {
+    lines.push("If a pair is one tool, make its descriptions agree and unite the lists again.")
+  }
+
+  lines
+}
+
+fn with_description(one: Placed) -> Text {
+  "{one.tool.id} \"{one.tool.description}\" (now T{one.number})"
+}
+
 // Only a step's tool column is remapped, since T12 in a remark could as well be a depth of 12 mm.
 fn stale_remarks(workshop: Workshop, library: Library) -> List<Text> {
   new_numbers = library.new_numbers()

@@ -250,6 +250,15 @@ test "cutters of other kinds stay apart if their descriptions differ" with scena
   after_uniting(lists, "A;1\nA;2\nA;3\n", outcome => {
     expect outcome
       == united("2 lists", "6 cutters, 1 holder, 6 assemblies", "3 of 6 tools, 0 of 3 job steps")
+    report = read_file("out/report.txt") else panic("it's missing")
+    expect report.contains("""
+      Tools that only their descriptions keep apart
+      ---------------------------------------------
+      A T1 "M8" (now T1) and B T1 "M8x1" (now T4)
+      A T2 "R3" (now T2) and B T2 "R5" (now T5)
+      A T3 "Fase 60" (now T3) and B T3 "Fase 90" (now T6)
+      If a pair is one tool, make its descriptions agree and unite the lists again.
+      """)
   })
 }
 

@@ -6,7 +6,7 @@ import ./library { Library }
 import ./measures { Dimension, format }
 import ./tables { old_names }
 import ./terms
-import ./tools { Tool, ToolNumber }
+import ./tools { Tool, ToolId, ToolNumber }
 import ./workshops { Workshop }
 
 // A tool from a machine's list, and its number in the library.
@@ -53,6 +53,7 @@ pub fn write(workshop: Workshop, library: Library) -> Text {
     section("Settings that had no place in the library", placed.flat_map(other_settings)),
     section("Tools that differ from their assembly", deviations(library)),
     section("Equivalent tools that were kept apart", kept_apart(placed, library)),
+    section("Tools that only their descriptions keep apart", apart_by_description(placed, library)),
     section("Remarks that may still name an old number", stale_remarks(workshop, library)),
     section("Files that were skipped, since they aren't CSV", workshop.skipped_files),
   ]

@@ -59,6 +59,28 @@ test "tools that are within tolerance and weren't merged are named" {
   expect lines_under("Equivalent tools", report) is ["M3 T3 (now T3) and M2 T2 (now T1)", _]
 }
 
+test "each tool that only a description keeps apart is named, even if they share a partner" {
+  report = report_of(["1;R3;SF;10;ER;30;;\n2;R4;SF;10;ER;30;;", "3;;SF;10,005;ER;32;;"])
+  expect lines_under("Tools that only their descriptions", report)
+    is [`M1 T1 "R3" (now T1) and M2 T3 "" (now T3)`, `M1 T2 "R4" (now T2) and M2 T3 "" (now T3)`, _]
+
+  expect lines_under("Equivalent tools", report) == ["None."]
+}
+
+test "descriptions aren't blamed for tools that merged, or that something else keeps apart" {
+  (first, second) = each(
+    ("1;R3;SF;10;ER;30;;", "1;r-3;SF;10;ER;30;;"),
+    ("1;R3;Bohrer;10;ER;30;;", "1;R5;Bohrer;10;ER;30;;"),
+    ("1;R3;SF;10;ER;30;;\n2;R5;SF;10;ER;30;;", ""),
+    ("1;R3;SF;10;ER;30;;", "1;R5;Senker;10;ER;30;;"),
+    ("1;R3;SF;10;ER;30;;", "1;R5;SF;12;ER;30;;"),
+    ("1;R3;SF;10;ER;30;;", "1;R5;SF;10;Weldon;30;;"),
+    ("1;R3;SF;10;ER;30;;", "1;R5;SF;10;ER;33;;"),
+  )
+
+  expect lines_under("Tools that only their descriptions", report_of([first, second])) == ["None."]
+}
+
 test "an old number in a remark is pointed out" {
   report = report_of(
     ["1;;SF;10;ER;30;;", "1;;SF;12;ER;30;;"],

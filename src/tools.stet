@@ -69,3 +69,7 @@ pub data Tool {
   corrections: Corrections = Corrections {},
   other_settings: List<Setting> = [],
 } where cutter.description.spelling == cutter_description(cutter.kind, description)
+
+pub fn Tool.without_description(self) -> Tool {
+  Tool { ..self, description: "", cutter: Cutter { ..@cutter, description: Phrase("") } }
+}

@@ -3,6 +3,7 @@
 import csv
 import os
 import random
+import re
 import subprocess
 from collections import Counter, defaultdict
 from decimal import Decimal
@@ -122,6 +123,24 @@ for tool, new in new_number.items():
 assert groups.keys() == library.keys() and len(groups) < len(tools) / 2
 for new, group in groups.items():
     assert all(are_equivalent(a, b) for a, b in combinations(group, 2)), new
+
+# The report names each tool that only a description keeps from one of another machine.
+def only_descriptions_differ(a, b):
+    return (
+        a[0] != b[0]
+        and tools[a]["description"] != tools[b]["description"]
+        and are_equivalent(tools[a], {**tools[b], "description": tools[a]["description"]})
+    )
+
+
+report = Path("out/report.txt").read_text(encoding="utf-8")
+lines = re.findall(r'^(\w+) T(\d+) ".*\) and (\w+) T(\d+) "', report, re.MULTILINE)
+pairs = [((m, int(t)), (n, int(u))) for m, t, n, u in lines]
+assert pairs and all(only_descriptions_differ(a, b) for a, b in pairs)
+others = {tool for tool in tools if tools[tool]["kind"] not in STANDARD_KINDS}
+named = {tool for pair in pairs for tool in pair}
+assert named <= others and len(pairs) < len(named)
+assert not any(only_descriptions_differ(a, b) for a in others - named for b in others)
 
 # A tool's number changes only for one that's used at least as much, or to a rival that is.
 calls = Counter((new_number[tool], tool[1]) for steps in jobs for tool in steps)
