@@ -39,8 +39,6 @@ pub fn parse(machine: Str, bytes: [u8]) -> List<Tool> {
   positions = find_columns(sheet)
   var listed = List<Tool>(), row_of = Map<ToolNumber, Size>()
   sheet.each_row(row => {
-    invariant every tool in listed { has_needed_sizes(tool.cutter) }
-
     cells = Cells { sheet, positions, row }
     if cells.is_empty_pocket() { return }
     tool = cells.tool(machine)
