@@ -64,10 +64,12 @@ fn apart_by_description(placed: [Placed], library: Library) -> List<Text> {
     .filter(one => not one.tool.cutter.kind.is_standard_kind())
     .map(one => (one, one.tool.without_description()))
 
+  by_diameter = candidates.sorted_by(((_, bare)) => bare.cutter.diameter)
   var lines = List<Text>(), named = Set<ToolId>()
   for (one, bare) in candidates {
     if named.has(one.tool.id) { continue }
-    (partner, _) = candidates.first_where(((other, other_bare)) => {
+    near = near_diameter(by_diameter, bare.cutter.diameter, library.tolerances.diameter)
+    (partner, _) = near.first_where(((other, other_bare)) => {
       library.tolerances.tools_match(bare, other_bare)
         and other.tool.id.machine != one.tool.id.machine
         and other.tool.cutter.description.key != one.tool.cutter.description.key
@@ -82,6 +84,17 @@ fn apart_by_description(placed: [Placed], library: Library) -> List<Text> {
   }
 
   lines
+}
+
+// Searching only these keeps a large workshop from comparing every pair of its tools.
+fn near_diameter(
+  sorted: [(Placed, Tool)],
+  diameter: Dimension,
+  tolerance: Dimension,
+) -> [(Placed, Tool)] {
+  from = sorted.partition_point(((_, tool)) => diameter - tool.cutter.diameter > tolerance)
+  to = sorted.partition_point(((_, tool)) => tool.cutter.diameter - diameter <= tolerance)
+  sorted[from..to]
 }
 
 fn with_description(one: Placed) -> Text {

@@ -67,6 +67,13 @@ test "each tool that only a description keeps apart is named, even if they share
   expect lines_under("Equivalent tools", report) == ["None."]
 }
 
+test "a partner's diameter may be larger or smaller by the whole tolerance" {
+  (first, second) = each(("10", "10,005"), ("10,005", "10"))
+  report = report_of(["1;R3;SF;{first};ER;30;;", "2;R5;SF;{second};ER;30;;"])
+  expect lines_under("Tools that only their descriptions", report)
+    is [`M1 T1 "R3" (now T1) and M2 T2 "R5" (now T2)`, _]
+}
+
 test "descriptions aren't blamed for tools that merged, or that something else keeps apart" {
   (first, second) = each(
     ("1;R3;SF;10;ER;30;;", "1;r-3;SF;10;ER;30;;"),
