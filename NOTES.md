@@ -40,7 +40,8 @@
   so even if one of them has merged with another tool of the other's machine.
 - A tap needs a pitch, a chamfer mill, countersink or spot drill an angle, and a bull nose end mill a
   corner radius. So does a kind whose name contains the German word, as Maschinengewindebohrer does,
-  and a Gewindeformer needs a pitch. Where a kind doesn't need a size, 0 is accepted, and isn't a blank.
+  and a Gewindeformer needs a pitch.
+- Where a kind doesn't need a size, 0 is accepted there, and doesn't match a blank.
 - Diameter and reach have to be above 0. More than four decimal places are refused.
 - Case, spaces, hyphens, underscores and ä/ae don't matter in names and headings. Common German and
   English words for a kind of cutter are synonyms (src/terms.stet), and any other kind is accepted.

@@ -102,8 +102,8 @@ Maschinengewindebohrer, are refused too is only tested.
 **Enforced as it runs:** it can change no file but those of OUT, and of a hidden folder beside it in
 which OUT is put together.
 
-**Only tested:** the rest of reading the files, which includes matching spellings and refusing a repeated number;
-writing the tables and the report; putting the new numbers into the job sheets and changing nothing
-else; that equivalent tools do merge; that the most-used numbers are kept; that it doesn't crash; and
-that OUT appears whole or not at all after a kill or a power cut. One test unites 10,000 tools and
-50,000 job steps, which takes under a second.
+**Only tested:** the rest of reading the files, which includes matching spellings and refusing a
+repeated number; writing the tables and the report; putting the new numbers into the job sheets and
+changing nothing else; that equivalent tools do merge; that the most-used numbers are kept; that it
+doesn't crash; and that OUT appears whole or not at all after a kill or a power cut. One test unites
+10,000 tools and 50,000 job steps, which takes about a second.
