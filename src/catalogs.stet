@@ -46,11 +46,18 @@ pub fn collect<T: Part + Key + Copy + Owned>(parts: [T], tolerances: Tolerances)
       and entry.depth() >= part.depth()
   }
 
+  // Matching the entry isn't enough, since two parts could lie on either side of it.
+  claim every a in parts, b in parts {
+    if result.entry_of.get(a) == result.entry_of.get(b) { a.matches(b, tolerances) }
+  }
+
   in_order = Set.of(parts).keys().sorted_by(part => part.sort_key())
   groups = grouping.merge(grouping.singles(in_order), (a, b) => a.matches(b, tolerances))
   prove every group in groups, a in group, b in group { a.matches(b, tolerances) }
   prove every part in parts { groups.any(group => group.has(part)) }
-  Catalog { entries: groups.map(group => longest(group)), entry_of: group_positions(groups) }
+  entry_of = group_positions(groups)
+  prove every part in parts { entry_of.get(part) is some(at) and groups[at].has(part) }
+  Catalog { entries: groups.map(group => longest(group)), entry_of }
 }
 
 fn longest<T: Part + Key + Copy>(group: [T]) -> T {

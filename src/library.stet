@@ -34,6 +34,11 @@ pub type Library {
   claim every assembly in @assemblies, a in assembly.tools, b in assembly.tools {
     @tolerances.tools_match(a, b) and (a.id.machine != b.id.machine or a == b)
   }
+  // So is every pair of cutters or of holders that share an entry, even in different assemblies.
+  claim every first in @assemblies, a in first.tools, second in @assemblies, b in second.tools {
+    (first.cutter != second.cutter or @tolerances.cutters_match(a.cutter, b.cutter))
+      and (first.holder != second.holder or @tolerances.holders_match(a.holder, b.holder))
+  }
 
 // These parts are equivalent to the tool's own, and no shorter.
 pub spec fn parts_serve(
@@ -63,20 +68,7 @@ data Member { tool: Tool, cutter: Size, holder: Size }
 pub fn unite(tools: [Tool], calls: Calls, tolerances: Tolerances) -> Library {
   claim holds_exactly(result, tools) and result.tolerances == tolerances
 
-  cutters = catalogs.collect(tools.map(tool => tool.cutter), tolerances)
-  holders = catalogs.collect(tools.map(tool => tool.holder), tolerances)
-  members = tools.map(tool => Member {
-    tool,
-    cutter: cutters.entry_of[tool.cutter],
-    holder: holders.entry_of[tool.holder],
-  })
-
-  prove every member in members {
-    cutters.entries.get(member.cutter) is some(cutter)
-      and holders.entries.get(member.holder) is some(holder)
-      and parts_serve(cutter, holder, member.tool, tolerances)
-  }
-
+  (cutters, holders, members) = break_down(tools, tolerances)
   groups = group_members(members, tolerances)
   prove every group in groups, member in group { members.has(member) }
 
@@ -96,10 +88,35 @@ pub fn unite(tools: [Tool], calls: Calls, tolerances: Tolerances) -> Library {
 
   Library {
     tolerances,
-    cutters: cutters.entries,
-    holders: holders.entries,
+    cutters,
+    holders,
     assemblies: assemblies.sorted_by(assembly => assembly.number),
   }
+}
+
+// Returns the library's cutters and holders, and which of them stand for each tool's own.
+fn break_down(tools: [Tool], tolerances: Tolerances) -> (List<Cutter>, List<Holder>, List<Member>) {
+  claim result.2.size == tools.size and every at, tool in tools { result.2[at].tool == tool }
+  claim every member in result.2 {
+    result.0.get(member.cutter) is some(cutter)
+      and result.1.get(member.holder) is some(holder)
+      and parts_serve(cutter, holder, member.tool, tolerances)
+  }
+
+  claim every a in result.2, b in result.2 {
+    (a.cutter != b.cutter or tolerances.cutters_match(a.tool.cutter, b.tool.cutter))
+      and (a.holder != b.holder or tolerances.holders_match(a.tool.holder, b.tool.holder))
+  }
+
+  cutters = catalogs.collect(tools.map(tool => tool.cutter), tolerances)
+  holders = catalogs.collect(tools.map(tool => tool.holder), tolerances)
+  members = tools.map(tool => Member {
+    tool,
+    cutter: cutters.entry_of[tool.cutter],
+    holder: holders.entry_of[tool.holder],
+  })
+
+  (cutters.entries, holders.entries, members)
 }
 
 // Two tools of one machine never merge, since a number has room for only one's corrections.

@@ -21,13 +21,20 @@ fn is_within(a: Dimension?, b: Dimension?, tolerance: Dimension) -> Bool {
 }
 
 pub fn Tolerances.cutters_match(self, a: Cutter, b: Cutter) -> Bool {
-  // Nobody is handed another kind of cutter, another size or another thread.
-  claim if result {
-    a.kind.key == b.kind.key
-      and -@diameter <= a.diameter - b.diameter <= @diameter
+  // Nobody is handed another kind of cutter, another size or another thread, and nothing else keeps
+  // two cutters apart. This is README.md's table of tolerances.
+  claim result
+    == (a.kind.key == b.kind.key
+      and a.material.key == b.material.key
+      and a.description.key == b.description.key
+      and a.flutes == b.flutes
       and a.pitch == b.pitch
+      and -@diameter <= a.diameter - b.diameter <= @diameter
+      and is_within(a.shank_diameter, b.shank_diameter, @diameter)
       and is_within(a.width, b.width, @diameter)
-  }
+      and is_within(a.corner_radius, b.corner_radius, @diameter)
+      and is_within(a.cutting_length, b.cutting_length, @length)
+      and is_within(a.angle, b.angle, @angle))
 
   // Nothing that a cutter has is overlooked: with no tolerance, only spellings can differ.
   claim if result and @diameter == 0 and @length == 0 and @angle == 0 {
@@ -50,6 +57,17 @@ pub fn Tolerances.cutters_match(self, a: Cutter, b: Cutter) -> Bool {
 }
 
 pub fn Tolerances.holders_match(self, a: Holder, b: Holder) -> Bool {
+  claim result
+    == (a.kind.key == b.kind.key
+      and a.taper.key == b.taper.key
+      and is_within(a.diameter, b.diameter, @diameter)
+      and is_within(a.length, b.length, @length))
+
+  // Nothing that a holder has is overlooked: with no tolerance, only spellings can differ.
+  claim if result and @diameter == 0 and @length == 0 {
+    Holder { ..a, kind: b.kind, taper: b.taper } == b
+  }
+
   is_within(a.length, b.length, @length)
     and is_within(a.diameter, b.diameter, @diameter)
     and a.kind.key == b.kind.key
@@ -57,6 +75,11 @@ pub fn Tolerances.holders_match(self, a: Holder, b: Holder) -> Bool {
 }
 
 pub fn Tolerances.tools_match(self, a: Tool, b: Tool) -> Bool {
+  claim result
+    == (@cutters_match(a.cutter, b.cutter)
+      and @holders_match(a.holder, b.holder)
+      and -@reach <= a.reach - b.reach <= @reach)
+
   is_within(a.reach, b.reach, @reach)
     and @cutters_match(a.cutter, b.cutter)
     and @holders_match(a.holder, b.holder)
@@ -64,4 +87,9 @@ pub fn Tolerances.tools_match(self, a: Tool, b: Tool) -> Bool {
 
 claim every tolerances: Tolerances, a: Tool, b: Tool {
   tolerances.tools_match(a, a) and tolerances.tools_match(a, b) == tolerances.tools_match(b, a)
+}
+
+// Unless someone asks for it, a reamer is never taken for the one that's 0.01 mm larger.
+claim every a: Cutter, b: Cutter {
+  if Tolerances {}.cutters_match(a, b) { a.diameter - b.diameter < 0.01 }
 }
