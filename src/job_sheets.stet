@@ -2,12 +2,11 @@
 import unicode
 import ./sheets { Change, Problem, Row, Sheet }
 import ./terms
-import ./tools { Tool, ToolId, ToolNumber }
+import ./tool_lists { Machine }
+import ./tools { ToolId, ToolNumber }
 
 const machine_headings: [Str] = ["machine", "Maschine"]
 const tool_headings: [Str] = ["T", "tool", "T-Nr", "Werkzeug", "Werkzeugnummer"]
-
-pub data Machine { name: Text, tools: List<Tool> }
 
 // The keys are folded names, so that a sheet may write "dmu 50" for DMU50.
 pub type Machines = Map<Text, Machine>

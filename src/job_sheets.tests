@@ -1,10 +1,13 @@
-import ./samples { end_mill }
 import ./sheets { BadRows }
 
-const two_machines: Machines = Map.of_pairs([
-  ("dmu50", Machine { name: "DMU50", tools: [end_mill("DMU50", 1), end_mill("DMU50", 12)] }),
-  ("fp4", Machine { name: "FP4", tools: [end_mill("FP4", 12)] }),
-])
+const headings = "T;Typ;D;Halter;reach;L\n"
+
+fn two_machines() -> Machines {
+  Map.of_pairs([
+    ("dmu50", Machine.read("DMU50", headings + "1;Bohrer;5;ER16;40;\n12;Bohrer;6;ER16;40;")),
+    ("fp4", Machine.read("FP4", headings + "12;Bohrer;5;ER16;40;")),
+  ])
+}
 
 // The DMU's two tools swap their numbers.
 fn remap(sheet: Str) -> Text {
@@ -14,7 +17,7 @@ fn remap(sheet: Str) -> Text {
     (ToolId { machine: "FP4", number: 12 }, 12),
   ])
 
-  parse(sheet, two_machines).remapped(new_numbers).utf8_lossy()
+  parse(sheet, two_machines()).remapped(new_numbers).utf8_lossy()
 }
 
 test "each step is remapped once, by its own machine's list" {

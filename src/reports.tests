@@ -4,7 +4,7 @@ const headings = "T;Name;Typ;D;Halter;reach;L;Kühlung\n"
 
 // The lists are those of the machines M1, M2 and so on.
 fn report_of(lists: [Str], steps: Str = "") -> Text {
-  var workshop = Workshop {}
+  var workshop = Workshop()
   for at, rows in lists { workshop.add_list("M{at + 1}.csv", headings + rows) }
   workshop.add_job("jobs/a.csv", "machine;tool;note\n{steps}")
   write(workshop, library.unite(workshop.tools(), workshop.calls(), Tolerances {}))

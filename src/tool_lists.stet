@@ -29,16 +29,30 @@ table Column        | is_required: Bool | headings: Str {
   radius_correction | false             | "radius correction,Radiuskorrektur,DR"
 }
 
+pub type Machine { pub readonly name: Text, pub readonly tools: List<Tool> }
+  claim tools.have_distinct_ids(@tools) and every tool in @tools { tool.id.machine == @name }
+
+pub fn Machine.read(name: Str, bytes: [u8]) -> Machine {
+  Machine { name, tools: parse(name, bytes) }
+}
+
 // Returns the tools in order of their numbers, so that the order of the rows decides nothing.
 pub fn parse(machine: Str, bytes: [u8]) -> List<Tool> {
   claim if succeeds {
     every tool in result { has_needed_sizes(tool.cutter) }
   }
 
+  claim if succeeds {
+    tools.have_distinct_ids(result) and every tool in result { tool.id.machine == machine }
+  }
+
   sheet = sheets.parse(bytes)
   positions = find_columns(sheet)
   var listed = List<Tool>(), row_of = Map<ToolNumber, Size>()
   sheet.each_row(row => {
+    invariant tools.have_distinct_ids(listed)
+    invariant every tool in listed { tool.id.machine == machine and row_of.has(tool.id.number) }
+
     cells = Cells { sheet, positions, row }
     if cells.is_empty_pocket() { return }
     tool = cells.tool(machine)
@@ -108,7 +122,7 @@ fn Cells.is_empty_pocket(self) -> Bool {
 }
 
 fn Cells.tool(self, machine: Str) -> Tool {
-  claim if succeeds { result.cutter.diameter > 0 }
+  claim if succeeds { result.cutter.diameter > 0 and result.id.machine == machine }
 
   number = tools.parse_number(@text(:number)) else fail @expected(:number, "a tool number from 1")
   kind = @required_term(:kind)

@@ -70,6 +70,11 @@ pub data Tool {
   other_settings: List<Setting> = [],
 } where cutter.description.spelling == cutter_description(cutter.kind, description)
 
+// An old name such as DMU50 T12 means just one of these tools.
+pub spec fn have_distinct_ids(tools: [Tool]) -> Bool {
+  every i in 0..tools.size, j in 0..i { tools[i].id != tools[j].id }
+}
+
 pub fn Tool.without_description(self) -> Tool {
   Tool { ..self, description: "", cutter: Cutter { ..@cutter, description: Phrase("") } }
 }

@@ -1,26 +1,45 @@
 // Reads the workshop's folder, which has a list in machines/ for each machine, and job sheets
 // anywhere below jobs/.
 import io
-import ./job_sheets { JobSheet, Machine, Machines }
+import ./job_sheets { JobSheet, Machines }
 import ./library { Calls }
 import ./sheets { BadRows, Problem }
 import ./terms
-import ./tool_lists
+import ./tool_lists { Machine }
 import ./tools { Tool }
 
 // Files are named from the workshop's folder, as in jobs/anna/flansch.csv.
 pub data Job { file: Text, sheet: JobSheet }
 
-pub data Workshop {
-  machines: Machines = Map(),
-  jobs: List<Job> = [],
-  skipped_files: List<Text> = [],
+pub type Workshop {
+  pub readonly machines: Machines = Map(),
+  pub readonly jobs: List<Job> = [],
+  pub readonly skipped_files: List<Text> = [],
 }
+  // No two machines have one name.
+  claim every key, machine in @machines { key == terms.fold(machine.name) }
+
+pub fn Workshop.new() -> Workshop { Workshop {} }
 
 // Each message starts with the name of a file.
 pub data Mistakes { messages: List<Text> }
 
-pub fn Workshop.tools(self) -> List<Tool> { @machines.values().flat_map(machine => machine.tools) }
+pub fn Workshop.tools(self) -> List<Tool> {
+  claim tools.have_distinct_ids(result)
+  claim every tool: Tool {
+    result.has(tool) == any _, machine in @machines { machine.tools.has(tool) }
+  }
+
+  var listed = List<Tool>()
+  for _, machine in @machines {
+    invariant tools.have_distinct_ids(listed)
+    invariant every tool in listed { not _rest.has(terms.fold(tool.id.machine)) }
+
+    listed.extend(machine.tools)
+  }
+
+  listed
+}
 
 pub fn Workshop.calls(self) -> Calls {
   var calls: Calls = Map()
@@ -33,7 +52,7 @@ pub fn Workshop.calls(self) -> Calls {
 
 // The job sheets wait until the lists are sound, or one bad row would be blamed on all of them.
 pub fn load(folder: Path) -> Workshop {
-  var workshop = Workshop {}
+  var workshop = Workshop()
   skipped_lists = read_each(folder, "machines", (file, bytes) => workshop.add_list(file, bytes))
   if workshop.machines.is_empty() {
     fail Mistakes { messages: ["machines: there's no .csv file in it"] }
@@ -55,7 +74,7 @@ pub fn Workshop.add_list(edit self, file: Str, bytes: [u8]) {
     fail Problem { message: "{other.name} already has a list" }
   }
 
-  @machines[key] = Machine { name, tools: tool_lists.parse(name, bytes) }
+  @machines[key] = Machine.read(name, bytes)
 }
 
 pub fn Workshop.add_job(edit self, file: Str, bytes: [u8]) {
