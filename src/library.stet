@@ -5,7 +5,7 @@ import ./measures { Dimension }
 import ./numbering { Usage, Wish }
 import ./terms
 import ./tolerances { Tolerances }
-import ./tools { Cutter, Holder, Tool, ToolId, ToolNumber }
+import ./tools { Cutter, Holder, Tool, ToolId, ToolNumber, have_distinct_ids }
 
 pub data Assembly {
   number: ToolNumber,
@@ -23,6 +23,11 @@ pub type Library {
 }
   // A number means one assembly.
   claim every i in 0..@assemblies.size, j in 0..i { @assemblies[i].number != @assemblies[j].number }
+  // A tool has one number: it isn't in two assemblies, or twice in one.
+  claim every assembly in @assemblies { have_distinct_ids(assembly.tools) }
+  claim every first in @assemblies, a in first.tools, second in @assemblies, b in second.tools {
+    a.id != b.id or first.number == second.number
+  }
   // An assembly can do the work of each tool that it stands for.
   claim every assembly in @assemblies, tool in assembly.tools {
     @cutters.get(assembly.cutter) is some(cutter)
@@ -66,14 +71,22 @@ pub type Calls = Map<ToolId, Int>
 data Member { tool: Tool, cutter: Size, holder: Size }
 
 pub fn unite(tools: [Tool], calls: Calls, tolerances: Tolerances) -> Library {
+  proved require have_distinct_ids(tools)
   claim holds_exactly(result, tools) and result.tolerances == tolerances
 
   (cutters, holders, members) = break_down(tools, tolerances)
+  prove grouping.has_no_repeats(members)
+  prove every a in members, b in members { a.tool.id != b.tool.id or a == b }
+
   groups = group_members(members, tolerances)
   prove every group in groups, member in group { members.has(member) }
 
   prove every tool in tools {
     any group in groups, member in group { member.tool == tool }
+  }
+
+  prove every i, first in groups, a in first, j, second in groups, b in second {
+    a.tool.id != b.tool.id or i == j
   }
 
   numbers = numbering.assign(groups.map(group => wishes_of(group, calls)))
@@ -84,6 +97,15 @@ pub fn unite(tools: [Tool], calls: Calls, tolerances: Tolerances) -> Library {
 
   prove every assembly in assemblies, tool in assembly.tools {
     members.has(Member { tool, cutter: assembly.cutter, holder: assembly.holder })
+  }
+
+  prove every at, assembly in assemblies, place, tool in assembly.tools {
+    groups[at].get(place)?.tool == tool
+  }
+
+  prove every assembly in assemblies { have_distinct_ids(assembly.tools) }
+  prove every i, first in assemblies, a in first.tools, j, second in assemblies, b in second.tools {
+    a.id != b.id or i == j
   }
 
   Library {
@@ -135,6 +157,7 @@ fn group_members(members: [Member], tolerances: Tolerances) -> List<List<Member>
   }
 
   claim every group in result, a in group, b in group { can_merge(a, b, tolerances) }
+  claim if grouping.has_no_repeats(members) { grouping.are_disjoint(result) }
 
   in_order = members.sorted_by(member => (member.cutter, member.holder, member.tool.reach))
   namesakes = grouping.merge(
@@ -158,10 +181,8 @@ fn wishes_of(group: [Member], calls: Calls) -> List<Wish> {
 
 fn assemble(group: [Member], number: ToolNumber) -> Assembly {
   claim result.number == number
-  claim every tool: Tool {
-    result.tools.has(tool) == group.any(member => member.tool == tool)
-  }
-
+  claim result.tools.size == group.size
+  claim every at, member in group { result.tools[at] == member.tool }
   claim group.all(member => member.tool.reach <= result.reach)
   claim any member in group {
     (result.cutter, result.holder, result.reach)
@@ -180,7 +201,10 @@ fn assemble(group: [Member], number: ToolNumber) -> Assembly {
 
 // The number that each of the machines' tools has in the library.
 pub fn Library.new_numbers(self) -> Map<ToolId, ToolNumber> {
-  claim every assembly in @assemblies, tool in assembly.tools { result.has(tool.id) }
+  claim every assembly in @assemblies, tool in assembly.tools {
+    result.get(tool.id) == assembly.number
+  }
+
   claim every id, number in result {
     any assembly in @assemblies, tool in assembly.tools {
       tool.id == id and assembly.number == number
@@ -198,7 +222,7 @@ pub fn Library.new_numbers(self) -> Map<ToolId, ToolNumber> {
 // Whichever tool a job step called for, its new number means an assembly that can do the work.
 pub proof fn new_number_serves(tools: [Tool], library: Library, tool: Tool) {
   require holds_exactly(library, tools)  // `unite` claims this.
-  require tools.has(tool), every other in tools { other.id != tool.id or other == tool }
+  require tools.has(tool)
   claim library.new_numbers().get(tool.id) is some(number)
     and library.assemblies.first_where(one => one.number == number) is some(assembly)
     and parts_serve(
