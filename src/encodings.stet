@@ -11,12 +11,23 @@ pub fn decode(bytes: [u8]) -> (Text, Encoding)? {
   if bytes.has(0) { return none }
   if bytes.utf8() is some(text) { return (text, :utf8) }
 
+  (from_windows_1252(bytes), :windows_1252)
+}
+
+pub fn Encoding.decode(self, bytes: [u8]) -> Text? {
+  match self {
+    :utf8 => try bytes.utf8()
+    :windows_1252 => from_windows_1252(bytes)
+  }
+}
+
+fn from_windows_1252(bytes: [u8]) -> Text {
   var decoded = ""
   for byte in bytes {
     decoded.push_char(if byte is 0x80..=0x9f { windows_extras[byte - 0x80] } else { Char(byte) })
   }
 
-  (decoded, :windows_1252)
+  decoded
 }
 
 // `text` has to have come from `decode`, with no changes but to its ASCII.
@@ -34,5 +45,7 @@ expect decode([0x84, 0xd8, 0xe4, 0x93, 0x80, 0x9f]) == ("„Øä“€Ÿ", :wind
 expect decode([0xff, 0xfe, 'T', 0]) is none
 
 test "a file is written back as it was read" (bytes: List<u8>) {
-  if decode(bytes) is some((text, encoding)) { expect encoding.encode(text) == bytes }
+  if decode(bytes) is some((text, encoding)) {
+    expect encoding.encode(text) == bytes and encoding.decode(bytes) == text
+  }
 }

@@ -1,6 +1,6 @@
 // An apprentice's job sheet: a row for each step, which names a machine and one of its tools.
 import unicode
-import ./sheets { Change, Problem, Row, Sheet }
+import ./sheets { Problem, Row, Sheet }
 import ./terms
 import ./tool_lists { Machine }
 import ./tools { ToolId, ToolNumber }
@@ -11,31 +11,58 @@ const tool_headings: [Str] = ["T", "tool", "T-Nr", "Werkzeug", "Werkzeugnummer"]
 // The keys are folded names, so that a sheet may write "dmu 50" for DMU50.
 pub type Machines = Map<Text, Machine>
 
-pub data Step { row: Row, tool: ToolId }
-
 pub type JobSheet {
-  pub readonly steps: List<Step>,  // A step with no tool, such as deburring by hand, is left out.
+  // The tool that each row calls for. A step such as deburring by hand has none.
+  pub readonly calls_for: List<ToolId?>,
   sheet: Sheet,
+  machine_column: Size,
   tool_column: Size,
+}
+  // No row that names a tool is overlooked, and none is taken to mean another tool or machine.
+  claim @calls_for.size == @sheet.rows.size
+    and every at, row in @sheet.rows { names(row, @machine_column, @tool_column, @calls_for[at]) }
+
+spec fn names(row: Row, machine_column: Size, tool_column: Size, tool: ToolId?) -> Bool {
+  cell = row.cells.get(tool_column) else return false
+  id = tool else return cell is "" | "-" | "–"
+  tools.parse_number(cell) == id.number
+    and row.cells.get(machine_column) is some(machine)
+    and terms.fold(machine) == terms.fold(id.machine)
+}
+
+pub spec fn are_keyed_by_name(machines: Machines) -> Bool {
+  every key, machine in machines { key == terms.fold(machine.name) }
+}
+
+pub spec fn is_listed(id: ToolId, machines: Machines) -> Bool {
+  machines.get(terms.fold(id.machine)) is some(machine) and machine.tools.any(tool => tool.id == id)
 }
 
 // A tool that isn't in its machine's list is refused. Left as it is, its number would call for
 // whatever the library has there.
 pub fn parse(bytes: [u8], machines: Machines) -> JobSheet {
+  proved require are_keyed_by_name(machines)
+  claim if succeeds {
+    every tool in result.calls_for {
+      if tool is some(id) { is_listed(id, machines) }
+    }
+  }
+
   sheet = sheets.parse(bytes)
   machine_column = sheet.required_column(machine_headings)
   tool_column = sheet.required_column(tool_headings)
-  var steps = List<Step>()
-  sheet.each_row(row => {
-    if row.cells[tool_column] is "" | "-" | "–" { return }
-    tool = find_tool(machines, row.cells[machine_column], row.cells[tool_column])
-    steps.push(Step { row, tool })
-  })
-
-  JobSheet { steps, sheet, tool_column }
+  calls_for = sheet.map_rows(row => tool_of(row, machine_column, tool_column, machines))
+  JobSheet { calls_for, sheet, machine_column, tool_column }
 }
 
-fn find_tool(machines: Machines, machine_cell: Str, tool_cell: Str) -> ToolId {
+fn tool_of(row: Row, machine_column: Size, tool_column: Size, machines: Machines) -> ToolId? {
+  claim if succeeds and are_keyed_by_name(machines) {
+    names(row, machine_column, tool_column, result)
+      and if result is some(id) { is_listed(id, machines) }
+  }
+
+  (machine_cell, tool_cell) = (row.cells[machine_column], row.cells[tool_column])
+  if tool_cell is "" | "-" | "–" { return none }
   machine = machines.get(terms.fold(machine_cell))
     else fail Problem { message: "there's no list for the machine \"{machine_cell}\"" }
   number = tools.parse_number(tool_cell)
@@ -47,15 +74,16 @@ fn find_tool(machines: Machines, machine_cell: Str, tool_cell: Str) -> ToolId {
 
 // Returns the file with each step's new number. A cell that had a T before its number keeps it.
 pub fn JobSheet.remapped(self, new_numbers: Map<ToolId, ToolNumber>) -> List<u8> {
-  var changes = List<Change>()
-  for step in @steps {
-    number = new_numbers[step.tool]
-    if number == step.tool.number { continue }
-    prefix = if step.row.cells[@tool_column][0].is_letter() { "T" } else { "" }
-    changes.push(Change { row: step.row.number, column: @tool_column, value: "{prefix}{number}" })
+  var rows = copy @sheet.rows
+  for at, tool in @calls_for {
+    id = tool else continue
+    number = new_numbers[id]
+    if number == id.number { continue }
+    prefix = if rows[at].cells[@tool_column][0].is_letter() { "T" } else { "" }
+    rows[at].cells[@tool_column] = "{prefix}{number}"
   }
 
-  @sheet.with_changes(changes)
+  @sheet.with_rows(rows)
 }
 
 pub data Mention { row: Size, tool: ToolId }
@@ -63,11 +91,10 @@ pub data Mention { row: Size, tool: ToolId }
 // Finds words such as T12 outside the tool column. In a step, one means a tool of that step's
 // machine, and in any other row it could mean one of any machine that the sheet uses.
 pub fn JobSheet.mentions(self) -> List<Mention> {
-  machine_in_row = Map.of(@steps, step => (step.row.number, step.tool.machine))
-  all_machines = Set.of(machine_in_row.values()).keys()
+  all_machines = Set.of(@calls_for.filter_map(tool => tool?.machine)).keys()
   var found = Set<Mention>()
-  for row in @sheet.rows {
-    own = machine_in_row.get(row.number)
+  for at, row in @sheet.rows {
+    own = @calls_for[at]?.machine
     machines = all_machines.filter(machine => own is none or own == machine)
     for column, cell in row.cells {
       if column == @tool_column { continue }

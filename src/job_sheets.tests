@@ -1,3 +1,4 @@
+import ./encodings { Encoding }
 import ./sheets { BadRows }
 
 const headings = "T;Typ;D;Halter;reach;L\n"
@@ -10,15 +11,17 @@ fn two_machines() -> Machines {
 }
 
 // The DMU's two tools swap their numbers.
-fn remap(sheet: Str) -> Text {
+fn remap_bytes(sheet: [u8]) -> List<u8> {
   new_numbers: Map<ToolId, ToolNumber> = Map.of_pairs([
     (ToolId { machine: "DMU50", number: 1 }, 12),
     (ToolId { machine: "DMU50", number: 12 }, 1),
     (ToolId { machine: "FP4", number: 12 }, 12),
   ])
 
-  parse(sheet, two_machines()).remapped(new_numbers).utf8_lossy()
+  parse(sheet, two_machines()).remapped(new_numbers)
 }
+
+fn remap(sheet: Str) -> Text { remap_bytes(sheet).utf8_lossy() }
 
 test "each step is remapped once, by its own machine's list" {
   expect remap("Nr;Werkzeug;Maschine\n12;T12;dmu 50\n1;1;DMU50\n3;T012;FP4\n")
@@ -41,6 +44,26 @@ test "nothing changes but the tool numbers" (lines: List<Line>, is_windows: Bool
   top = "{mark}machine;tool;note{ending}"
   expect remap(top + lines.map(line => line.before).join(ending))
     == top + lines.map(line => line.after).join(ending)
+}
+
+test "a sheet keeps its separator, its line endings and its encoding" (
+  lines: List<Line>,
+  encoding: Encoding,
+  has_last_ending: Bool,
+) {
+  (separator, ending) = (each(";", ",", "\t"), each("\n", "\r\n"))
+  last = if has_last_ending { ending } else { "" }
+  [before, after] = [lines.map(line => line.before), lines.map(line => line.after)].map(rows => {
+    text = "{ending}machine;tool;Maß{ending}{rows.join(ending)}{last}"
+    encoding.encode(text.replace(";", separator))
+  }) else panic("there are two")
+
+  expect remap_bytes(before) == after
+}
+
+expect remap("machine;tool\rDMU50;1\r") fails Problem {
+  message: "a CR isn't followed by an LF, on line 1 (a line has to end in LF or CRLF)",
+  ..,
 }
 
 test "a step whose tool can't be found is refused" {

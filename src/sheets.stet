@@ -72,23 +72,48 @@ pub fn Sheet.required_column(self, names: [Str]) -> Size {
 pub data BadRows { problems: List<Problem> }
 
 // Goes on past a bad row, so that a person can mend them all at once.
-pub fn Sheet.each_row(self, visit: fn(Row) fails Problem) {
-  var problems = List<Problem>()
+pub fn Sheet.map_rows<T>(self, read_row: fn(Row) -> T fails Problem) -> List<T> {
+  var values = List<T>(), problems = List<Problem>()
   for row in @rows {
-    visit(row) catch problem { problems.push(Problem { ..problem, row: row.number }) }
+    value = read_row(row) catch problem {
+      problems.push(Problem { ..problem, row: row.number })
+      continue
+    }
+
+    values.push(value)
   }
 
   if not problems.is_empty() { fail BadRows { problems } }
+  values
 }
 
-pub data Change { row: Size, column: Size, value: Text }
+pub fn Sheet.each_row(self, visit: fn(Row) fails Problem) { _ = @map_rows(row => visit(row)) }
 
-// Returns the file with these cells changed, and every other byte as it was.
-pub fn Sheet.with_changes(self, changes: [Change]) -> List<u8> {
-  edits = changes.map(change => csv.Change.set(change.row, change.column, change.value))
+// The rows of a file that has this sheet's encoding, separator and headings.
+pub fn Sheet.rows_in(self, bytes: [u8]) -> List<Row>? {
+  text = try @encoding.decode(bytes)
+  (headings, rows) = read_rows(text, @separator) catch _ { return none }
+  if headings == @headings { rows } else { none }
+}
+
+// Takes this sheet's rows with some cells changed. Returns the file with those cells, and every
+// other byte as it was.
+pub fn Sheet.with_rows(self, rows: [Row]) -> List<u8> {
+  claim @rows_in(result) is some(written) and written == rows
+
+  var edits = List<csv.Change>()
+  for at, row in rows {
+    for column, cell in row.cells {
+      if cell != @rows[at].cells[column] { edits.push(:set(row.number, column, cell)) }
+    }
+  }
+
   changed = csv.with_changes(@text, csv.Writer.for_programs(@separator), edits) catch _ {
     panic("this text has been read before, and changes are to its own rows")
   }
 
-  @encoding.encode(changed)
+  // `csv.with_changes` has no claims, so its work is checked.
+  bytes = @encoding.encode(changed)
+  if @rows_in(bytes) is some(written) and written == rows { return bytes }
+  panic("a changed sheet reads back with just its changes")
 }

@@ -24,10 +24,27 @@ test "a decimal comma that splits a cell is refused" {
   expect parse("T,D\n1,10\n2,8,5\n") fails Problem { .. }
 }
 
+fn with_last_number(bytes: [u8], number: Str) -> List<u8> {
+  sheet = parse(bytes)
+  var rows = copy sheet.rows
+  rows[rows.size - 1].cells[0] = number
+  sheet.with_rows(rows)
+}
+
 test "a change leaves the other bytes alone" {
-  change = Change { row: 4, column: 0, value: "345" }
-  expect parse("\u{feff}T;x\r\n1;\"a\nb\"\r\n\r\n\"2\"; =ä ").with_changes([change])
+  expect with_last_number("\u{feff}T;x\r\n1;\"a\nb\"\r\n\r\n\"2\"; =ä ", "345")
     == "\u{feff}T;x\r\n1;\"a\nb\"\r\n\r\n\"345\"; =ä ".bytes
-  expect parse(concat(["T;x\n\n\n2;", [0xe4, 0x80]])).with_changes([change])
+  expect with_last_number(concat(["T;x\n\n\n2;", [0xe4, 0x80]]), "345")
     == concat(["T;x\n\n\n345;", [0xe4, 0x80]])
+}
+
+test "a file with other headings, or a short row, doesn't read back" {
+  sheet = parse("T;x\n1;a\n")
+  expect sheet.rows_in("T;x\n2;b\n") == [Row { number: 2, cells: ["2", "b"] }]
+  expect sheet.rows_in(each("T;y\n1;a\n", "T,x\n1,a\n", "T;x\n1\n")) is none
+}
+
+expect parse([0xff, 0xfe, 'T', 0]) fails Problem {
+  message: "it isn't CSV in UTF-8 or Windows-1252",
+  ..,
 }

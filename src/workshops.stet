@@ -17,7 +17,11 @@ pub type Workshop {
   pub readonly skipped_files: List<Text> = [],
 }
   // No two machines have one name.
-  claim every key, machine in @machines { key == terms.fold(machine.name) }
+  claim job_sheets.are_keyed_by_name(@machines)
+  // Every job step calls for a tool that's in its machine's list.
+  claim every job in @jobs, tool in job.sheet.calls_for {
+    if tool is some(id) { job_sheets.is_listed(id, @machines) }
+  }
 
 pub fn Workshop.new() -> Workshop { Workshop {} }
 
@@ -44,7 +48,9 @@ pub fn Workshop.tools(self) -> List<Tool> {
 pub fn Workshop.calls(self) -> Calls {
   var calls: Calls = Map()
   for job in @jobs {
-    for step in job.sheet.steps { calls.increment(step.tool) }
+    for tool in job.sheet.calls_for {
+      if tool is some(id) { calls.increment(id) }
+    }
   }
 
   calls
