@@ -72,18 +72,67 @@ fn tool_of(row: Row, machine_column: Size, tool_column: Size, machines: Machines
   tool.id
 }
 
-// Returns the file with each step's new number. A cell that had a T before its number keeps it.
+// The number in the tool column of a row of `file`, which is a new version of this sheet.
+pub spec fn JobSheet.number_in(self, file: [u8], at: Int) -> ToolNumber? {
+  rows = try @sheet.rows_in(file)
+  tools.parse_number(try (try rows.get(at)).cells.get(@tool_column))
+}
+
+// `file` has this sheet's headings and rows, and differs at most in the tool numbers of its steps.
+pub spec fn JobSheet.has_other_cells_in(self, file: [u8]) -> Bool {
+  rows = @sheet.rows_in(file) else return false
+  rows.size == @sheet.rows.size and every at, row in @sheet.rows {
+    differs_only_in(rows[at], row, @tool_column) and (@calls_for[at] is not none or rows[at] == row)
+  }
+}
+
+spec fn differs_only_in(a: Row, b: Row, column: Size) -> Bool {
+  a.number == b.number
+    and a.cells.size == b.cells.size
+    and every at, cell in a.cells { at == column or cell == b.cells[at] }
+}
+
+// Returns the file with each step's new number.
 pub fn JobSheet.remapped(self, new_numbers: Map<ToolId, ToolNumber>) -> List<u8> {
-  var rows = copy @sheet.rows
-  for at, tool in @calls_for {
-    id = tool else continue
-    number = new_numbers[id]
-    if number == id.number { continue }
-    prefix = if rows[at].cells[@tool_column][0].is_letter() { "T" } else { "" }
-    rows[at].cells[@tool_column] = "{prefix}{number}"
+  claim every at, tool in @calls_for {
+    if tool is some(id) {
+      new_numbers.get(id) is some(number) and @number_in(result, at) == number
+    }
+  }
+
+  claim @has_other_cells_in(result)
+
+  var rows = List<Row>()
+  for at, row in @sheet.rows {
+    invariant rows.size == at
+    invariant every done, new in rows { differs_only_in(new, @sheet.rows[done], @tool_column) }
+    invariant every done, new in rows {
+      if @calls_for[done] is some(id) {
+        new_numbers.get(id) is some(number)
+          and new.cells.get(@tool_column) is some(cell)
+          and tools.parse_number(cell) == number
+      } else {
+        new == @sheet.rows[done]
+      }
+    }
+
+    if @calls_for[at] is some(id) and new_numbers[id] != id.number {
+      rows.push(renumbered(row, @tool_column, new_numbers[id]))
+    } else {
+      rows.push(row)
+    }
   }
 
   @sheet.with_rows(rows)
+}
+
+// A cell that had a T before its number keeps it.
+fn renumbered(take row: Row, column: Size, number: ToolNumber) -> Row {
+  claim differs_only_in(result, old row, column)
+  claim result.cells.get(column) is some(cell) and tools.parse_number(cell) == number
+
+  row.cells[column] = tools.number_text(number, has_prefix: row.cells[column][0].is_letter())
+  row
 }
 
 pub data Mention { row: Size, tool: ToolId }

@@ -11,6 +11,12 @@ pub fn parse_number(text: Str) -> ToolNumber? {
   ToolNumber.of(try digits.trim().parse_digits(10))
 }
 
+pub fn number_text(number: ToolNumber, has_prefix: Bool) -> Text {
+  claim parse_number(result) == number
+
+  if has_prefix { "T{number}" } else { "{number}" }
+}
+
 expect parse_number(each("12", "T12", "t 012")) == 12
 expect parse_number(each("", "T", "T0", "-1", "12.1", "TT1", "9223372036854775808")) is none
 
