@@ -251,6 +251,8 @@ pub fn Library.tools_on(self, machine: Str) -> List<(Assembly, Tool)> {
       == (tool.id.machine == machine and assembly.tools.has(tool) and @assemblies.has(assembly))
   }
 
+  claim every i in 0..result.size, j in 0..i { result[i].0.number != result[j].0.number }
+
   var found = List<(Assembly, Tool)>()
   for assembly in @assemblies {
     tool = assembly.tools.first_where(own => own.id.machine == machine) else continue

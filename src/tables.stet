@@ -2,7 +2,7 @@
 import csv
 import ./library { Assembly, Library }
 import ./measures { Measure }
-import ./tools { Tool }
+import ./tools { Corrections, Tool, ToolNumber }
 
 pub fn cutter_name(position: Size) -> Text { "C{position + 1}" }
 pub fn holder_name(position: Size) -> Text { "H{position + 1}" }
@@ -68,14 +68,47 @@ pub fn assemblies(library: Library) -> Text {
   finish(out)
 }
 
-// The reach here is the tool's own, since that's the one at which its length was measured.
+// What a row of a machine's corrections says. The reach is the tool's own, since that's the one at
+// which its length was measured.
+pub data Measured {
+  number: ToolNumber,
+  old_number: ToolNumber,
+  reach: Measure,
+  corrections: Corrections,
+}
+
+// `file` has one row for each of this machine's tools and no others. A row has the tool's number in
+// the library, and what was measured for that tool.
+pub spec fn has_corrections_of(file: [u8], library: Library, machine: Str) -> Bool {
+  rows = measured_in(file) else return false
+  (every i in 0..rows.size, j in 0..i { rows[i].number != rows[j].number })
+    and (every assembly in library.assemblies, tool in assembly.tools {
+      tool.id.machine != machine or rows.any(row => row.is_for(assembly, tool))
+    })
+    and every row in rows {
+      any assembly in library.assemblies, tool in assembly.tools {
+        tool.id.machine == machine and row.is_for(assembly, tool)
+      }
+    }
+}
+
+spec fn Measured.is_for(self, assembly: Assembly, tool: Tool) -> Bool {
+  @number == assembly.number
+    and @old_number == tool.id.number
+    and @reach == tool.reach
+    and @corrections == tool.corrections
+}
+
 pub fn corrections(library: Library, machine: Str) -> Text {
+  claim has_corrections_of(result, library, machine)
+
   var out = new_table([
     "T", "old T", "description", "measured at reach", "length correction", "length wear",
     "radius correction",
   ])
 
-  for (assembly, tool) in library.tools_on(machine) {
+  own_tools = library.tools_on(machine)
+  for (assembly, tool) in own_tools {
     out.write_row([
       "{assembly.number}",
       "{tool.id.number}",
@@ -87,7 +120,37 @@ pub fn corrections(library: Library, machine: Str) -> Text {
     ])
   }
 
-  finish(out)
+  // A wrong length can crash a tool into the work, and no proof covers how numbers are written.
+  meant = own_tools.map(((assembly, tool)) => Measured {
+    number: assembly.number,
+    old_number: tool.id.number,
+    reach: tool.reach,
+    corrections: tool.corrections,
+  })
+
+  text = finish(out)
+  if measured_in(text) is some(written) and written == meant { return text }
+  panic("the corrections read back as they were measured")
+}
+
+// Reads a table of corrections by its headings, as a person would.
+fn measured_in(file: [u8]) -> List<Measured>? {
+  var reader = csv.named_reader(try file.utf8(), ';') catch _ { return none }
+  var rows = List<Measured>()
+  while reader.next() catch _ { return none } {
+    rows.push(Measured {
+      number: try tools.parse_number(try reader.get("T")),
+      old_number: try tools.parse_number(try reader.get("old T")),
+      reach: try measures.parse(try reader.get("measured at reach")),
+      corrections: Corrections {
+        length: measures.parse(try reader.get("length correction")),
+        length_wear: measures.parse(try reader.get("length wear")),
+        radius: measures.parse(try reader.get("radius correction")),
+      },
+    })
+  }
+
+  rows
 }
 
 fn cell(measure: Measure?) -> Text { measure.map(measures.format) else "" }

@@ -1,3 +1,4 @@
+import ./measures { Dimension }
 import ./samples { end_mill }
 import ./terms { Phrase, Term }
 import ./tolerances { Tolerances }
@@ -60,4 +61,21 @@ test "machines that share an assembly each keep their own corrections" {
 
 test "a description can't run as a formula" {
   expect assemblies(united([Tool { ..end_mill("A", 1), description: "=A1" }])).contains("'=A1")
+}
+
+const awkward = ["=A1", "-", "+1", "'", "a;-b", "\"", "a\rb", "a\r\n\nb", "\u{feff}", "@", "\t="]
+
+test "any corrections are written as they were measured, beside any description" (
+  measured: Corrections,
+  reach: Dimension,
+  number: ToolNumber,
+  drawn: Text,
+) {
+  description = if each(true, false) { drawn } else { each(awkward) }
+  tool = Tool { ..end_mill("A", number, reach: reach), description, corrections: measured }
+  [_, row] = csv.rows(corrections(united([tool]), "A"), ';') else panic("there's one tool")
+  expect row[..2] == ["{number}", "{number}"]
+  expect row[3..] == [some(reach), measured.length, measured.length_wear, measured.radius].map(
+    value => value.map(exact => "{exact}".without_trailing_zeros().replace(".", ",")) else ""
+  )
 }
