@@ -205,11 +205,7 @@ pub fn Library.new_numbers(self) -> Map<ToolId, ToolNumber> {
     result.get(tool.id) == assembly.number
   }
 
-  claim every id, number in result {
-    any assembly in @assemblies, tool in assembly.tools {
-      tool.id == id and assembly.number == number
-    }
-  }
+  claim every id, number in result { @serves(number, id) }
 
   var numbers = Map<ToolId, ToolNumber>()
   for assembly in @assemblies {
@@ -217,6 +213,18 @@ pub fn Library.new_numbers(self) -> Map<ToolId, ToolNumber> {
   }
 
   numbers
+}
+
+// This number means an assembly that can do the work of the tool that had this old name.
+pub spec fn Library.serves(self, number: ToolNumber, id: ToolId) -> Bool {
+  any assembly in @assemblies, tool in assembly.tools {
+    assembly.number == number
+      and tool.id == id
+      and @cutters.get(assembly.cutter) is some(cutter)
+      and @holders.get(assembly.holder) is some(holder)
+      and parts_serve(cutter, holder, tool, @tolerances)
+      and 0 <= assembly.reach - tool.reach <= @tolerances.reach
+  }
 }
 
 // Whichever tool a job step called for, its new number means an assembly that can do the work.

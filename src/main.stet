@@ -13,6 +13,18 @@ import ./workshops { Mistakes }
 // Saving the result as a new folder is the only way in which the program changes any file.
 claim never uses files except [files.read, results.save]
 
+// Whatever is saved keeps the rules, for the workshop that was read and the tolerances that were
+// given.
+claim before results.save(_, made) inside run {
+  any workshops.load(_) returned workshop {
+    any library.unite(_, _, _) returned united {
+      workshop.is_united_in(united)
+        and results.serve_every_job(made, workshop, united)
+        and results.keep_every_correction(made, workshop, united)
+    }
+  }
+}
+
 const defaults = Tolerances {}
 
 // Unites the tool lists in WORKSHOP/machines into one numbered library, and remaps the job sheets
@@ -48,6 +60,15 @@ fn Options.tolerances(self) -> Tolerances {
 type OutAmongInputs {}
 
 fn run(options: Options) {
+  claim before library.unite(_, _, tolerances) {
+    tolerances.diameter == options.diameter_tolerance
+      and tolerances.length == options.length_tolerance
+      and tolerances.reach == options.reach_tolerance
+      and tolerances.angle == options.angle_tolerance
+  }
+
+  claim if succeeds { results.save returned _ }
+
   (source, out) = (options.workshop.path(), options.out.path())
   if io.is_within(out, "{source}/jobs") or io.is_within(out, "{source}/machines") {
     fail OutAmongInputs {}
@@ -55,6 +76,7 @@ fn run(options: Options) {
 
   workshop = workshops.load(source)
   united = library.unite(workshop.tools(), workshop.calls(), options.tolerances())
+  prove workshop.is_united_in(united)
   results.save(out, results.files(workshop, united))
   Console.print(reports.summary(workshop, united))
 }

@@ -1,6 +1,7 @@
 // The files that a run makes, and how they're saved.
 import file_trees
 import system
+import ./job_sheets { JobSheet }
 import ./library { Library }
 import ./reports
 import ./tables
@@ -8,26 +9,65 @@ import ./workshops { Workshop }
 
 pub data File { name: Text, contents: List<u8> }
 
+// Every job sheet is there, and each of its steps calls for an assembly that can do the work of the
+// tool that it called for before. Nothing else in it has changed.
+pub spec fn serve_every_job(made: [File], workshop: Workshop, library: Library) -> Bool {
+  opaque
+  every job in workshop.jobs {
+    any file in made {
+      file.name == job.file
+        and serves_every_step(file.contents, job.sheet, library)
+        and job.sheet.has_other_cells_in(file.contents)
+    }
+  }
+}
+
+spec fn serves_every_step(file: [u8], sheet: JobSheet, library: Library) -> Bool {
+  every at, called in sheet.calls_for {
+    if called is some(id) {
+      sheet.number_in(file, at) is some(number) and library.serves(number, id)
+    }
+  }
+}
+
+// Every machine has its own table, with the corrections of its own tools.
+pub spec fn keep_every_correction(made: [File], workshop: Workshop, library: Library) -> Bool {
+  opaque
+  every _, machine in workshop.machines {
+    any file in made {
+      file.name == "corrections/{machine.name}.csv"
+        and tables.has_corrections_of(file.contents, library, machine.name)
+    }
+  }
+}
+
 pub fn files(workshop: Workshop, library: Library) -> List<File> {
-  var made: List<File> = [
+  claim serve_every_job(result, workshop, library)
+  claim keep_every_correction(result, workshop, library)
+
+  made: List<File> = [
     text_file("report.txt", reports.write(workshop, library)),
     text_file("library/cutters.csv", tables.cutters(library)),
     text_file("library/holders.csv", tables.holders(library)),
     text_file("library/assemblies.csv", tables.assemblies(library)),
   ]
 
-  for _, machine in workshop.machines {
-    made.push(
-      text_file("corrections/{machine.name}.csv", tables.corrections(library, machine.name))
-    )
-  }
+  made + correction_files(workshop, library) + job_files(workshop, library)
+}
+
+fn correction_files(workshop: Workshop, library: Library) -> List<File> {
+  claim keep_every_correction(result, workshop, library)
+
+  workshop.machines.map((_, machine) => {
+    text_file("corrections/{machine.name}.csv", tables.corrections(library, machine.name))
+  })
+}
+
+fn job_files(workshop: Workshop, library: Library) -> List<File> {
+  claim serve_every_job(result, workshop, library)
 
   new_numbers = library.new_numbers()
-  for job in workshop.jobs {
-    made.push(File { name: job.file, contents: job.sheet.remapped(new_numbers) })
-  }
-
-  made
+  workshop.jobs.map(job => File { name: job.file, contents: job.sheet.remapped(new_numbers) })
 }
 
 fn text_file(name: Str, take text: Text) -> File { File { name, contents: text.into_bytes() } }

@@ -2,7 +2,7 @@
 // anywhere below jobs/.
 import io
 import ./job_sheets { JobSheet, Machines }
-import ./library { Calls }
+import ./library { Calls, Library }
 import ./sheets { BadRows, Problem }
 import ./terms
 import ./tool_lists { Machine }
@@ -43,6 +43,17 @@ pub fn Workshop.tools(self) -> List<Tool> {
   }
 
   listed
+}
+
+// The library has every tool of every list, unaltered, and no others.
+pub spec fn Workshop.is_united_in(self, library: Library) -> Bool {
+  opaque
+  (every _, machine in @machines, tool in machine.tools {
+    library.assemblies.any(assembly => assembly.tools.has(tool))
+  })
+    and every assembly in library.assemblies, tool in assembly.tools {
+      any _, machine in @machines { machine.tools.has(tool) }
+    }
 }
 
 pub fn Workshop.calls(self) -> Calls {
