@@ -67,12 +67,42 @@ pub spec fn holds_exactly(library: Library, tools: [Tool]) -> Bool {
 // How many job steps call for each tool. One that no step calls for may be left out.
 pub type Calls = Map<ToolId, Int>
 
+// A tool's number changes only if its assembly keeps an old one that it uses at least as much, or
+// if the number stays with another assembly that uses it at least as much. A number that stays with
+// none of the assemblies that had it isn't used again.
+pub spec fn keep_most_used_numbers(assemblies: [Assembly], calls: Calls) -> Bool {
+  every assembly in assemblies, tool in assembly.tools {
+    spec lost = usage(assembly.tools, tool.id.number, calls)
+    (keeps_as_much(assembly, lost, calls) or any rival in assemblies {
+      rival.number == tool.id.number and keeps_as_much(rival, lost, calls)
+    }) and every other in assemblies { other.number != tool.id.number or has_old_number(other) }
+  }
+}
+
+// The job steps that call for these tools by this number, and the lists that give it to one.
+spec fn usage(tools: [Tool], number: ToolNumber, calls: Calls) -> (Int, Int) {
+  (
+    tools.sum(tool => if tool.id.number == number { calls.get(tool.id) else 0 } else { 0 }),
+    tools.count(tool => tool.id.number == number),
+  )
+}
+
+spec fn has_old_number(assembly: Assembly) -> Bool {
+  assembly.tools.any(tool => tool.id.number == assembly.number)
+}
+
+spec fn keeps_as_much(assembly: Assembly, lost: (Int, Int), calls: Calls) -> Bool {
+  (steps, lists) = usage(assembly.tools, assembly.number, calls)
+  has_old_number(assembly) and (steps > lost.0 or (steps == lost.0 and lists >= lost.1))
+}
+
 // A tool, with the positions of the entries that stand for its parts.
 data Member { tool: Tool, cutter: Size, holder: Size }
 
 pub fn unite(tools: [Tool], calls: Calls, tolerances: Tolerances) -> Library {
   proved require have_distinct_ids(tools)
   claim holds_exactly(result, tools) and result.tolerances == tolerances
+  claim keep_most_used_numbers(result.assemblies, calls)
 
   (cutters, holders, members) = break_down(tools, tolerances)
   prove grouping.has_no_repeats(members)
@@ -89,8 +119,7 @@ pub fn unite(tools: [Tool], calls: Calls, tolerances: Tolerances) -> Library {
     a.tool.id != b.tool.id or i == j
   }
 
-  numbers = numbering.assign(groups.map(group => wishes_of(group, calls)))
-  assemblies = List.filled_by(groups.size, at => assemble(groups[at], numbers[at]))
+  assemblies = assemble_all(groups, calls)
   prove every at, group in groups {
     every member in group { assemblies[at].tools.has(member.tool) }
   }
@@ -168,26 +197,66 @@ fn group_members(members: [Member], tolerances: Tolerances) -> List<List<Member>
   grouping.merge(namesakes, (a, b) => can_merge(a, b, tolerances))
 }
 
-fn wishes_of(group: [Member], calls: Calls) -> List<Wish> {
+fn assemble_all(groups: [List<Member>], calls: Calls) -> List<Assembly> {
+  claim result.size == groups.size and every at, group in groups { is_made_of(result[at], group) }
+  claim every i in 0..result.size, j in 0..i { result[i].number != result[j].number }
+  claim keep_most_used_numbers(result, calls)
+
+  tools_of = groups.map(group => group.map(member => member.tool))
+  wishes = tools_of.map(tools => wishes_of(tools, calls))
+  numbers = numbering.assign(wishes)
+  assemblies = List.filled_by(groups.size, at => assemble(groups[at], numbers[at]))
+  prove every at, assembly in assemblies { identical(assembly.tools, tools_of[at]) }
+  prove every at, assembly in assemblies { are_wishes_of(wishes[at], assembly.tools, calls) }
+  assemblies
+}
+
+spec fn are_wishes_of(wishes: [Wish], tools: [Tool], calls: Calls) -> Bool {
+  (every tool in tools { wishes.any(wish => wish.number == tool.id.number) })
+    and every wish in wishes {
+      tools.any(tool => tool.id.number == wish.number)
+        and usage(tools, wish.number, calls) == (wish.usage.steps, wish.usage.lists)
+    }
+}
+
+fn wishes_of(tools: [Tool], calls: Calls) -> List<Wish> {
+  claim are_wishes_of(result, tools, calls)
+
   var usage_of = Map<ToolNumber, Usage>()
-  for member in group {
-    edit usage = usage_of.get_or_insert(member.tool.id.number, Usage { steps: 0, lists: 0 })
-    usage.steps += calls.get(member.tool.id) else 0
-    usage.lists += 1
+  for at, tool in tools {
+    invariant every number: ToolNumber {
+      usage(tools[..at], number, calls)
+        == if usage_of.get(number) is some(counted) {
+          (counted.steps, counted.lists)
+        } else {
+          (0, 0)
+        }
+    }
+
+    invariant every done in tools[..at] { usage_of.has(done.id.number) }
+    invariant every number, _ in usage_of { tools.any(one => one.id.number == number) }
+
+    edit counted = usage_of.get_or_insert(tool.id.number, Usage { steps: 0, lists: 0 })
+    counted.steps += calls.get(tool.id) else 0
+    counted.lists += 1
   }
 
-  usage_of.map((number, usage) => Wish { number, usage })
+  usage_of.map((number, counted) => Wish { number, usage: counted })
+}
+
+// It has the group's tools, and the parts and the reach of the one that reaches furthest.
+spec fn is_made_of(assembly: Assembly, group: [Member]) -> Bool {
+  assembly.tools.size == group.size
+    and (every at, member in group { assembly.tools[at] == member.tool })
+    and group.all(member => member.tool.reach <= assembly.reach)
+    and any member in group {
+      (assembly.cutter, assembly.holder, assembly.reach)
+        == (member.cutter, member.holder, member.tool.reach)
+    }
 }
 
 fn assemble(group: [Member], number: ToolNumber) -> Assembly {
-  claim result.number == number
-  claim result.tools.size == group.size
-  claim every at, member in group { result.tools[at] == member.tool }
-  claim group.all(member => member.tool.reach <= result.reach)
-  claim any member in group {
-    (result.cutter, result.holder, result.reach)
-      == (member.cutter, member.holder, member.tool.reach)
-  }
+  claim result.number == number and is_made_of(result, group)
 
   longest = group.max_by(member => member.tool.reach) else panic("a group has a member")
   Assembly {

@@ -17,8 +17,10 @@ claim never uses files except [files.read, results.save]
 // given.
 claim before results.save(_, made) inside run {
   any workshops.load(_) returned workshop {
-    any library.unite(_, _, _) returned united {
+    any library.unite(_, calls, _) returned united {
       workshop.is_united_in(united)
+        and workshop.is_counted_in(calls)
+        and library.keep_most_used_numbers(united.assemblies, calls)
         and results.serve_every_job(made, workshop, united)
         and results.keep_every_correction(made, workshop, united)
     }

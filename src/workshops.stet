@@ -6,7 +6,7 @@ import ./library { Calls, Library }
 import ./sheets { BadRows, Problem }
 import ./terms
 import ./tool_lists { Machine }
-import ./tools { Tool }
+import ./tools { Tool, ToolId }
 
 // Files are named from the workshop's folder, as in jobs/anna/flansch.csv.
 pub data Job { file: Text, sheet: JobSheet }
@@ -56,11 +56,30 @@ pub spec fn Workshop.is_united_in(self, library: Library) -> Bool {
     }
 }
 
+// For each tool, `calls` has the number of rows that call for it in all of the job sheets.
+pub spec fn Workshop.is_counted_in(self, calls: Calls) -> Bool {
+  every id: ToolId { (calls.get(id) else 0) == steps_for(id, @jobs) }
+}
+
+spec fn steps_for(id: ToolId, jobs: [Job]) -> Int {
+  jobs.sum(job => job.sheet.calls_for.count(tool => tool == id))
+}
+
 pub fn Workshop.calls(self) -> Calls {
+  claim @is_counted_in(result)
+
   var calls: Calls = Map()
-  for job in @jobs {
-    for tool in job.sheet.calls_for {
-      if tool is some(id) { calls.increment(id) }
+  for done, job in @jobs {
+    invariant every id: ToolId { (calls.get(id) else 0) == steps_for(id, @jobs[..done]) }
+
+    for row, tool in job.sheet.calls_for {
+      invariant every id: ToolId {
+        (calls.get(id) else 0)
+          == steps_for(id, @jobs[..done])
+            + job.sheet.calls_for[..row].count(earlier => earlier == id)
+      }
+
+      if tool is some(id) { calls.get_or_insert(id, 0) += 1 }
     }
   }
 
