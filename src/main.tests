@@ -87,6 +87,27 @@ test "mistakes in all the lists are named, and nothing is written" with scenario
   })
 }
 
+test "a list without a name, or in another format, is refused" with scenarios {
+  with_workshop(() => {
+    write_file("w/machines/-.csv", list_a)
+    write_file("w/machines/C.csv", "T\u{0};\u{0}")
+    expect run_command("w out") == refused("""
+      machines/-.csv: a list has to be named after its machine
+      machines/C.csv: it isn't CSV in UTF-8 or Windows-1252
+      """)
+  })
+}
+
+test "the steps of all the job sheets together decide who keeps a number" with scenarios {
+  with_workshop(() => {
+    write_file("w/machines/B.CSV", headings + "12;Reibahle;10;;38;ER32;85;155\n")
+    write_file("w/jobs/ben/2.csv", "machine,tool\nB,12\n")
+    write_file("w/jobs/cem.csv", "machine,tool\nB,12\nA,-\nA,\n")
+    expect run_command("w out").exit_code == 0
+    expect read_file("out/jobs/anna/1.csv") == job.replace("A;T12", "A;T1")
+  })
+}
+
 test "one step with an unknown tool stops the whole run" with scenarios {
   with_workshop(() => {
     write_file("w/jobs/ben.csv", "machine,tool\nB,3\n")
