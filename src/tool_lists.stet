@@ -31,6 +31,7 @@ table Column        | is_required: Bool | headings: Str {
 
 pub type Machine { pub readonly name: Text, pub readonly tools: List<Tool> }
   claim tools.have_distinct_ids(@tools) and every tool in @tools { tool.id.machine == @name }
+  claim every tool in @tools { has_needed_sizes(tool.cutter) }
 
 pub fn Machine.read(name: Str, bytes: [u8]) -> Machine {
   Machine { name, tools: parse(name, bytes) }
