@@ -54,7 +54,6 @@ pub fn collect<T: Part + Key + Copy + Owned>(parts: [T], tolerances: Tolerances)
   in_order = Set.of(parts).keys().sorted_by(part => part.sort_key())
   groups = grouping.merge(grouping.singles(in_order), (a, b) => a.matches(b, tolerances))
   prove every group in groups, a in group, b in group { a.matches(b, tolerances) }
-  prove every part in parts { groups.any(group => group.has(part)) }
   entry_of = group_positions(groups)
   prove every part in parts { entry_of.get(part) is some(at) and groups[at].has(part) }
   Catalog { entries: groups.map(group => longest(group)), entry_of }

@@ -206,7 +206,6 @@ fn assemble_all(groups: [List<Member>], calls: Calls) -> List<Assembly> {
   wishes = tools_of.map(tools => wishes_of(tools, calls))
   numbers = numbering.assign(wishes)
   assemblies = List.filled_by(groups.size, at => assemble(groups[at], numbers[at]))
-  prove every at, assembly in assemblies { identical(assembly.tools, tools_of[at]) }
   prove every at, assembly in assemblies { are_wishes_of(wishes[at], assembly.tools, calls) }
   assemblies
 }

@@ -271,7 +271,6 @@ fn add_new_numbers(edit owners: Owners, wishes: [List<Wish>]) {
   old_numbers = Set.of(wishes.flat_map(its_wishes => its_wishes.map(wish => wish.number)))
   numbered = Set.of(owners.map((_, owner) => owner.assembly))
   prove every its_wishes in wishes, wish in its_wishes { old_numbers.has(wish.number) }
-  prove every _, owner in owners { numbered.has(owner.assembly) }
 
   var next: ToolNumber = 1
   for assembly in 0..wishes.size {

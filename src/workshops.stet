@@ -70,6 +70,7 @@ pub fn Workshop.calls(self) -> Calls {
 
   var calls: Calls = Map()
   for done, job in @jobs {
+    // The earlier sheets are counted, and in the inner loop this one's earlier rows too.
     invariant every id: ToolId { (calls.get(id) else 0) == steps_for(id, @jobs[..done]) }
 
     for row, tool in job.sheet.calls_for {
