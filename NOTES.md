@@ -16,10 +16,11 @@
 ## Rules that always hold
 1. Every job step still calls for a tool of the same kind and size, with at least the same reach.
 2. A measured length correction stays with its own tool on its own machine, unchanged.
-3. Tools merge only when every pair in the group is within tolerance.
-4. A number means one assembly in the whole workshop, and every tool has one.
-5. A tool's number changes only if its assembly keeps one that's used at least as much, or another
-   assembly uses that number at least as much.
+3. Tools merge only when every pair in the group is within tolerance, and so do cutters and holders.
+4. A number means one assembly in the whole workshop, and every tool has just one.
+5. A tool's number changes only if its assembly keeps one that's used at least as much, or that
+   number stays with another assembly that uses it at least as much. No old number comes to mean an
+   assembly that never had it.
 6. Nothing is lost silently: a job sheet changes only in its tool numbers, and a setting that has no
    place in the library is in the report.
 7. The workshop's own files are never changed, and the result appears whole or not at all.

@@ -81,29 +81,59 @@ OUT has to be a new or empty folder.
 
 ## How sure it is
 
-**Proved** of the library that's built from the lists, once they're read:
+The proofs start from the tools and the job sheets' cells once they're read, and end at the files
+that are handed over to be saved. A claim in src/main.stet ties them together for every run.
+
+**Proved** of the library:
 
 - A tool's new number means an assembly of the same kind, within tolerance, and with at least the
   same reach, cutting length and holder length.
-- Every pair of merged tools is within tolerance, and no two of them are on one machine.
-- No tool is lost, invented or altered, so its corrections stay with it. Those that are picked for a
-  machine's table are exactly that machine's.
-- No two assemblies have the same number.
-- Cutters of a kind outside the ten share an entry only if their descriptions are the same. Which
-  words name the ten, and which spellings count as the same, is only tested.
+- Every pair of merged tools is within tolerance, and no two of them are on one machine. Every pair
+  of cutters or of holders that share an entry is within tolerance too.
+- "Within tolerance" is just what the top of this page says, column by column, with the tolerances
+  of the command line. A blank size matches only a blank.
+- Every tool that was read is in just one assembly, unaltered, and none is invented. No two
+  assemblies have the same number.
+- The most-used numbers are kept. A tool's number changes only if its assembly keeps an old number
+  that it uses at least as much, or the number stays with another assembly that uses it at least as
+  much. Use is counted in the steps of all the job sheets, and then in the lists.
+- No old number comes to mean an assembly that never had it.
+- Cutters of a kind outside the ten share an entry only if their descriptions are the same.
 
-"Within tolerance" is proved to cover a cutter's kind, diameter, width and pitch. That each of the
-other columns has its own tolerance is only tested.
+**Proved** of what's read:
 
-**Proved** of reading a list: no tap, chamfer mill, countersink, spot drill or bull nose end mill is
-accepted with a blank or a 0 for the size that it needs. That related kinds, such as a
-Maschinengewindebohrer, are refused too is only tested.
+- No two tools have the same machine and number.
+- Each row of a job sheet is taken to call for the listed tool that its machine and tool cells name,
+  or for none if its tool cell is blank or a dash. Otherwise the sheet is refused.
+- No tap, chamfer mill, countersink, spot drill or bull nose end mill is accepted with a blank or a 0
+  for the size that it needs.
+
+**Proved up to the cells, and checked on every run from there to the bytes:**
+
+- Each job sheet that was read is in the result. Each of its steps has the new number of the tool
+  that it called for, and no other cell has changed.
+- Each machine has a table of corrections, with one row for each of its tools and no others. The row
+  has the tool's new and old numbers, and its own reach and corrections, unchanged.
+
+Writing these cells as CSV isn't proved. Instead each of these files is read back before anything is
+saved, and if it doesn't hold those cells, the program stops with 101 and writes nothing. Reading
+them back is only tested.
 
 **Enforced as it runs:** it can change no file but those of OUT, and of a hidden folder beside it in
 which OUT is put together.
 
-**Only tested:** the rest of reading the files, which includes matching spellings and refusing a
-repeated number; writing the tables and the report; putting the new numbers into the job sheets and
-changing nothing else; that equivalent tools do merge; that the most-used numbers are kept; that it
-doesn't crash; and that OUT appears whole or not at all after a kill or a power cut. One test unites
-10,000 tools and 50,000 job steps, which takes about a second.
+**Only tested:**
+
+- The rest of reading: finding the files, splitting them into cells, which heading means which
+  column, reading numbers, and that sound files are accepted.
+- Which spellings count as the same, which words name the ten kinds, and that related kinds such as
+  a Maschinengewindebohrer need their sizes too.
+- That equivalent tools do merge, that as many equally used numbers as possible are kept, and that a
+  new number is the lowest one.
+- Writing the three tables in library/, and the report, with its settings that had no place.
+- That a job sheet keeps its quotes, spaces, blank lines and line endings.
+- That it doesn't crash, and that saving puts these files in OUT, whole or not at all, even after a
+  kill or a power cut.
+
+src/results.tests checks the rules on the files of generated workshops. test/large.py does so for
+10,000 tools and 50,000 job steps, which take just over a second to unite.
