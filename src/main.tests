@@ -295,3 +295,12 @@ test "a description's spelling doesn't keep cutters apart, but a blank one does"
       == united("3 lists", "2 cutters, 1 holder, 2 assemblies", "1 of 3 tools, 1 of 4 job steps")
   })
 }
+
+test "widths are compared under a heading that has a unit or a line break" with scenarios {
+  heading = each("Breite in mm", "\"Breite\n(mm)\"", "\"Schneiden-\nbreite\"")
+  list = "{described};{heading}\n1;T-Nut;T-Nutenfräser;20;ER32;40;110;"
+  after_uniting([list + "6\n", list + "8\n"], "A;1\nA;1\nB;1\n", outcome => {
+    expect outcome
+      == united("2 lists", "2 cutters, 1 holder, 2 assemblies", "1 of 2 tools, 1 of 3 job steps")
+  })
+}
