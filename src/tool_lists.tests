@@ -1,3 +1,4 @@
+import random
 import ./sheets { BadRows }
 
 const german = "T;Bezeichnung;Typ;Durchmesser;Eckenradius;Winkel;Steigung;Schaftdurchmesser;Zähne;"
@@ -125,4 +126,41 @@ test "a tool is refused just if the size that its kind needs is blank or 0" {
 
 expect parse("A", "{short}1;tap;8;ER32;50;120;;") fails BadRows {
   problems: [Problem { message: "this tap needs its pitch", .. }],
+}
+
+// What a spreadsheet or a word processor may put between the parts of a word.
+const gaps = [
+  "",
+  " ",
+  "\t",
+  "\n",
+  "\r\n",
+  "-\n",
+  "_",
+  "\u{a0}",
+  "\u{202f}",
+  "\u{ad}",
+  "\u{2010}",
+  "\u{2011}",
+]
+
+const unit_styles = ["", " (U)", "[U]", " U", " in U", " (in U)", " / U", "\n(U)"]
+
+test "a list reads the same however its headings are laid out" (seed: Int) {
+  var rng = random.new(seed)
+  plain = each(german, english).split(';').list()[..Column.all.size]
+  laid_out = List.filled_by(plain.size, at => {
+    units: List<Str> = match Column.all[at] {
+      :number | :description | :kind | :flutes | :material | :holder | :taper => []
+      :angle => ["°", "Grad"]
+      else => ["mm", "MM"]
+    }
+
+    words = plain[at].char_list().map(letter => "{letter}{gaps[rng.below(gaps.size)]}").join("")
+    style = unit_styles[rng.below(unit_styles.size)]
+    "\"{words}{rng.choice(units).map(unit => style.replace("U", unit)) else ""}\""
+  })
+
+  row = "12;GF;Gewindefräser;8;1;60;2;10;3;VHM;22;4;ER32;SK40;50;70;35;105;5;6"
+  expect parse("A", "{laid_out.join(";")}\n{row}") == parse("A", "{plain.join(";")}\n{row}")
 }
