@@ -46,6 +46,8 @@
 - Diameter and reach have to be above 0. More than four decimal places are refused.
 - Case, spaces, hyphens, underscores and ä/ae don't matter in names and headings. Common German and
   English words for a kind of cutter are synonyms (src/terms.stet), and any other kind is accepted.
+- A line break counts as a space, and a heading may give the unit mm, ° or Grad, as in "Breite (mm)",
+  "Breite [mm]", "Breite/mm", "Breite mm" or "Breite in mm". Any other unit makes the column unknown.
 - Two headings that mean the same column, such as Breite and Schneidenbreite, are refused.
 - An assembly that can keep none of its numbers gets the lowest that no listed tool had.
 - Tool numbers start at 1. A list's row that has only a number is an empty pocket, and is ignored.

@@ -43,7 +43,10 @@ fn trimmed(cells: [Text]) -> List<Text> { cells.map(cell => copy unicode.trim(ce
 // Any other unit stays in the key, so that a column of inches isn't read as millimetres.
 fn heading_key(heading: Str) -> Text {
   var key = terms.fold(heading).replace(".", "")
-  for unit in ["mm", "°", "grad"] { key = key.replace("({unit})", "").replace("[{unit}]", "") }
+  for unit in ["inmm", "in°", "ingrad", "/mm", "/°", "/grad", "mm", "°", "grad"] {
+    key = key.replace("({unit})", "").replace("[{unit}]", "").trim_suffix(unit)
+  }
+
   key
 }
 

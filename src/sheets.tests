@@ -15,6 +15,8 @@ test "a heading may be spelled freely, but not have another unit" {
   }
 }
 
+expect parse("DIN;D (in);D in cm;D mm/min;L/D\n").find_column(["D", "L"]) is none
+
 expect parse("T;Werkzeug\n").find_column(["Werkzeug", "T"]) fails Problem {
   message: `the headings "T" and "Werkzeug" mean the same`,
   ..,

@@ -21,8 +21,8 @@ pub fn fold(text: Str) -> Text {
       'ö' => folded.add("oe")
       'ü' => folded.add("ue")
       'ß' => folded.add("ss")
-      ' ' | '\u{a0}' | '-' | '_' => {}
-      else => folded.push_char(letter)
+      '_' | '-' | '\u{ad}' | '\u{2010}' | '\u{2011}' => {}  // Soft and non-breaking hyphens too.
+      else => if not letter.is_space() { folded.push_char(letter) }
     }
   }
 
