@@ -61,6 +61,11 @@ test "a sheet keeps its separator, its line endings and its encoding" (
   expect remap_bytes(before) == after
 }
 
+test "a sheet with semicolons may have more commas than those" {
+  expect remap("Maschine;T;n, f, ap, ae\nDMU50;12;900, 80, 2, 5\n")
+    == "Maschine;T;n, f, ap, ae\nDMU50;1;900, 80, 2, 5\n"
+}
+
 expect remap("machine;tool\rDMU50;1\r") fails Problem {
   message: "a CR isn't followed by an LF, on line 1 (a line has to end in LF or CRLF)",
   ..,
