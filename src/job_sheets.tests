@@ -66,6 +66,26 @@ test "a sheet with semicolons may have more commas than those" {
     == "Maschine;T;n, f, ap, ae\nDMU50;1;900, 80, 2, 5\n"
 }
 
+type Few = Int where 0 <= it <= 6
+
+test "no marks inside its cells change where a sheet is split" (
+  in_heading: Few,
+  in_rows: List<Few>,
+) {
+  (separator, mark) = (each(";", ",", "\t"), each(";", ",", "\t", "|"))
+  quote = if mark == separator or each(true, false) { "\"" } else { "" }
+  [before, after] = ["12", "1"].map(number => {
+    var text = "machine#tool#{quote}{"a{mark}".repeat(in_heading)}a{quote}\n"
+    for marks in in_rows {
+      text.add("DMU50#{number}#{quote}{"b{mark}".repeat(marks)}b{quote}\n")
+    }
+
+    text.replace("#", separator)
+  }) else panic("there are two")
+
+  expect remap(before) == after
+}
+
 expect remap("machine;tool\rDMU50;1\r") fails Problem {
   message: "a CR isn't followed by an LF, on line 1 (a line has to end in LF or CRLF)",
   ..,
