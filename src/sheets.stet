@@ -18,12 +18,25 @@ pub type Sheet {
   encoding: Encoding,
 }
 
-pub fn parse(bytes: [u8]) -> Sheet {
+// `landmark` has the headings of a column that the file needs, which shows what its separator is.
+pub fn parse(bytes: [u8], landmark: [Str] = []) -> Sheet {
   (text, encoding) = encodings.decode(bytes)
     else fail Problem { message: "it isn't CSV in UTF-8 or Windows-1252" }
-  separator = csv.guess_separator(text)
+  separator = find_separator(text, landmark)
   (headings, rows) = read_rows(text, separator) catch e { fail Problem { message: "{e}" } }
   Sheet { headings, rows, text, separator, encoding }
+}
+
+// A guess alone can be misled by a heading such as "n, f, ap, ae".
+fn find_separator(text: Str, landmark: [Str]) -> csv.Separator {
+  guess = csv.guess_separator(text)
+  candidates: List<csv.Separator> = [guess, ';', '\t', ',']
+  for separator in candidates {
+    reader = csv.named_reader(text, separator) catch _ { continue }
+    if reader.names.any(heading => is_one_of(heading, landmark)) { return separator }
+  }
+
+  guess
 }
 
 fn read_rows(text: Str, separator: csv.Separator) -> (List<Text>, List<Row>) {
@@ -50,11 +63,15 @@ fn heading_key(heading: Str) -> Text {
   key
 }
 
+fn is_one_of(heading: Str, names: [Str]) -> Bool {
+  names.any(name => heading_key(name) == heading_key(heading))
+}
+
 // Finds the column that has one of these headings. It fails if two do, and doesn't guess.
 pub fn Sheet.find_column(self, names: [Str]) -> Size? {
   var found: Size? = none
   for at, heading in @headings {
-    if not names.any(name => heading_key(name) == heading_key(heading)) { continue }
+    if not is_one_of(heading, names) { continue }
     if found is some(first) {
       fail Problem {
         message: "the headings \"{@headings[first]}\" and \"{heading}\" mean the same",

@@ -29,6 +29,8 @@ table Column        | is_required: Bool | headings: Str {
   radius_correction | false             | "radius correction,Radiuskorrektur,DR"
 }
 
+fn Column.names(self) -> List<Str> { @headings.split(',').list() }
+
 pub type Machine { pub readonly name: Text, pub readonly tools: List<Tool> }
   claim tools.have_distinct_ids(@tools) and every tool in @tools { tool.id.machine == @name }
   claim every tool in @tools { has_needed_sizes(tool.cutter) }
@@ -47,7 +49,7 @@ pub fn parse(machine: Str, bytes: [u8]) -> List<Tool> {
     tools.have_distinct_ids(result) and every tool in result { tool.id.machine == machine }
   }
 
-  sheet = sheets.parse(bytes)
+  sheet = sheets.parse(bytes, landmark: Column.reach.names())
   positions = find_columns(sheet)
   var listed = List<Tool>(), row_of = Map<ToolNumber, Size>()
   sheet.each_row(row => {
@@ -103,7 +105,7 @@ fn missing_size(cutter: Cutter) -> Text? {
 fn find_columns(sheet: Sheet) -> Map<Column, Size> {
   var positions = Map<Column, Size>()
   for column in Column.all {
-    names = column.headings.split(',').list()
+    names = column.names()
     if column.is_required {
       positions[column] = sheet.required_column(names)
     } else if sheet.find_column(names) is some(at) {
