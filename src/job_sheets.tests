@@ -101,3 +101,8 @@ test "a step whose tool can't be found is refused" {
     ],
   }
 }
+
+test "a depth isn't taken for a tool number" {
+  expect remap("Maschine;Wkz;t [mm]\nDMU50;1;12\n") fails Problem { .. }
+  expect remap("Maschine;T;t [mm]\nDMU50;1;12\n") == "Maschine;T;t [mm]\nDMU50;12;12\n"
+}
