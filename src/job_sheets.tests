@@ -106,3 +106,12 @@ test "a depth isn't taken for a tool number" {
   expect remap("Maschine;Wkz;t [mm]\nDMU50;1;12\n") fails Problem { .. }
   expect remap("Maschine;T;t [mm]\nDMU50;1;12\n") == "Maschine;T;t [mm]\nDMU50;12;12\n"
 }
+
+test "no heading with a unit is that of the tools, in a job sheet or in a list" {
+  size = "{each(tool_headings)}{each(" (mm)", "[mm]", " in mm", "/mm", " °", " (Grad)")}"
+  expect remap("machine;{size};tool\nDMU50;12;1\n") == "machine;{size};tool\nDMU50;12;12\n"
+
+  [listed] =
+    tool_lists.parse("A", "{size};{headings}12;1;Bohrer;5;ER16;40;") else panic("there's one tool")
+  expect listed.id.number == 1 and listed.other_settings.map(other => other.heading) == [size]
+}
