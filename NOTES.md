@@ -48,6 +48,7 @@
   English words for a kind of cutter are synonyms (src/terms.stet), and any other kind is accepted.
 - A line break counts as a space, and a heading may give the unit mm, ° or Grad, as in "Breite (mm)",
   "Breite [mm]", "Breite/mm", "Breite mm" or "Breite in mm". Any other unit makes the column unknown.
+- A heading with a unit, such as "t [mm]", is never that of the tool numbers.
 - Two headings that mean the same column, such as Breite and Schneidenbreite, are refused.
 - An assembly that can keep none of its numbers gets the lowest that no listed tool had.
 - Tool numbers start at 1. A list's row that has only a number is an empty pocket, and is ignored.

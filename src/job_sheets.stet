@@ -50,7 +50,7 @@ pub fn parse(bytes: [u8], machines: Machines) -> JobSheet {
 
   sheet = sheets.parse(bytes, landmark: machine_headings)
   machine_column = sheet.required_column(machine_headings)
-  tool_column = sheet.required_column(tool_headings)
+  tool_column = sheet.required_column(tool_headings, allows_unit: false)  // t [mm] is a depth.
   calls_for = sheet.map_rows(row => tool_of(row, machine_column, tool_column, machines))
   JobSheet { calls_for, sheet, machine_column, tool_column }
 }

@@ -54,8 +54,9 @@ fn read_rows(text: Str, separator: csv.Separator) -> (List<Text>, List<Row>) {
 fn trimmed(cells: [Text]) -> List<Text> { cells.map(cell => copy unicode.trim(cell)) }
 
 // Any other unit stays in the key, so that a column of inches isn't read as millimetres.
-fn heading_key(heading: Str) -> Text {
+fn heading_key(heading: Str, allows_unit: Bool) -> Text {
   var key = terms.fold(heading).replace(".", "")
+  if not allows_unit { return key }
   for unit in ["inmm", "in°", "ingrad", "/mm", "/°", "/grad", "mm", "°", "grad"] {
     key = key.replace("({unit})", "").replace("[{unit}]", "").trim_suffix(unit)
   }
@@ -63,15 +64,15 @@ fn heading_key(heading: Str) -> Text {
   key
 }
 
-fn is_one_of(heading: Str, names: [Str]) -> Bool {
-  names.any(name => heading_key(name) == heading_key(heading))
+fn is_one_of(heading: Str, names: [Str], allows_unit: Bool = true) -> Bool {
+  names.any(name => heading_key(name, allows_unit) == heading_key(heading, allows_unit))
 }
 
 // Finds the column that has one of these headings. It fails if two do, and doesn't guess.
-pub fn Sheet.find_column(self, names: [Str]) -> Size? {
+pub fn Sheet.find_column(self, names: [Str], allows_unit: Bool = true) -> Size? {
   var found: Size? = none
   for at, heading in @headings {
-    if not is_one_of(heading, names) { continue }
+    if not is_one_of(heading, names, allows_unit) { continue }
     if found is some(first) {
       fail Problem {
         message: "the headings \"{@headings[first]}\" and \"{heading}\" mean the same",
@@ -84,8 +85,8 @@ pub fn Sheet.find_column(self, names: [Str]) -> Size? {
   found
 }
 
-pub fn Sheet.required_column(self, names: [Str]) -> Size {
-  @find_column(names)
+pub fn Sheet.required_column(self, names: [Str], allows_unit: Bool = true) -> Size {
+  @find_column(names, allows_unit)
     else fail Problem { message: "no column has the heading \"{names.join("\" or \"")}\"" }
 }
 

@@ -107,7 +107,7 @@ fn find_columns(sheet: Sheet) -> Map<Column, Size> {
   for column in Column.all {
     names = column.names()
     if column.is_required {
-      positions[column] = sheet.required_column(names)
+      positions[column] = sheet.required_column(names, allows_unit: column != :number)
     } else if sheet.find_column(names) is some(at) {
       positions[column] = at
     }
