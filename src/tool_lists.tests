@@ -164,3 +164,11 @@ test "a list reads the same however its headings are laid out" (seed: Int) {
   row = "12;GF;Gewindefräser;8;1;60;2;10;3;VHM;22;4;ER32;SK40;50;70;35;105;5;6"
   expect parse("A", "{laid_out.join(";")}\n{row}") == parse("A", "{plain.join(";")}\n{row}")
 }
+
+test "a list in UTF-8 that has been added to in Windows-1252 is refused" {
+  list = concat(["T;Typ;D;Halter;reach;L;Schneidenlänge;Name\n1;Bohrer;5;ER16;40;;30;", [0xd8]])
+  expect parse("A", list) fails Problem {
+    message: `the heading "SchneidenlÃ¤nge" is garbled by a mix of UTF-8 and Windows-1252`,
+    ..,
+  }
+}
