@@ -1,4 +1,5 @@
 import random
+import ./encodings { Encoding }
 import ./sheets { BadRows }
 
 const german = "T;Bezeichnung;Typ;Durchmesser;Eckenradius;Winkel;Steigung;Schaftdurchmesser;Zähne;"
@@ -170,5 +171,19 @@ test "a list in UTF-8 that has been added to in Windows-1252 is refused" {
   expect parse("A", list) fails Problem {
     message: `the heading "SchneidenlÃ¤nge" is garbled by a mix of UTF-8 and Windows-1252`,
     ..,
+  }
+}
+
+test "whatever its encodings, a list is read with all of its columns, or is refused" {
+  column = each(Column.all)
+  name = each(column.names())
+  names = Column.all.map(other => if other == column { name } else { other.names()[0] })
+  row = "\n12;Ø8;Bohrer;8;1;60;2;10;3;VHM;22;4;ER32;SK40;50;70;35;105;5;6"
+  (above, below) = (each(Encoding.all), each(Encoding.all))
+  list = above.encode(names.join(";")) + below.encode(row)
+  if above is :utf8 and below is :windows_1252 and not name.is_ascii() {
+    expect parse("A", list) fails Problem { .. }
+  } else {
+    expect parse("A", list) is [tool] and tool.other_settings.is_empty()
   }
 }
