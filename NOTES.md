@@ -54,6 +54,7 @@
 - Tool numbers start at 1. A list's row that has only a number is an empty pocket, and is ignored.
 - A job step whose tool is blank or a dash is left alone. An unknown machine or tool stops the run.
 - A number such as T12 in a remark isn't changed, but the report points it out.
+- A list with a heading that's garbled by a mix of encodings, such as "ZÃ¤hne", is refused.
 - A file whose lines end in a CR alone is refused.
 - Files that don't end in .csv are skipped and named in the report. Hidden ones are ignored.
 - OUT can't be inside machines/ or jobs/, and the folder that holds it has to exist.

@@ -30,6 +30,10 @@ fn from_windows_1252(bytes: [u8]) -> Text {
   decoded
 }
 
+// Whether it shows UTF-8 that was read as Windows-1252, which turns ä into Ã¤. No German or English
+// word has these signs.
+pub fn is_garbled(text: Str) -> Bool { ["Ã", "Â", "â€", "ï»¿"].any(sign => text.contains(sign)) }
+
 // `text` has to have come from `decode`, with no changes but to its ASCII.
 pub fn Encoding.encode(self, text: Str) -> List<u8> {
   match self {

@@ -1,4 +1,5 @@
 // Reads one machine's tool list, and breaks each row down into its parts.
+import ./encodings
 import ./measures { Dimension, Measure }
 import ./sheets { Problem, Row, Sheet }
 import ./terms { Phrase, Term }
@@ -103,6 +104,13 @@ fn missing_size(cutter: Cutter) -> Text? {
 }
 
 fn find_columns(sheet: Sheet) -> Map<Column, Size> {
+  // It would pass for an unknown column, whose sizes aren't compared.
+  if sheet.headings.first_where(heading => encodings.is_garbled(heading)) is some(garbled) {
+    fail Problem {
+      message: "the heading \"{garbled}\" is garbled by a mix of UTF-8 and Windows-1252",
+    }
+  }
+
   var positions = Map<Column, Size>()
   for column in Column.all {
     names = column.names()
