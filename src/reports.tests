@@ -97,3 +97,14 @@ test "an old number in a remark is pointed out" {
   expect lines_under("Remarks", report)
     == ["jobs/a.csv, row 6: M2 T1 is now T2", "jobs/a.csv, row 7: M2 T1 is now T2"]
 }
+
+// M1 keeps T1, and M2's T1 becomes T2. The row that's passed is row 5.
+fn stale_remarks_in(row: Str) -> List<Text> {
+  report = report_of(["1;;SF;10;ER;30;;", "1;;SF;12;ER;30;;"], "M1;1;\n".repeat(3) + row)
+  lines_under("Remarks", report)
+}
+
+test "an old number is pointed out in other spellings, and for a machine that its row names" {
+  row = each("M2;1;t1", "M2;1;T 1 prüfen", "M2;1;T1M6", "M2;-;T1 einmessen", "M1;1;sonst M2 T1")
+  expect stale_remarks_in(row) == ["jobs/a.csv, row 5: M2 T1 is now T2"]
+}
