@@ -108,3 +108,19 @@ test "an old number is pointed out in other spellings, and for a machine that it
   row = each("M2;1;t1", "M2;1;T 1 prüfen", "M2;1;T1M6", "M2;-;T1 einmessen", "M1;1;sonst M2 T1")
   expect stale_remarks_in(row) == ["jobs/a.csv, row 5: M2 T1 is now T2"]
 }
+
+test "a remark's number is pointed out wherever it stands, just if that tool was renumbered" {
+  (number, before) = (each(1, 11), each("", "erst ", "(", "T9/", "N10", "M6 "))
+  remark = "{before}{each("T", "t", "T ", "T0", "T-", "T=")}{number}{each("", ".", " neu", "M6")}"
+  for (row, may_mean_m2) in [
+    ("M2;1;", true),
+    ("m 2;-;", true),
+    ("M1;1;auf M-2: ", true),
+    ("Werkbank;;M2: ", true),
+    ("M1;1;", false),
+    ("Werkbank;;", false),
+  ] {
+    expect stale_remarks_in(row + remark)
+      == [if number == 1 and may_mean_m2 { "jobs/a.csv, row 5: M2 T1 is now T2" } else { "None." }]
+  }
+}
