@@ -53,7 +53,8 @@
 - An assembly that can keep none of its numbers gets the lowest that no listed tool had.
 - Tool numbers start at 1. A list's row that has only a number is an empty pocket, and is ignored.
 - A job step whose tool is blank or a dash is left alone. An unknown machine or tool stops the run.
-- A number such as T12 in a remark isn't changed, but the report points it out.
+- T12, t 12, T-12 or T=12 in a remark isn't changed. The report points it out if it was renumbered on
+  a machine that its row names, or, in a row without a tool, on any that the sheet uses.
 - A list with a heading that's garbled by a mix of encodings, such as "ZÃ¤hne", is refused.
 - A file whose lines end in a CR alone is refused.
 - Files that don't end in .csv are skipped and named in the report. Hidden ones are ignored.

@@ -106,7 +106,7 @@ fn stale_remarks(workshop: Workshop, library: Library) -> List<Text> {
   new_numbers = library.new_numbers()
   var lines = List<Text>()
   for job in workshop.jobs {
-    for mention in job.sheet.mentions() {
+    for mention in job.sheet.mentions(workshop.machines) {
       if new_numbers.get(mention.tool) is some(number) and number != mention.tool.number {
         lines.push("{job.file}, row {mention.row}: {mention.tool} is now T{number}")
       }

@@ -138,19 +138,24 @@ fn renumbered(take row: Row, column: Size, number: ToolNumber) -> Row {
 pub data Mention { row: Size, tool: ToolId }
 
 // Finds words such as T12 outside the tool column. In a step, one means a tool of that step's
-// machine, and in any other row it could mean one of any machine that the sheet uses.
-pub fn JobSheet.mentions(self) -> List<Mention> {
-  all_machines = Set.of(@calls_for.filter_map(tool => tool?.machine)).keys()
+// machine, and in any other row it could mean one of any machine that the sheet uses. It could also
+// mean one of any machine that its row names.
+pub fn JobSheet.mentions(self, machines: Machines) -> List<Mention> {
+  used = Set.of(@calls_for.filter_map(tool => tool?.machine)).keys()
   var found = Set<Mention>()
   for at, row in @sheet.rows {
-    own = @calls_for[at]?.machine
-    machines = all_machines.filter(machine => own is none or own == machine)
+    var numbers = List<ToolNumber>()
     for column, cell in row.cells {
-      if column == @tool_column { continue }
-      for number in numbers_in(cell) {
-        for machine in machines {
-          found.add(Mention { row: row.number, tool: ToolId { machine, number } })
-        }
+      if column != @tool_column { numbers += numbers_in(cell) }
+    }
+
+    if numbers.is_empty() { continue }
+    own = @calls_for[at]?.machine
+    meant = used.filter(machine => own is none or own == machine)
+      + row.cells.flat_map(cell => machines_in(cell, machines))
+    for number in numbers {
+      for machine in meant {
+        found.add(Mention { row: row.number, tool: ToolId { machine, number } })
       }
     }
   }
@@ -158,8 +163,48 @@ pub fn JobSheet.mentions(self) -> List<Mention> {
   found.keys()
 }
 
+const gaps = ascii_set(" -=")
+const digits = ascii_set("0123456789")
+
+// Finds T12, t 12, T-12 and T=12, even in N10T12M6, but not at the end of a word, as in St 37.
 fn numbers_in(remark: Str) -> List<ToolNumber> {
-  words =
-    unicode.split_where(remark, letter => not (unicode.is_letter(letter) or letter.is_digit()))
-  words.filter(word => word.starts_with("T")).filter_map(word => tools.parse_number(word))
+  var numbers = List<ToolNumber>(), next = 0, is_in_word = false
+  for letter in remark.chars {
+    next += letter.utf8_size()
+    if letter is 'T' | 't' and not is_in_word {
+      from = remark.skip(next, gaps)
+      if tools.parse_number(remark[from..remark.skip(from, digits)]) is some(number) {
+        numbers.push(number)
+      }
+    }
+
+    is_in_word = unicode.is_letter(letter)
+  }
+
+  numbers
+}
+
+fn machines_in(cell: Str, machines: Machines) -> List<Text> {
+  words = words_of(cell)
+  machines.filter_map((key, machine) => {
+    if spell(words, words_of(key).join("")) { machine.name } else { none }
+  })
+}
+
+fn words_of(text: Str) -> List<Text> {
+  parts = unicode.split_where(text, letter => not (unicode.is_letter(letter) or letter.is_digit()))
+  parts.filter(part => not part.is_empty()).map(part => terms.fold(part))
+}
+
+// Whether some whole words in a row make up the name, as "dmu" and "50" do.
+fn spell(words: [Text], name: Str) -> Bool {
+  for start in 0..words.size {
+    var rest = name
+    for word in words[start..] {
+      rest = rest.strip_prefix(word) else break
+      if rest.is_empty() { return true }
+    }
+  }
+
+  false
 }

@@ -115,3 +115,6 @@ test "no heading with a unit is that of the tools, in a job sheet or in a list" 
     tool_lists.parse("A", "{size};{headings}12;1;Bohrer;5;ER16;40;") else panic("there's one tool")
   expect listed.id.number == 1 and listed.other_settings.map(other => other.heading) == [size]
 }
+
+expect numbers_in("Ø8: T12, größer T 3; St 37, Maßt 4, T0, Tä, T") == [12, 3]
+expect machines_in("FP40, DMU 50 (nicht XFP4)", two_machines()) == ["DMU50"]
