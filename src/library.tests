@@ -129,6 +129,8 @@ test "an assembly has the description that most lists give, and blanks don't cou
   expect unite(tools[..5], Map(), Tolerances {}).assemblies[0].description() == "Schrupper"
 }
 
+expect library_of_pair("Bohrer", "-", "Kernloch").assemblies[0].description() == "Kernloch"
+
 // Unites two tools of different machines whose rows differ only in their descriptions.
 fn library_of_pair(kind: Str, first: Str, second: Str) -> Library {
   list = "T;Typ;D;R2;angle;pitch;Halter;reach;L;name\n1;{kind};8;1;90;1;ER32;50;120;"
