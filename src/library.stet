@@ -340,6 +340,11 @@ pub fn Library.tools_on(self, machine: Str) -> List<(Assembly, Tool)> {
 
 // The description that most of the lists give, or in a tie that of the first machine by name.
 pub fn Assembly.description(self) -> Text {
+  // If any list says what the tool is, so does the library.
+  claim if @tools.any(tool => tool.is_described()) {
+    @tools.any(tool => tool.is_described() and tool.description == result)
+  }
+
   described = @tools.filter(tool => not tool.description.is_empty())
   usual = described.min_by(
     tool => (-described.count(other => other.description == tool.description), tool.id)

@@ -81,6 +81,9 @@ pub spec fn have_distinct_ids(tools: [Tool]) -> Bool {
   every i in 0..tools.size, j in 0..i { tools[i].id != tools[j].id }
 }
 
+// A dash says no more than a blank.
+pub fn Tool.is_described(self) -> Bool { not terms.fold(@description).is_empty() }
+
 pub fn Tool.without_description(self) -> Tool {
   Tool { ..self, description: "", cutter: Cutter { ..@cutter, description: Phrase("") } }
 }
