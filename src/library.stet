@@ -345,7 +345,7 @@ pub fn Assembly.description(self) -> Text {
     @tools.any(tool => tool.is_described() and tool.description == result)
   }
 
-  described = @tools.filter(tool => not tool.description.is_empty())
+  described = @tools.filter(tool => tool.is_described())
   usual = described.min_by(
     tool => (-described.count(other => other.description == tool.description), tool.id)
   )

@@ -117,8 +117,7 @@ fn dropped_descriptions(library: Library) -> List<Text> {
   var lines = List<Text>()
   for assembly in library.assemblies {
     chosen = assembly.description()
-    others =
-      assembly.tools.filter(tool => tool.description != chosen and not tool.description.is_empty())
+    others = assembly.tools.filter(tool => tool.description != chosen and tool.is_described())
     if others.is_empty() { continue }
     lines.push("T{assembly.number} is called \"{chosen}\", but was also:")
     for description, group in others.group_by(tool => tool.description) {
