@@ -304,3 +304,14 @@ test "widths are compared under a heading that has a unit or a line break" with 
       == united("2 lists", "2 cutters, 1 holder, 2 assemblies", "1 of 2 tools, 1 of 3 job steps")
   })
 }
+
+test "a tie for one number doesn't cost another that could be kept" with scenarios {
+  lists: List<Str> = [
+    "{described}\n12;;Bohrer;5;ER32;40;110\n",
+    "{described}\n12;;Schaftfräser;10;ER32;40;111\n5;;Bohrer;5;ER32;40;112\n",
+  ]
+
+  after_uniting(lists, "A;12\nA;12\nB;12\nB;12\nB;5\n", _ => {
+    expect rows_of("out/jobs/1.csv") == ["A;5", "A;5", "B;12", "B;12", "B;5"]
+  })
+}
