@@ -1,3 +1,5 @@
+import random
+
 fn wish(number: ToolNumber, steps: Int, lists: Int = 1) -> Wish {
   Wish { number, usage: Usage { steps, lists } }
 }
@@ -71,4 +73,35 @@ test "of numbers that are used equally, as many as possible are kept" (drawn: Li
   }
 
   expect kept == most_kept(wishes, [])
+}
+
+// Tries every way too. Returns the uses of the numbers that the best way keeps, the greatest first.
+fn best_uses(wishes: [List<Wish>], taken: [ToolNumber]) -> List<Usage> {
+  first = wishes.first() else return []
+  var best = best_uses(wishes[1..], taken)
+  for option in first {
+    if taken.has(option.number) { continue }
+    kept = (best_uses(wishes[1..], taken + [option.number]) + [option.usage]).sorted().reversed()
+    if kept > best { best = kept }
+  }
+
+  best
+}
+
+test "no more of the most-used numbers could be kept, and then of the next, and so on" (seed: Int) {
+  var rng = random.new(seed), wishes = List.filled(6, List<Wish>())
+  for edit its_wishes in wishes {
+    for number in 1..=6 {
+      if rng.below(3) == 0 {
+        its_wishes.push(wish(number, rng.below(2), lists: 1 + rng.below(2)))
+      }
+    }
+  }
+
+  var kept = List<Usage>()
+  for assembly, number in assign(wishes) {
+    kept += wishes[assembly].filter(had => had.number == number).map(had => had.usage)
+  }
+
+  expect kept.sorted().reversed() == best_uses(wishes, [])
 }
