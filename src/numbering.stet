@@ -1,5 +1,5 @@
 // Gives each assembly a number, keeping the most-used of the old numbers where it can.
-import ./grouping { has_no_repeats }
+import ./matching { Pair }
 import ./tools { ToolNumber }
 
 // How much an old number is used for one assembly. Job steps count first, and then the lists.
@@ -84,8 +84,7 @@ fn keep_old_numbers(wishes: [List<Wish>]) -> Owners {
     is_content(assembly, wish.usage, result) or is_outbid(wish, result)
   }
 
-  // A number whose owner couldn't give way stays with that owner, or it could go to a lesser wish.
-  var owners: Owners = Map(), numbered = Set<Size>(), settled = Set<ToolNumber>()
+  var owners: Owners = Map(), numbered = Set<Size>()
   queue = most_used_first(wishes)
   for at, (assembly, wish) in queue {
     invariant have_one_each(owners)
@@ -99,18 +98,13 @@ fn keep_old_numbers(wishes: [List<Wish>]) -> Owners {
       owner.usage >= queue[later].1.usage
     }
 
-    invariant every number in settled { owners.has(number) }
     invariant every done in 0..at {
-      is_content(queue[done].0, queue[done].1.usage, owners)
-        or (settled.has(queue[done].1.number) and is_outbid(queue[done].1, owners))
+      is_content(queue[done].0, queue[done].1.usage, owners) or is_outbid(queue[done].1, owners)
     }
 
-    if numbered.has(assembly) or settled.has(wish.number) { continue }
-    if grant(edit owners, wish.number, Owner { assembly, usage: wish.usage }, settled, wishes) {
-      numbered.add(assembly)
-    } else {
-      settled.add(wish.number)
-    }
+    if numbered.has(assembly) or owners.has(wish.number) { continue }
+    owners[wish.number] = Owner { assembly, usage: wish.usage }
+    numbered.add(assembly)
   }
 
   owners
@@ -130,132 +124,32 @@ fn most_used_first(wishes: [List<Wish>]) -> List<(Size, Wish)> {
     for wish in its_wishes { queue.push((assembly, wish)) }
   }
 
-  queue.sort_by(((_, wish)) => (-wish.usage.steps, -wish.usage.lists, wish.number))
+  preferred = tie_breaks(wishes)
+  queue.sort_by(((assembly, wish)) => {
+    (-wish.usage.steps, -wish.usage.lists, preferred[assembly] != wish.number)
+  })
+
   queue
 }
 
-// Returns false if the number has an owner that can't give way.
-fn grant(
-  edit owners: Owners,
-  wanted: ToolNumber,
-  newcomer: Owner,
-  settled: Set<ToolNumber>,
-  wishes: [List<Wish>],
-) -> Bool {
-  proved require have_one_each(owners)
-    and not settled.has(wanted)
-    and wishes_for(newcomer, wanted, wishes)
-  proved require every number, owner in owners {
-    wishes_for(owner, number, wishes) and owner.assembly != newcomer.assembly
+// Who wins a tie decides which of the lesser numbers can still be kept. Returns the old number that
+// each assembly has in a best outcome.
+fn tie_breaks(wishes: [List<Wish>]) -> List<ToolNumber?> {
+  numbers = old_numbers_in(wishes).keys().sorted()
+  var pairs_by_usage = Map<Usage, List<Pair>>()
+  for assembly, its_wishes in wishes {
+    for wish in its_wishes {
+      position = numbers.partition_point(number => number < wish.number)
+      pairs_by_usage.get_or_insert(wish.usage, []).push(Pair { left: assembly, right: position })
+    }
   }
 
-  claim if result {
-    owners.get(wanted) == newcomer
-  } else {
-    owners.has(wanted) and identical(owners, old owners)
-  }
-
-  claim have_one_each(owners)
-    and every number, owner in owners { wishes_for(owner, number, wishes) }
-  claim every number in settled { owners.get(number) == (old owners).get(number) }
-
-  // Those who give way lose nothing by it.
-  claim every _, before in old owners {
-    any _, owner in owners { owner == before }
-  }
-
-  claim every _, owner in owners {
-    owner == newcomer or any _, before in old owners { owner == before }
-  }
-
-  path = path_from_free_number(wanted, owners, settled, wishes) else return false
-  move_along(edit owners, path, newcomer)
-  true
+  ranks = pairs_by_usage.keys().sorted().reversed().map(usage => pairs_by_usage[usage])
+  matching.best(wishes.size, numbers.size, ranks).map(partner => partner.map(at => numbers[at]))
 }
 
-// Each number of the path goes to the owner of the next, and the last to the newcomer.
-fn move_along(edit owners: Owners, path: [ToolNumber], newcomer: Owner) {
-  proved require path.size > 0 and has_no_repeats(path)
-  claim every at in 1..path.size { owners.get(path[at - 1]) == (old owners).get(path[at]) }
-  claim owners.get(path[path.size - 1]) == newcomer
-  claim every other: ToolNumber {
-    path.has(other) or owners.get(other) == (old owners).get(other)
-  }
-
-  for at in 1..path.size {
-    invariant every done in 1..at { owners.get(path[done - 1]) == (old owners).get(path[done]) }
-    invariant every other: ToolNumber {
-      path[..at - 1].has(other) or owners.get(other) == (old owners).get(other)
-    }
-
-    owners[path[at - 1]] = owners[path[at]]
-  }
-
-  owners[path[path.size - 1]] = newcomer
-}
-
-spec fn can_move(from: ToolNumber, to: ToolNumber, owners: Owners, wishes: [List<Wish>]) -> Bool {
-  owners.get(from) is some(owner) and wishes_for(owner, to, wishes)
-}
-
-// An owner gives way if it can move to another of its old numbers that's used just as much, whose
-// owner may have to give way in turn. Returns that chain of numbers, from a free one to `wanted`.
-fn path_from_free_number(
-  wanted: ToolNumber,
-  owners: Owners,
-  settled: Set<ToolNumber>,
-  wishes: [List<Wish>],
-) -> List<ToolNumber>? {
-  claim if result is some(path) {
-    path.last() == wanted
-      and not owners.has(path[0])
-      and has_no_repeats(path)
-      and every at in 1..path.size {
-        can_move(path[at], path[at - 1], owners, wishes) and not settled.has(path[at - 1])
-      }
-  } else {
-    owners.has(wanted)
-  }
-
-  var came_from = Map<ToolNumber, ToolNumber>(), waiting = Deque<ToolNumber>()
-  var number = wanted
-  while owners.get(number) is some(owner) {
-    invariant number == wanted or owners.has(wanted)
-    invariant every to, from in came_from {
-      can_move(from, to, owners, wishes) and not settled.has(to)
-    }
-
-    for other in wishes[owner.assembly] {
-      if other.usage != owner.usage or settled.has(other.number) { continue }
-      if other.number != wanted and not came_from.has(other.number) {
-        came_from[other.number] = number
-        waiting.push_back(other.number)
-      }
-    }
-
-    number = try waiting.pop_front()
-  }
-
-  var path: List<ToolNumber> = [number]
-  while number != wanted {
-    invariant path.last() == number and not owners.has(path[0])
-    invariant every to, from in came_from {
-      can_move(from, to, owners, wishes) and not settled.has(to)
-    }
-
-    invariant has_no_repeats(path[..path.size - 1])
-    invariant every at in 1..path.size {
-      can_move(path[at], path[at - 1], owners, wishes)
-        and not settled.has(path[at - 1])
-        and not came_from.has(path[at - 1])
-        and path[at - 1] != wanted
-    }
-
-    number = came_from.swap_remove(number) else panic("the search reached each number once")
-    path.push(number)
-  }
-
-  path
+fn old_numbers_in(wishes: [List<Wish>]) -> Set<ToolNumber> {
+  Set.of(wishes.flat_map(its_wishes => its_wishes.map(wish => wish.number)))
 }
 
 // A new number is one that no list has had, so that no old printout calls for it by accident.
@@ -268,7 +162,7 @@ fn add_new_numbers(edit owners: Owners, wishes: [List<Wish>]) {
         and every _, other in old owners { other.assembly != owner.assembly })
   }
 
-  old_numbers = Set.of(wishes.flat_map(its_wishes => its_wishes.map(wish => wish.number)))
+  old_numbers = old_numbers_in(wishes)
   numbered = Set.of(owners.map((_, owner) => owner.assembly))
   prove every its_wishes in wishes, wish in its_wishes { old_numbers.has(wish.number) }
 
