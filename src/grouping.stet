@@ -32,6 +32,11 @@ pub fn merge<T: Key + Copy>(groups: [List<T>], fits: fn(T, T) -> Bool) -> List<L
     every group in result, a in group, b in group { fits(a, b) or fits(b, a) }
   }
 
+  // No two groups are left that could have merged.
+  claim every i in 0..result.size, j in 0..i {
+    any a in result[j], b in result[i] { not fits(a, b) }
+  }
+
   var merged = List<List<T>>()
   for next, group in groups {
     invariant if are_disjoint(groups) {

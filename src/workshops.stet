@@ -101,6 +101,10 @@ pub fn load(folder: Path) -> Workshop {
 }
 
 pub fn Workshop.add_list(edit self, file: Str, bytes: [u8]) {
+  // A list that's accepted is kept, and displaces none.
+  claim if succeeds { @machines.size == old @machines.size + 1 }
+  claim every key, machine in old @machines { @machines.get(key) == machine }
+
   (name, _) = base_name(file).cut_last('.')
   key = terms.fold(name)
   if key.is_empty() {
@@ -115,6 +119,11 @@ pub fn Workshop.add_list(edit self, file: Str, bytes: [u8]) {
 }
 
 pub fn Workshop.add_job(edit self, file: Str, bytes: [u8]) {
+  // A sheet that's accepted is kept, and displaces none.
+  claim if succeeds {
+    @jobs.last() is some(job) and job.file == file and @jobs == old @jobs + [job]
+  }
+
   @jobs.push(Job { file, sheet: job_sheets.parse(bytes, @machines) })
 }
 
