@@ -1,6 +1,19 @@
 # Notes
 
 ## Open questions
+- **Should more differences keep cutters apart?** By README.md's rules, each of these pairs becomes
+  one tool, so a step can get the wrong one:
+  - The taps "M8" and "M8 LH", or the reamers "10H7" and "10F8". The report shows both descriptions,
+    but says nothing if only their cutter is shared. Columns for hand and fit would part them.
+  - Cutters that differ in an unknown column, such as Nutbreite. The report lists both values as
+    settings. Comparing such columns would also part tools that only lie on different shelves.
+  - The Radienfräser "R1_5" and "R15". A space, hyphen or underscore could count between digits.
+- **May a step have a second tool?** Only one column is remapped. A bare 12 under "Werkzeug 2",
+  "Werkzeug 12" in a remark and T12 in a heading are neither changed nor reported. Such a column
+  could be remapped too, or refused.
+- **Should the job steps decide which tools merge?** They only decide the numbers afterwards. So a
+  tool may lose its number to the busier of another machine's two equal tools, and an unused Ø9,995
+  keeps Ø10 and Ø10,001 apart. Grouping the most-used tools first would change fewer steps.
 - **What do the workshop's files look like?** SPEC.md doesn't say. The program reads CSV as a German
   spreadsheet saves it, with German or English headings. It reads no control's own tool table, and
   remaps no NC program.
@@ -41,7 +54,7 @@
   so even if one of them has merged with another tool of the other's machine.
 - A tap needs a pitch, a chamfer mill, countersink or spot drill an angle, and a bull nose end mill a
   corner radius. So does a kind whose name contains the German word, as Maschinengewindebohrer does,
-  and a Gewindeformer needs a pitch.
+  or by chance Titanbohrer, and a Gewindeformer needs a pitch.
 - Where a kind doesn't need a size, 0 is accepted there, and doesn't match a blank.
 - Diameter and reach have to be above 0. More than four decimal places are refused.
 - Case, spaces, hyphens, underscores and ä/ae don't matter in names and headings. Common German and
@@ -50,6 +63,8 @@
   "Breite [mm]", "Breite/mm", "Breite mm" or "Breite in mm". Any other unit makes the column unknown.
 - A heading with a unit, such as "t [mm]", is never that of the tool numbers.
 - Two headings that mean the same column, such as Breite and Schneidenbreite, are refused.
+- A tie for a number is settled so that as many as possible of the most-used numbers are kept, then
+  of the next most used, and so on.
 - An assembly that can keep none of its numbers gets the lowest that no listed tool had.
 - Tool numbers start at 1. A list's row that has only a number is an empty pocket, and is ignored.
 - A job step whose tool is blank or a dash is left alone. An unknown machine or tool stops the run.
@@ -58,4 +73,5 @@
 - A list with a heading that's garbled by a mix of encodings, such as "ZÃ¤hne", is refused.
 - A file whose lines end in a CR alone is refused.
 - Files that don't end in .csv are skipped and named in the report. Hidden ones are ignored.
-- OUT can't be inside machines/ or jobs/, and the folder that holds it has to exist.
+  A link to a folder is skipped and named too, and a link to a .csv file outside WORKSHOP is refused.
+- OUT can't be `.` or inside machines/ or jobs/, and the folder that holds it has to exist.

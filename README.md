@@ -16,7 +16,8 @@ Build it with `stet build -o tmp/unite-tools`, and try it on the example worksho
 | `--reach-tolerance` | 2 mm | how far a cutter sticks out of its holder |
 | `--angle-tolerance` | 0.5° | point and chamfer angles |
 
-Kind, material, flutes, pitch, kind of holder and taper have to be the same.
+These options take a decimal point. Kind, material, flutes, pitch, kind of holder and taper have to
+be the same.
 
 Ten standard kinds are compared by their columns alone: end mill, ball end mill, bull nose end mill,
 face mill, chamfer mill, drill, spot drill, countersink, reamer and tap, under the German and English
@@ -28,7 +29,8 @@ don't matter there, and a blank matches only a blank.
 the description, such as a reamer's H7.
 
 It exits with 1 for mistakes in the workshop's files, which it lists, with 2 for a wrong command line
-or a file that can't be read, and with 3 if the result couldn't be saved.
+or a file that can't be read, and with 3 if the result couldn't be saved. If only the summary can't be
+printed, the result is saved, and it exits with 101, or with 141 for a closed pipe.
 
 ## What it reads
 
@@ -124,14 +126,15 @@ which OUT is put together.
 
 **Only tested:**
 
-- The rest of reading: finding the files, splitting them into cells, which heading means which
-  column, reading numbers, and that sound files are accepted.
+- The rest of reading: that no file or row is missed, splitting them into cells, which heading means
+  which column, reading numbers, and that sound files are accepted.
 - Which spellings count as the same, which words name the ten kinds, and that related kinds such as
   a Maschinengewindebohrer need their sizes too.
-- That equivalent tools do merge, that as many equally used numbers as possible are kept, and that a
+- That equivalent tools do merge, that ties are settled in the best way, and that a
   new number is the lowest one.
 - Writing the three tables in library/, and the report, with its settings that had no place.
-- That a job sheet keeps its quotes, spaces, blank lines and line endings.
+- That a job sheet keeps its quotes, spaces, blank lines and line endings. A cell whose number
+  changes loses its spaces and leading zeros.
 - That it doesn't crash, and that saving puts these files in OUT, whole or not at all, even after a
   kill or a power cut.
 
