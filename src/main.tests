@@ -315,3 +315,34 @@ test "a tie for one number doesn't cost another that could be kept" with scenari
     expect rows_of("out/jobs/1.csv") == ["A;5", "A;5", "B;12", "B;12", "B;5"]
   })
 }
+
+test "a left-hand tap isn't the right-hand one" with scenarios {
+  lists: List<Str> = [
+    "{described};Steigung\n1;M8;Gewindebohrer;8;ER32;55;125;1,25\n",
+    "{described};Steigung\n1;M8 LH;Gewindebohrer;8;ER32;55;126;1,25\n",
+    "{described};Steigung\n1;m 8;tap;8;ER32;56;127;1,25\n",
+  ]
+
+  after_uniting(lists, "A;1\nA;1\nB;1\n", outcome => {
+    expect outcome
+      == united("3 lists", "2 cutters, 1 holder, 2 assemblies", "1 of 3 tools, 1 of 3 job steps")
+    expect rows_of("out/jobs/1.csv") == ["A;1", "A;1", "B;2"]
+    report = read_file("out/report.txt") else panic("it's missing")
+    expect report.contains("\nA T1 \"M8\" (now T1) and B T1 \"M8 LH\" (now T2)\n")
+  })
+}
+
+test "reamers of two fits are two cutters, each with its description" with scenarios {
+  lists: List<Str> = [
+    "{described}\n2;Reibahle 10H7;Reibahle;10;ER32;85;155\n",
+    "{described}\n2;Reibahle 10F8;Reibahle;10;Weldon 10;85;156\n",
+    "{described}\n5;REIBAHLE 10 H7;reamer;10;ER 32;85;157\n",
+  ]
+
+  after_uniting(lists, "A;2\nA;2\nB;2\nC;5\n", outcome => {
+    expect outcome
+      == united("3 lists", "2 cutters, 2 holders, 2 assemblies", "2 of 3 tools, 2 of 4 job steps")
+    expect rows_of("out/library/cutters.csv")
+      == ["C1;Reibahle;10;;;;;;;;;Reibahle 10H7", "C2;Reibahle;10;;;;;;;;;Reibahle 10F8"]
+  })
+}
