@@ -3,7 +3,7 @@ import ./catalogs
 import ./grouping
 import ./measures { Dimension }
 import ./numbering { Usage, Wish }
-import ./terms
+import ./terms { Phrase }
 import ./tolerances { Tolerances }
 import ./tools { Cutter, Holder, Tool, ToolId, ToolNumber, have_distinct_ids }
 
@@ -318,6 +318,16 @@ pub proof fn other_kinds_share_by_description(library: Library, a: Tool, b: Tool
   }
 
   claim terms.fold(a.description) == terms.fold(b.description)
+}
+
+// No column holds a tap's hand or a reamer's fit, so this holds whichever kinds are standard.
+pub proof fn taps_and_reamers_share_by_description(library: Library, a: Tool, b: Tool) {
+  require a.cutter.kind.key is "gewindebohrer" | "reibahle"
+  require any first in library.assemblies, second in library.assemblies {
+    first.tools.has(a) and second.tools.has(b) and first.cutter == second.cutter
+  }
+
+  claim Phrase(a.description).key == Phrase(b.description).key
 }
 
 // One machine's tools, each with the assembly that stands for it.
