@@ -3,8 +3,6 @@
 ## Open questions
 - **Should more differences keep cutters apart?** By README.md's rules, each of these pairs becomes
   one tool, so a step can get the wrong one:
-  - The taps "M8" and "M8 LH", or the reamers "10H7" and "10F8". The report shows both descriptions,
-    but says nothing if only their cutter is shared. Columns for hand and fit would part them.
   - Cutters that differ in an unknown column, such as Nutbreite. The report lists both values as
     settings. Comparing such columns would also part tools that only lie on different shelves.
   - The Radienfräser "R1_5" and "R15". A space, hyphen or underscore could count between digits.
@@ -39,8 +37,8 @@
 7. The workshop's own files are never changed, and the result appears whole or not at all.
 8. No job step gets a cutter whose width is out of tolerance of the one that it called for.
 9. No tool is accepted with a blank or a 0 for a size that its kind needs.
-10. Cutters of a kind outside README.md's ten share a library entry only if their descriptions are
-    the same.
+10. Two taps, two reamers, or two cutters of any other kind outside README.md's eight share a library
+    entry only if their descriptions are the same.
 
 ## Other rules
 - Two tools of one machine never merge, since each has its own corrections. They may share parts.

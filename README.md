@@ -19,14 +19,14 @@ Build it with `stet build -o tmp/unite-tools`, and try it on the example worksho
 These options take a decimal point. Kind, material, flutes, pitch, kind of holder and taper have to
 be the same.
 
-Ten standard kinds are compared by their columns alone: end mill, ball end mill, bull nose end mill,
-face mill, chamfer mill, drill, spot drill, countersink, reamer and tap, under the German and English
-words in src/terms.stet. Cutters of any other kind, such as a Gewindefräser, a Senker or a
-Maschinengewindebohrer, also need the same description. Case, spaces, hyphens, underscores and ä/ae
-don't matter there, and a blank matches only a blank.
+Eight standard kinds are compared by their columns alone: end mill, ball end mill, bull nose end
+mill, face mill, chamfer mill, drill, spot drill and countersink, under the German and English words
+in src/terms.stet. Taps, reamers and cutters of any other kind, such as a Gewindefräser or a Senker,
+also need the same description. Case, spaces, hyphens, underscores and ä/ae don't matter there, and a
+blank matches only a blank.
 
-**Some sizes aren't compared:** one in an unknown column, and, for those ten kinds, one that's only in
-the description, such as a reamer's H7.
+**Some sizes aren't compared:** one in an unknown column, and, for those eight kinds, one that's only
+in the description.
 
 It exits with 1 for mistakes in the workshop's files, which it lists, with 2 for a wrong command line
 or a file that can't be read, and with 3 if the result couldn't be saved. If only the summary can't be
@@ -73,7 +73,7 @@ Maschine), a column **tool** (or T, T-Nr, Werkzeug, Werkzeugnummer), and any oth
 OUT has to be a new or empty folder.
 
 - **library/** has cutters.csv, holders.csv and assemblies.csv. A cutter has a description only if
-  its kind is outside the ten.
+  its kind is outside the eight.
 - **corrections/NAME.csv** has each machine's new and old numbers, with its measured corrections.
 - **jobs/** has the job sheets with their new numbers.
 - **report.txt** lists the renumbered tools, conflicting numbers and descriptions, and the settings
@@ -100,7 +100,8 @@ that are handed over to be saved. A claim in src/main.stet ties them together fo
   that it uses at least as much, or the number stays with another assembly that uses it at least as
   much. Use is counted in the steps of all the job sheets, and then in the lists.
 - No old number comes to mean an assembly that never had it.
-- Cutters of a kind outside the ten share an entry only if their descriptions are the same.
+- Two taps, two reamers, or two cutters of any other kind outside the eight share an entry only if
+  their descriptions are the same.
 
 **Proved** of what's read:
 
@@ -128,8 +129,8 @@ which OUT is put together.
 
 - The rest of reading: that no file or row is missed, splitting them into cells, which heading means
   which column, reading numbers, and that sound files are accepted.
-- Which spellings count as the same, which words name the ten kinds, and that related kinds such as
-  a Maschinengewindebohrer need their sizes too.
+- Which spellings count as the same, which words name the eight kinds, taps and reamers, and that
+  related kinds such as a Maschinengewindebohrer need their sizes too.
 - That equivalent tools do merge, that ties are settled in the best way, and that a
   new number is the lowest one.
 - Writing the three tables in library/, and the report, with its settings that had no place.

@@ -138,7 +138,7 @@ fn library_of_pair(kind: Str, first: Str, second: Str) -> Library {
   unite(tools, Map(), Tolerances {})
 }
 
-test "the ten standard kinds merge whatever their descriptions, under each of their words" {
+test "the eight standard kinds merge whatever their descriptions, under each of their words" {
   kind = each(
     "end mill",
     "Schaftfräser",
@@ -163,10 +163,6 @@ test "the ten standard kinds merge whatever their descriptions, under each of th
     "Anbohrer",
     "countersink",
     "Kegelsenker",
-    "reamer",
-    "Reibahle",
-    "tap",
-    "Gewindebohrer",
   )
 
   library = library_of_pair(kind, "8 H7", each("8 H8", ""))
@@ -187,7 +183,18 @@ const wordings: List<(Text, Int)> = [
 ]
 
 test "cutters of any other kind merge just if their descriptions are the same" {
-  kind = each("Senker", "Stufenbohrer", "Maschinengewindebohrer", "Kegelreibahle", "VHM")
+  kind = each(
+    "tap",
+    "Gewindebohrer",
+    "reamer",
+    "Reibahle",
+    "Senker",
+    "Stufenbohrer",
+    "Maschinengewindebohrer",
+    "Kegelreibahle",
+    "VHM",
+  )
+
   (a, b) = (each(wordings), each(wordings))
   library = library_of_pair(kind, a.0, b.0)
   expected = if a.1 == b.1 { 1 } else { 2 }

@@ -46,10 +46,10 @@ table usual_word(folded: Str) -> Str {
 }
 
 // The kinds of cutter whose size the columns give. A word that only contains one of these, such as
-// Stufenbohrer, may have a size that no column holds.
+// Stufenbohrer, may have a size that no column holds. So do taps and reamers: a hand and a fit.
 pub fn Term.is_standard_kind(self) -> Bool {
   @key is "schaftfraeser" | "kugelfraeser" | "torusfraeser" | "planfraeser" | "fasenfraeser"
-    | "bohrer" | "ncanbohrer" | "kegelsenker" | "reibahle" | "gewindebohrer"
+    | "bohrer" | "ncanbohrer" | "kegelsenker"
 }
 
 test "spellings of one word have one key" {

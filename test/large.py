@@ -19,7 +19,7 @@ TOLERANCES = {
     "holder length": Decimal("0.5"),
     "reach": Decimal(2),
 }
-STANDARD_KINDS = ["Schaftfräser", "Bohrer", "Reibahle"]
+STANDARD_KINDS = ["Schaftfräser", "Bohrer"]
 LENGTHS = ["cutting length", "holder length", "reach"]
 rng = random.Random(12)
 
@@ -44,7 +44,7 @@ def number(cell):
 def random_tool():
     """Each size comes from a chain whose neighbours are within tolerance, and whose ends aren't."""
     return {
-        "kind": rng.choice([*STANDARD_KINDS, "Radienfräser"]),
+        "kind": rng.choice([*STANDARD_KINDS, "Reibahle", "Radienfräser"]),
         "description": rng.choice(["R3", "R5", ""]),
         "holder": rng.choice(["ER32", "Weldon"]),
         "diameter": rng.randint(3, 20) + Decimal("0.004") * rng.randrange(3),
