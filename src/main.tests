@@ -346,3 +346,28 @@ test "reamers of two fits are two cutters, each with its description" with scena
       == ["C1;Reibahle;10;;;;;;;;;Reibahle 10H7", "C2;Reibahle;10;;;;;;;;;Reibahle 10F8"]
   })
 }
+
+test "a radius of 1_5 isn't one of 15" with scenarios {
+  lists: List<Str> = [
+    "{described}\n3;R1_5;Radienfräser;10;ER32;40;110\n",
+    "{described}\n3;R15;Radienfräser;10;ER32;40;111\n",
+    "{described}\n3;r 1 - 5;Radienfräser;10;ER 32;40;112\n",
+  ]
+
+  after_uniting(lists, "A;3\nB;3\nC;3\n", outcome => {
+    expect outcome
+      == united("3 lists", "2 cutters, 1 holder, 2 assemblies", "1 of 3 tools, 1 of 3 job steps")
+    expect rows_of("out/jobs/1.csv") == ["A;3", "B;1", "C;3"]
+  })
+}
+
+test "a break between digits counts in a holder, but not in a machine's name" with scenarios {
+  list = "{described}\n1;Bohrer 3;Bohrer;3;Schrumpf "
+  scenarios.run(main, autostart: false, () => {
+    write_file("w/machines/FP4-2.csv", list + "3_5;40;110\n")
+    write_file("w/machines/B.csv", list + "35;40;111\n")
+    write_file("w/jobs/1.csv", "Maschine;Werkzeug\nFP42;1\nfp 4 2;1\nB;1\n")
+    expect run_command("w out")
+      == united("2 lists", "1 cutter, 2 holders, 2 assemblies", "1 of 2 tools, 1 of 3 job steps")
+  })
+}

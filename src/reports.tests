@@ -45,6 +45,11 @@ test "blank descriptions don't conflict" {
   expect lines_under("Conflicts: one description", report) == ["None."]
 }
 
+test "descriptions with different numbers aren't one description" {
+  report = report_of(["1;R1_5;SF;10;ER;35;;\n2;R15;SF;12;ER;35;;"])
+  expect lines_under("Conflicts: one description", report) == ["None."]
+}
+
 test "a tool that differs from its assembly is named, with how it differs" {
   report = report_of(["1;;SF;10;ER;35;;", "2;;SF;10,002;ER;36,5;;", "3;;SF;10;ER;36,5;;"])
   expect lines_under("Tools that differ", report) == [
