@@ -1,3 +1,4 @@
+import unicode
 import ./samples { end_mill }
 import ./terms { Term }
 import ./tool_lists
@@ -199,4 +200,32 @@ test "cutters of any other kind merge just if their descriptions are the same" {
   library = library_of_pair(kind, a.0, b.0)
   expected = if a.1 == b.1 { 1 } else { 2 }
   expect library.cutters.size == expected and library.assemblies.size == expected
+}
+
+const gaps: [Str] = ["", " ", "_", "-", " - ", "__", "\n", "\u{a0}", "\u{2011}"]
+
+// Reads a name as a person would: whatever isn't a digit ends a number.
+fn numbers_in(name: Str) -> List<Str> {
+  unicode
+    .split_where(name, letter => not unicode.is_digit(letter))
+    .filter(run => not run.is_empty())
+}
+
+test "parts whose words differ only in their gaps merge just if they have the same numbers" {
+  (first, second, third) = (each("1", "x"), each("0", "\u{ff15}", "ä"), each("5", "x"))
+  names = gaps.flat_map(gap => gaps[..2].map(next => "R{first}{gap}{second}{next}{third}{gap}"))
+  (headings, column) = ("kind;material;description;holder;taper;T;D;reach;L", each(0..5))
+  var listed = List<Tool>()
+  for machine, name in names {
+    cells = List.filled_by(5, at => if at == column { "\"{name}\"" } else { "R" })
+    listed += tool_lists.parse("M{machine}", "{headings}\n{cells.join(";")};1;8;50;120")
+  }
+
+  new_numbers = unite(listed, Map(), Tolerances {}).new_numbers()
+  for i, a in listed {
+    for j, b in listed[..i] {
+      expect (new_numbers[a.id] == new_numbers[b.id])
+        == (numbers_in(names[i]) == numbers_in(names[j]))
+    }
+  }
 }
