@@ -5,7 +5,6 @@
   one tool, so a step can get the wrong one:
   - Cutters that differ in an unknown column, such as Nutbreite. The report lists both values as
     settings. Comparing such columns would also part tools that only lie on different shelves.
-  - The Radienfräser "R1_5" and "R15". A space, hyphen or underscore could count between digits.
 - **May a step have a second tool?** Only one column is remapped. A bare 12 under "Werkzeug 2",
   "Werkzeug 12" in a remark and T12 in a heading are neither changed nor reported. Such a column
   could be remapped too, or refused.
@@ -39,6 +38,8 @@
 9. No tool is accepted with a blank or a 0 for a size that its kind needs.
 10. Two taps, two reamers, or two cutters of any other kind outside README.md's eight share a library
     entry only if their descriptions are the same.
+11. When cutters or holders are compared by their words, digits that form different numbers never
+    count as the same.
 
 ## Other rules
 - Two tools of one machine never merge, since each has its own corrections. They may share parts.
@@ -55,8 +56,12 @@
   or by chance Titanbohrer, and a Gewindeformer needs a pitch.
 - Where a kind doesn't need a size, 0 is accepted there, and doesn't match a blank.
 - Diameter and reach have to be above 0. More than four decimal places are refused.
-- Case, spaces, hyphens, underscores and ä/ae don't matter in names and headings. Common German and
-  English words for a kind of cutter are synonyms (src/terms.stet), and any other kind is accepted.
+- Case, spaces, hyphens, underscores and ä/ae don't matter in machine names and headings, even between
+  digits: "FP4-2" is "FP42".
+- In a part's words, a break isn't a comma, and a comma isn't a point: "R1_5", "R1,5" and "R1.5" all
+  differ. A space beside a comma or a point doesn't count.
+- Common German and English words for a kind of cutter are synonyms (src/terms.stet), and any other
+  kind is accepted.
 - A line break counts as a space, and a heading may give the unit mm, ° or Grad, as in "Breite (mm)",
   "Breite [mm]", "Breite/mm", "Breite mm" or "Breite in mm". Any other unit makes the column unknown.
 - A heading with a unit, such as "t [mm]", is never that of the tool numbers.

@@ -22,8 +22,11 @@ be the same.
 Eight standard kinds are compared by their columns alone: end mill, ball end mill, bull nose end
 mill, face mill, chamfer mill, drill, spot drill and countersink, under the German and English words
 in src/terms.stet. Taps, reamers and cutters of any other kind, such as a Gewindefräser or a Senker,
-also need the same description. Case, spaces, hyphens, underscores and ä/ae don't matter there, and a
-blank matches only a blank.
+also need the same description. A blank matches only a blank.
+
+In the words of cutters and holders, case, spaces, hyphens, underscores and ä/ae don't matter, so
+"ER 32" is "ER32". But between two digits, any number of spaces, hyphens and underscores is one break:
+"R1_5", "R1 5" and "r 1 - 5" are the same, and "R15" is another.
 
 **Some sizes aren't compared:** one in an unknown column, and, for those eight kinds, one that's only
 in the description.

@@ -317,7 +317,7 @@ pub proof fn other_kinds_share_by_description(library: Library, a: Tool, b: Tool
     first.tools.has(a) and second.tools.has(b) and first.cutter == second.cutter
   }
 
-  claim terms.fold(a.description) == terms.fold(b.description)
+  claim Phrase(a.description).key == Phrase(b.description).key
 }
 
 // No column holds a tap's hand or a reamer's fit, so this holds whichever kinds are standard.

@@ -5,7 +5,7 @@ import printf
 import ./library { Library }
 import ./measures { Dimension, format }
 import ./tables { old_names }
-import ./terms
+import ./terms { Phrase }
 import ./tools { Tool, ToolId, ToolNumber }
 import ./workshops { Workshop }
 
@@ -106,7 +106,7 @@ fn contested_numbers(placed: [Placed]) -> List<Text> {
 
 fn shared_descriptions(placed: [Placed]) -> List<Text> {
   var lines = List<Text>()
-  for key, group in placed.group_by(one => terms.fold(one.tool.description)) {
+  for key, group in placed.group_by(one => Phrase(one.tool.description).key) {
     if not key.is_empty() { lines += conflict("\"{group[0].tool.description}\"", group) }
   }
 

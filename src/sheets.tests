@@ -15,6 +15,7 @@ test "a heading may be spelled freely, but not have another unit" {
   }
 }
 
+expect parse("Eckenradius 1_2\n").find_column(["Eckenradius 12"]) == 0
 expect parse("DIN;D (in);D in cm;D mm/min;L/D\n").find_column(["D", "L"]) is none
 
 expect parse("T;Werkzeug\n").find_column(["Werkzeug", "T"]) fails Problem {

@@ -4,29 +4,53 @@ import unicode
 // Two terms mean the same if their keys are equal.
 pub type Term { pub readonly key: Text, pub readonly spelling: Text }
 
-pub fn Term.new(spelling: Str) -> Term { Term { key: usual_word(fold(spelling)), spelling } }
+pub fn Term.new(spelling: Str) -> Term {
+  Term { key: usual_word(fold_keeping_numbers(spelling)), spelling }
+}
 
 // Like a term, but no synonyms count.
 pub type Phrase { pub readonly key: Text, pub readonly spelling: Text }
-  claim @key == fold(@spelling)
+  claim @key == fold_keeping_numbers(@spelling)
 
-pub fn Phrase.new(spelling: Str) -> Phrase { Phrase { key: fold(spelling), spelling } }
+pub fn Phrase.new(spelling: Str) -> Phrase {
+  Phrase { key: fold_keeping_numbers(spelling), spelling }
+}
 
 // Drops what doesn't change a word's meaning: case, spaces, hyphens and how an umlaut is typed.
-pub fn fold(text: Str) -> Text {
-  var folded = ""
+// This is for machines and headings, where "FP4-2" is "FP42". Parts have terms and phrases.
+pub fn fold(text: Str) -> Text { fold_with(text, digit_break: "") }
+
+// Controls write R1_5 for 1.5 mm, so a gap between two digits stays, as one underscore.
+fn fold_keeping_numbers(text: Str) -> Text { fold_with(text, digit_break: "_") }
+
+fn fold_with(text: Str, digit_break: Str) -> Text {
+  var folded = "", ends_in_digit = false, follows_gap = false
   for letter in unicode.name_key(text).chars {
+    if is_gap(letter) {
+      follows_gap = true
+      continue
+    }
+
+    is_digit = unicode.is_digit(letter)
+    if ends_in_digit and follows_gap and is_digit { folded.add(digit_break) }
     match letter {
       'ä' => folded.add("ae")
       'ö' => folded.add("oe")
       'ü' => folded.add("ue")
       'ß' => folded.add("ss")
-      '_' | '-' | '\u{ad}' | '\u{2010}' | '\u{2011}' => {}  // Soft and non-breaking hyphens too.
-      else => if not letter.is_space() { folded.push_char(letter) }
+      else => folded.push_char(letter)
     }
+
+    ends_in_digit = is_digit
+    follows_gap = false
   }
 
   folded
+}
+
+// Soft and non-breaking hyphens count too.
+fn is_gap(letter: Char) -> Bool {
+  letter.is_space() or letter is '_' | '-' | '\u{ad}' | '\u{2010}' | '\u{2011}'
 }
 
 // Only true synonyms belong here, since tools that share a word may merge.

@@ -82,7 +82,7 @@ pub spec fn have_distinct_ids(tools: [Tool]) -> Bool {
 }
 
 // A dash says no more than a blank.
-pub fn Tool.is_described(self) -> Bool { not terms.fold(@description).is_empty() }
+pub fn Tool.is_described(self) -> Bool { not Phrase(@description).key.is_empty() }
 
 pub fn Tool.without_description(self) -> Tool {
   Tool { ..self, description: "", cutter: Cutter { ..@cutter, description: Phrase("") } }
