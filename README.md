@@ -105,6 +105,8 @@ that are handed over to be saved. A claim in src/main.stet ties them together fo
 - No old number comes to mean an assembly that never had it.
 - Two taps, two reamers, or two cutters of any other kind outside the eight share an entry only if
   their descriptions are the same.
+- Two words of a cutter or a holder count as the same only if they have the same runs of digits, in
+  the same order.
 
 **Proved** of what's read:
 
@@ -132,7 +134,7 @@ which OUT is put together.
 
 - The rest of reading: that no file or row is missed, splitting them into cells, which heading means
   which column, reading numbers, and that sound files are accepted.
-- Which spellings count as the same, which words name the eight kinds, taps and reamers, and that
+- Which other spellings count as the same, which words name the eight kinds, taps and reamers, and that
   related kinds such as a Maschinengewindebohrer need their sizes too.
 - That equivalent tools do merge, that ties are settled in the best way, and that a
   new number is the lowest one.

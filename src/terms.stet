@@ -16,6 +16,15 @@ pub fn Phrase.new(spelling: Str) -> Phrase {
   Phrase { key: fold_keeping_numbers(spelling), spelling }
 }
 
+// No part is taken for one that has other numbers in its words.
+pub proof fn same_words_have_same_numbers(a: Str, b: Str) {
+  require Term(a).key == Term(b).key or Phrase(a).key == Phrase(b).key
+  claim digits_of(unicode.name_key(a).char_list()) == digits_of(unicode.name_key(b).char_list())
+
+  synonyms_keep_numbers(fold_keeping_numbers(a))
+  synonyms_keep_numbers(fold_keeping_numbers(b))
+}
+
 // Drops what doesn't change a word's meaning: case, spaces, hyphens and how an umlaut is typed.
 // This is for machines and headings, where "FP4-2" is "FP42". Parts have terms and phrases.
 pub fn fold(text: Str) -> Text { fold_with(text, digit_break: "") }
@@ -23,24 +32,43 @@ pub fn fold(text: Str) -> Text { fold_with(text, digit_break: "") }
 // Controls write R1_5 for 1.5 mm, so a gap between two digits stays, as one underscore.
 fn fold_keeping_numbers(text: Str) -> Text { fold_with(text, digit_break: "_") }
 
+// Each digit, and whether it continues a number. So 15 and 1_5 differ here, but 1_5 and 1 5 don't.
+spec fn digits_of(letters: [Char]) -> [(Char, Bool)] {
+  last = letters.last() else return []
+  before = letters[..letters.size - 1]
+  if not unicode.is_digit(last) { return digits_of(before) }
+  digits_of(before) + [(last, has_last_digit(before))]
+}
+
+spec fn has_last_digit(letters: [Char]) -> Bool {
+  letters.last() is some(last) and unicode.is_digit(last)
+}
+
 fn fold_with(text: Str, digit_break: Str) -> Text {
+  claim if digit_break == "_" {
+    digits_of(result.char_list()) == digits_of(unicode.name_key(text).char_list())
+  }
+
   var folded = "", ends_in_digit = false, follows_gap = false
-  for letter in unicode.name_key(text).chars {
+  letters = unicode.name_key(text).char_list()
+  for at, letter in letters {
+    invariant ends_in_digit == has_last_digit(folded.char_list())
+    invariant has_last_digit(letters[..at]) == (ends_in_digit and not follows_gap)
+    invariant if digit_break == "_" { digits_of(folded.char_list()) == digits_of(letters[..at]) }
+
     if is_gap(letter) {
       follows_gap = true
       continue
     }
 
     is_digit = unicode.is_digit(letter)
-    if ends_in_digit and follows_gap and is_digit { folded.add(digit_break) }
-    match letter {
-      'ä' => folded.add("ae")
-      'ö' => folded.add("oe")
-      'ü' => folded.add("ue")
-      'ß' => folded.add("ss")
-      else => folded.push_char(letter)
+    if ends_in_digit and follows_gap and is_digit {
+      spec before = folded.char_list()
+      folded.add(digit_break)
+      prove if digit_break == "_" { folded.char_list() == before + ['_'] }
     }
 
+    add_spelled_out(edit folded, letter)
     ends_in_digit = is_digit
     follows_gap = false
   }
@@ -48,8 +76,40 @@ fn fold_with(text: Str, digit_break: Str) -> Text {
   folded
 }
 
+fn add_spelled_out(edit text: Text, letter: Char) {
+  claim has_last_digit(text.char_list()) == unicode.is_digit(letter)
+  claim if unicode.is_digit(letter) {
+    text.char_list() == (old text).char_list() + [letter]
+  } else {
+    digits_of(text.char_list()) == digits_of((old text).char_list())
+  }
+
+  spelled_out = match letter {
+    'ä' => "ae"
+    'ö' => "oe"
+    'ü' => "ue"
+    'ß' => "ss"
+    else => return text.push_char(letter)
+  }
+
+  spec before = text.char_list()
+  text.add(spelled_out)
+  prove text.char_list() == before + spelled_out.char_list()
+  proof adds_no_digits(before, spelled_out.char_list())
+}
+
+proof fn adds_no_digits(before: [Char], added: [Char]) {
+  claim if added.all(letter => not unicode.is_digit(letter)) {
+    digits_of(before + added) == digits_of(before)
+  }
+
+  if not added.is_empty() { adds_no_digits(before, added[..added.size - 1]) }
+}
+
 // Soft and non-breaking hyphens count too.
 fn is_gap(letter: Char) -> Bool {
+  claim if result { not unicode.is_digit(letter) }
+
   letter.is_space() or letter is '_' | '-' | '\u{ad}' | '\u{2010}' | '\u{2011}'
 }
 
@@ -67,6 +127,13 @@ table usual_word(folded: Str) -> Str {
   "tap"                                     => "gewindebohrer"
   "solidcarbide" or "vollhartmetall"        => "vhm"
   else                                      => folded
+}
+
+proof fn synonyms_keep_numbers(folded: Str) {
+  claim digits_of(usual_word(folded).char_list()) == digits_of(folded.char_list())
+
+  adds_no_digits([], folded.char_list())
+  adds_no_digits([], usual_word(folded).char_list())
 }
 
 // The kinds of cutter whose size the columns give. A word that only contains one of these, such as
