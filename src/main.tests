@@ -159,12 +159,16 @@ test "two runs at once don't mix their results" with scenarios {
 }
 
 // Runs the command on one job sheet, and on the lists of the machines A, B and so on.
-fn after_uniting(lists: [Str], steps: Str, inspect: fn(CommandResult)) {
+fn after_running(arguments: Str, lists: [Str], sheet: Str, inspect: fn(CommandResult)) {
   scenarios.run(main, autostart: false, () => {
     for at, list in lists { write_file("w/machines/{"ABCD"[at..at + 1]}.csv", list) }
-    write_file("w/jobs/1.csv", "Maschine;Werkzeug\n{steps}")
-    inspect(run_command("w out"))
+    write_file("w/jobs/1.csv", sheet)
+    inspect(run_command(arguments))
   })
+}
+
+fn after_uniting(lists: [Str], steps: Str, inspect: fn(CommandResult)) {
+  after_running("w out", lists, "Maschine;Werkzeug\n{steps}", inspect)
 }
 
 fn united(lists: Str, library: Str, renumbered: Str) -> CommandResult {
@@ -369,5 +373,21 @@ test "a break between digits counts in a holder, but not in a machine's name" wi
     write_file("w/jobs/1.csv", "Maschine;Werkzeug\nFP42;1\nfp 4 2;1\nB;1\n")
     expect run_command("w out")
       == united("2 lists", "1 cutter, 2 holders, 2 assemblies", "1 of 2 tools, 1 of 3 job steps")
+  })
+}
+
+// A's T12 is a drill, and B's an end mill.
+const two_twelves: [Str] = [
+  "{described}\n1;a;Bohrer;5;ER32;55;125\n12;b;Bohrer;6;ER32;85;155\n",
+  "{described}\n12;c;Schaftfräser;20;ER32;55;125\n",
+]
+
+test "a step with a second tool is refused" with scenarios {
+  sheet = "Maschine;Werkzeug;Werkzeug 2\nA;1;12\nB;12;\nB;12;\n"
+  after_running("w out", two_twelves, sheet, outcome => {
+    expect outcome == refused(
+      `jobs/1.csv: a step has one tool, so leave "Werkzeug 2" blank and give each tool a row of its own`
+    )
+    expect read_file("out/jobs/1.csv") is none
   })
 }
