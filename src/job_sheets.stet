@@ -8,6 +8,9 @@ import ./tools { ToolId, ToolNumber }
 const machine_headings: [Str] = ["machine", "Maschine"]
 const tool_headings: [Str] = ["T", "tool", "T-Nr", "Werkzeug", "Werkzeugnummer"]
 
+// With a number, these head a further tool. T isn't among them, since t2 may be a depth.
+const further_tool_headings: [Str] = ["tool", "T-Nr", "Werkzeug", "Werkzeugnummer"]
+
 // The keys are folded names, so that a sheet may write "dmu 50" for DMU50.
 pub type Machines = Map<Text, Machine>
 
@@ -21,6 +24,16 @@ pub type JobSheet {
   // No row that names a tool is overlooked, and none is taken to mean another tool or machine.
   claim @calls_for.size == @sheet.rows.size
     and every at, row in @sheet.rows { names(row, @machine_column, @tool_column, @calls_for[at]) }
+  // No step has a second tool, which would keep its old number.
+  claim has_no_further_tools(@sheet)
+
+spec fn has_no_further_tools(sheet: Sheet) -> Bool {
+  every column, heading in sheet.headings, row in sheet.rows {
+    if sheets.is_numbered(heading, further_tool_headings) {
+      row.cells.get(column) is some("" | "-" | "–")
+    }
+  }
+}
 
 spec fn names(row: Row, machine_column: Size, tool_column: Size, tool: ToolId?) -> Bool {
   cell = row.cells.get(tool_column) else return false

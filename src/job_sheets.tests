@@ -116,5 +116,44 @@ test "no heading with a unit is that of the tools, in a job sheet or in a list" 
   expect listed.id.number == 1 and listed.other_settings.map(other => other.heading) == [size]
 }
 
+test "a numbered tool column is refused just if any cell of it is more than a blank or a dash" {
+  name = each("Werkzeug", "WERKZEUGNUMMER", "T-Nr.", "t nr", "Tool")
+  heading = "{name}{each(" 2", "1", "_03", "\n10", " 99999999999999999999")}"
+  for (cell, is_refused) in [("", false), (" - ", false), ("–", false), ("1", true), ("?", true)] {
+    for step in ["FP4;12", "Werkbank;-", ";"] {
+      sheet = "machine;tool;\"{heading}\"\nFP4;12;\n{step};{cell}\nFP4;12;-\n"
+      if is_refused {
+        expect remap(sheet) fails Problem { .. }
+      } else {
+        expect remap(sheet) == sheet
+      }
+    }
+  }
+}
+
+test "no other heading is taken for that of a second tool" {
+  heading = each(
+    "t2",
+    "T 2",
+    "Werkzeugdurchmesser",
+    "Werkzeuglänge 2",
+    "Werkzeug 2 (mm)",
+    "Werkzeug 2 Ø",
+    "Spannwerkzeug 2",
+    "tools",
+    "2",
+    "",
+  )
+
+  expect remap("machine;{heading};tool\nDMU50;12;1\n") == "machine;{heading};tool\nDMU50;12;12\n"
+}
+
+test "every numbered column that has a tool is named, even if there's no plain one" {
+  expect remap("Werkzeug 1;machine;Werkzeug 2;Werkzeug 3\n1;DMU50;-;12\n") fails Problem {
+    message: `a step has one tool, so leave "Werkzeug 1" and "Werkzeug 3" blank and give each tool a row of its own`,
+    ..,
+  }
+}
+
 expect numbers_in("Ø8: T12, größer T 3; St 37, Maßt 4, T0, Tä, T") == [12, 3]
 expect machines_in("FP40, DMU 50 (nicht XFP4)", two_machines()) == ["DMU50"]

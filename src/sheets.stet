@@ -68,6 +68,15 @@ fn is_one_of(heading: Str, names: [Str], allows_unit: Bool = true) -> Bool {
   names.any(name => heading_key(name, allows_unit) == heading_key(heading, allows_unit))
 }
 
+// One of these names and then a number, as in "Werkzeug 2". With a unit, it's some size.
+pub fn is_numbered(heading: Str, names: [Str]) -> Bool {
+  key = heading_key(heading, allows_unit: false)
+  names.any(name => {
+    number = key.strip_prefix(heading_key(name, allows_unit: false)) else return false
+    not number.is_empty() and number.chars.all(unicode.is_digit)
+  })
+}
+
 // Finds the column that has one of these headings. It fails if two do, and doesn't guess.
 pub fn Sheet.find_column(self, names: [Str], allows_unit: Bool = true) -> Size? {
   var found: Size? = none
