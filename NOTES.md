@@ -5,9 +5,6 @@
   one tool, so a step can get the wrong one:
   - Cutters that differ in an unknown column, such as Nutbreite. The report lists both values as
     settings. Comparing such columns would also part tools that only lie on different shelves.
-- **May a step have a second tool?** Only one column is remapped. A bare 12 under "Werkzeug 2",
-  "Werkzeug 12" in a remark and T12 in a heading are neither changed nor reported. Such a column
-  could be remapped too, or refused.
 - **Should the job steps decide which tools merge?** They only decide the numbers afterwards. So a
   tool may lose its number to the busier of another machine's two equal tools, and an unused Ø9,995
   keeps Ø10 and Ø10,001 apart. Grouping the most-used tools first would change fewer steps.
@@ -40,6 +37,7 @@
     entry only if their descriptions are the same.
 11. When cutters or holders are compared by their words, digits that form different numbers never
     count as the same.
+12. No accepted job sheet has a tool in a second, numbered tool column.
 
 ## Other rules
 - Two tools of one machine never merge, since each has its own corrections. They may share parts.
@@ -71,6 +69,9 @@
 - An assembly that can keep none of its numbers gets the lowest that no listed tool had.
 - Tool numbers start at 1. A list's row that has only a number is an empty pocket, and is ignored.
 - A job step whose tool is blank or a dash is left alone. An unknown machine or tool stops the run.
+  A dash in a job sheet is one - or –.
+- A numbered tool column is spelled as freely as any heading, as in "t-nr. 2", and "Werkzeug 1" is one
+  too. "Werkzeug (2)", "Werkzeug Nr. 2" and "Werkzeug 2 (mm)" are other headings.
 - T12, t 12, T-12 or T=12 in a remark isn't changed. The report points it out if it was renumbered on
   a machine that its row names, or, in a row without a tool, on any that the sheet uses.
 - A list with a heading that's garbled by a mix of encodings, such as "ZÃ¤hne", is refused.

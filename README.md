@@ -71,6 +71,10 @@ corner radius. A blank or a 0 there is refused.
 **WORKSHOP/jobs/** holds the job sheets, in any subfolders. Each has a column **machine** (or
 Maschine), a column **tool** (or T, T-Nr, Werkzeug, Werkzeugnummer), and any others.
 
+A step has one tool. A sheet is refused if it has more than a blank or a dash under a heading such as
+"Werkzeug 2", which is Werkzeug, Werkzeugnummer, T-Nr or tool and then a number. Give each tool a row
+of its own.
+
 ## What it writes
 
 OUT has to be a new or empty folder.
@@ -113,6 +117,8 @@ that are handed over to be saved. A claim in src/main.stet ties them together fo
 - No two tools have the same machine and number.
 - Each row of a job sheet is taken to call for the listed tool that its machine and tool cells name,
   or for none if its tool cell is blank or a dash. Otherwise the sheet is refused.
+- No accepted sheet has more than a blank or a dash in a numbered tool column. Which headings count
+  as one is only tested.
 - No tap, chamfer mill, countersink, spot drill or bull nose end mill is accepted with a blank or a 0
   for the size that it needs.
 

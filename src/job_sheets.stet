@@ -63,10 +63,31 @@ pub fn parse(bytes: [u8], machines: Machines) -> JobSheet {
 
   sheet = sheets.parse(bytes, landmark: machine_headings)
   machine_column = sheet.required_column(machine_headings)
+  refuse_further_tools(sheet)
   tool_column = sheet.required_column(tool_headings, allows_unit: false)  // t [mm] is a depth.
   calls_for = sheet.map_rows(row => tool_of(row, machine_column, tool_column, machines))
   JobSheet { calls_for, sheet, machine_column, tool_column }
 }
+
+fn refuse_further_tools(sheet: Sheet) {
+  claim succeeds == has_no_further_tools(sheet)
+
+  var filled = List<Text>()
+  for column, heading in sheet.headings {
+    if sheets.is_numbered(heading, further_tool_headings)
+        and sheet.rows.any(row => not is_blank_or_dash(row.cells[column])) {
+      filled.push("\"{heading}\"")
+    }
+  }
+
+  if filled.is_empty() { return }
+  fail Problem {
+    message: "a step has one tool, so leave {filled.join(" and ")} blank "
+      + "and give each tool a row of its own",
+  }
+}
+
+fn is_blank_or_dash(cell: Str) -> Bool { cell is "" | "-" | "–" }
 
 fn tool_of(row: Row, machine_column: Size, tool_column: Size, machines: Machines) -> ToolId? {
   claim if succeeds and are_keyed_by_name(machines) {
@@ -75,7 +96,7 @@ fn tool_of(row: Row, machine_column: Size, tool_column: Size, machines: Machines
   }
 
   (machine_cell, tool_cell) = (row.cells[machine_column], row.cells[tool_column])
-  if tool_cell is "" | "-" | "–" { return none }
+  if is_blank_or_dash(tool_cell) { return none }
   machine = machines.get(terms.fold(machine_cell))
     else fail Problem { message: "there's no list for the machine \"{machine_cell}\"" }
   number = tools.parse_number(tool_cell)
