@@ -391,3 +391,22 @@ test "a step with a second tool is refused" with scenarios {
     expect read_file("out/jobs/1.csv") is none
   })
 }
+
+test "an empty second tool column is accepted, and Werkzeug 12 in a remark is pointed out"
+    with scenarios {
+  sheet = """
+    Maschine;Werkzeug;Werkzeug 2;t2;Werkzeugdurchmesser;Bemerkung
+    A;1;;12;5;danach Werkzeug 12
+    A;12;-;1;6;
+    B;12;;12;20;
+    B;12;;;20;
+    """
+
+  after_running("w out", two_twelves, sheet, outcome => {
+    expect outcome
+      == united("2 lists", "3 cutters, 1 holder, 3 assemblies", "1 of 3 tools, 1 of 4 job steps")
+    expect read_file("out/jobs/1.csv") == sheet.replace("A;12", "A;2")
+    report = read_file("out/report.txt") else panic("it's missing")
+    expect report.contains("-\njobs/1.csv, row 2: A T12 is now T2\n\n")
+  })
+}
