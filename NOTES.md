@@ -72,8 +72,9 @@
   A dash in a job sheet is one - or –.
 - A numbered tool column is spelled as freely as any heading, as in "t-nr. 2", and "Werkzeug 1" is one
   too. "Werkzeug (2)", "Werkzeug Nr. 2" and "Werkzeug 2 (mm)" are other headings.
-- T12, t 12, T-12 or T=12 in a remark isn't changed. The report points it out if it was renumbered on
-  a machine that its row names, or, in a row without a tool, on any that the sheet uses.
+- T12, t 12, T-12 or T=12 in a remark isn't changed, and nor is Werkzeug 12 or tool 12, in capitals or
+  not. The report points it out if it was renumbered on a machine that its row names, or, in a row
+  without a tool, on any that the sheet uses. The end of a word, as in Spannwerkzeug 12, doesn't count.
 - A list with a heading that's garbled by a mix of encodings, such as "ZÃ¤hne", is refused.
 - A file whose lines end in a CR alone is refused.
 - Files that don't end in .csv are skipped and named in the report. Hidden ones are ignored.
