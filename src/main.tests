@@ -410,3 +410,23 @@ test "an empty second tool column is accepted, and Werkzeug 12 in a remark is po
     expect report.contains("-\njobs/1.csv, row 2: A T12 is now T2\n\n")
   })
 }
+
+test "drills may share a cutter under two descriptions, and the report gives both" with scenarios {
+  lists: List<Str> = [
+    "{described}\n1;Bohrer 5;Bohrer;5;ER32;60;130\n",
+    "{described}\n2;Linksbohrer 5;Bohrer;5;Bohrfutter;60;131\n",
+  ]
+
+  after_uniting(lists, "A;1\nB;2\n", outcome => {
+    expect outcome
+      == united("2 lists", "1 cutter, 2 holders, 2 assemblies", "0 of 2 tools, 0 of 2 job steps")
+    report = read_file("out/report.txt") else panic("it's missing")
+    expect report.contains("""
+      Conflicts: different descriptions for one cutter
+      ------------------------------------------------
+      C1 (Bohrer Ø5) is shared by T1, T2:
+        "Bohrer 5" (A T1)
+        "Linksbohrer 5" (B T2)
+      """)
+  })
+}
