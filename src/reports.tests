@@ -129,3 +129,54 @@ test "a remark's number is pointed out wherever it stands, just if that tool was
       == [if number == 1 and may_mean_m2 { "jobs/a.csv, row 5: M2 T1 is now T2" } else { "None." }]
   }
 }
+
+// Two of these are the same if their numbers are, and 0 is a blank.
+const wordings: List<(Text, Int)> = [("", 0), ("-", 0), ("ä 1_5", 1), ("AE1 5", 1), ("ä 15", 2)]
+
+test "a cutter is named just if assemblies share it under different descriptions" {
+  // Each drill has a machine and a number of its own, so those in one holder are one assembly.
+  drills = [
+    (each(wordings), 5, "ER"),
+    (each(wordings), 5, each("ER", "Weldon")),
+    (each(wordings), each(5, 6), each("ER", "Futter")),
+  ]
+
+  lists = List.filled_by(3, at => {
+    ((description, _), diameter, holder) = drills[at]
+    "{at + 1};{description};Bohrer;{diameter};{holder};35;;"
+  })
+
+  var holders = Set<Text>(), meanings = Map<Int, (Text, List<Text>)>()
+  for at, ((description, meaning), diameter, holder) in drills {
+    if diameter != 5 { continue }
+    holders.add(holder)
+    if meaning != 0 {
+      meanings.get_or_insert(meaning, (description, [])).1.push("M{at + 1} T{at + 1}")
+    }
+  }
+
+  report = report_of(lists.map(list => list[..]))
+  lines = lines_under("Conflicts: different descriptions for one cutter", report)
+  if holders.size < 2 or meanings.size < 2 {
+    expect lines == ["None."]
+  } else {
+    expect lines[0].starts_with("C1 (Bohrer Ø5) is shared by T1, T")
+    expect lines[1..]
+      == meanings.map((_, (spelling, names)) => "  \"{spelling}\" ({names.join(", ")})")
+  }
+}
+
+test "each such cutter is named, even if one machine has all of its tools" {
+  report = report_of([
+    "1;a;Bohrer;6;ER;35;;\n2;b;Bohrer;6;ER;35;;\n3;c;Bohrer;5;ER;35;;\n4;d;Bohrer;5;ER;50;;",
+  ])
+
+  expect lines_under("Conflicts: different descriptions for one cutter", report) == [
+    "C1 (Bohrer Ø5) is shared by T3, T4:",
+    `  "c" (M1 T3)`,
+    `  "d" (M1 T4)`,
+    "C2 (Bohrer Ø6) is shared by T1, T2:",
+    `  "a" (M1 T1)`,
+    `  "b" (M1 T2)`,
+  ]
+}
