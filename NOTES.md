@@ -49,6 +49,8 @@
   synonyms such as tap and Gewindebohrer don't make two descriptions the same.
 - The report says that only descriptions keep two tools apart by looking at that pair alone. It does
   so even if one of them has merged with another tool of the other's machine.
+- A shared cutter's descriptions are those of all its tools, without the blanks. Spellings that count
+  as the same get one line in the report, in the spelling of the first tool by machine and number.
 - A tap needs a pitch, a chamfer mill, countersink or spot drill an angle, and a bull nose end mill a
   corner radius. So does a kind whose name contains the German word, as Maschinengewindebohrer does,
   or by chance Titanbohrer, and a Gewindeformer needs a pitch.

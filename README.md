@@ -87,6 +87,8 @@ OUT has to be a new or empty folder.
   that had no place. It also names the tools that differ from their assembly: measure those again
   when you set them up as the library says. Where only their descriptions keep two tools of different
   machines apart, it names both, so that you can make the descriptions agree if they are one tool.
+  Where assemblies share a cutter under different descriptions, it names the cutter, and gives each
+  description with its tools.
 
 ## How sure it is
 

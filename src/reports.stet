@@ -4,9 +4,9 @@ part follow_ups
 import printf
 import ./library { Library }
 import ./measures { Dimension, format }
-import ./tables { old_names }
+import ./tables { cutter_name, old_names }
 import ./terms { Phrase }
-import ./tools { Tool, ToolId, ToolNumber }
+import ./tools { Cutter, Tool, ToolId, ToolNumber }
 import ./workshops { Workshop }
 
 // A tool from a machine's list, and its number in the library.
@@ -50,6 +50,7 @@ pub fn write(workshop: Workshop, library: Library) -> Text {
     section("Conflicts: one number for different tools", contested_numbers(placed)),
     section("Conflicts: one description for different tools", shared_descriptions(placed)),
     section("Conflicts: different descriptions for one tool", dropped_descriptions(library)),
+    section("Conflicts: different descriptions for one cutter", shared_cutters(library)),
     section("Settings that had no place in the library", placed.flat_map(other_settings)),
     section("Tools that differ from their assembly", deviations(library)),
     section("Equivalent tools that were kept apart", kept_apart(placed, library)),
@@ -80,9 +81,11 @@ fn stated_tolerances(library: Library) -> List<Text> {
   ]
 }
 
+fn kind_and_size(cutter: Cutter) -> Text { "{cutter.kind.spelling} Ø{format(cutter.diameter)}" }
+
 fn outcome(one: Placed) -> Text {
   tool = one.tool
-  what = "{tool.cutter.kind.spelling} Ø{format(tool.cutter.diameter)}, {tool.holder.kind.spelling}"
+  what = "{kind_and_size(tool.cutter)}, {tool.holder.kind.spelling}"
   verb = if one.is_renumbered() { "is now" } else { "stays" }
   "{tool.id} ({what}, reach {format(tool.reach)}) {verb} T{one.number}"
 }
@@ -122,6 +125,26 @@ fn dropped_descriptions(library: Library) -> List<Text> {
     lines.push("T{assembly.number} is called \"{chosen}\", but was also:")
     for description, group in others.group_by(tool => tool.description) {
       lines.push("  \"{description}\" ({old_names(group)})")
+    }
+  }
+
+  lines
+}
+
+// The columns can't tell a Linksbohrer from a Bohrer, so a person has to look at these.
+fn shared_cutters(library: Library) -> List<Text> {
+  var lines = List<Text>()
+  for at, sharing in library.assemblies.sorted_by(one => one.cutter).group_by(one => one.cutter) {
+    by_description = sharing
+      .flat_map(assembly => assembly.tools.filter(tool => tool.is_described()))
+      .sorted_by(tool => tool.id)
+      .group_by(tool => Phrase(tool.description).key)
+
+    if sharing.size < 2 or by_description.size < 2 { continue }
+    numbers = sharing.map(assembly => "T{assembly.number}").join(", ")
+    lines.push("{cutter_name(at)} ({kind_and_size(library.cutters[at])}) is shared by {numbers}:")
+    for _, group in by_description {
+      lines.push("  \"{group[0].description}\" ({old_names(group)})")
     }
   }
 
