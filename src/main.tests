@@ -430,3 +430,13 @@ test "drills may share a cutter under two descriptions, and the report gives bot
       """)
   })
 }
+
+test "a tolerance may have a decimal comma" with scenarios {
+  list = "{described}\n1;SF 10;Schaftfräser;10;ER32;"
+  lists: List<Str> = [list + "35;105\n", list + "35,5;106\n", list + "36,1;107\n"]
+  sheet = "Maschine;Werkzeug\nA;1\nB;1\nC;1\n"
+  after_running("w out --reach-tolerance 0,5", lists, sheet, outcome => {
+    expect outcome
+      == united("3 lists", "1 cutter, 1 holder, 2 assemblies", "1 of 3 tools, 1 of 3 job steps")
+  })
+}
