@@ -440,3 +440,34 @@ test "a tolerance may have a decimal comma" with scenarios {
       == united("3 lists", "1 cutter, 1 holder, 2 assemblies", "1 of 3 tools, 1 of 3 job steps")
   })
 }
+
+test "each tolerance is taken as the report prints it, and with a point" with scenarios {
+  (option, line) = each(
+    ("--diameter-tolerance", "corner radii: "),
+    ("--length-tolerance", "holder lengths: "),
+    ("--reach-tolerance", "Reach: "),
+    ("--angle-tolerance", "Angles: "),
+  )
+
+  (printed, mark) = (each("0,0001", "12,75"), each(",", "."))
+  with_workshop(() => {
+    expect run_command("w out {option} {printed.replace(",", mark)}").exit_code == 0
+    expect (read_file("out/report.txt") else panic("it's missing")).contains("{line}{printed}")
+  })
+}
+
+test "a tolerance that's negative, too fine or not one number is refused" with scenarios {
+  (value, complaint) = each(
+    ("-0,5", "must be at least 0"),
+    ("0,00001", "has to be a number with at most 4 decimal places"),
+    ("1.000,5", "has to be a number with at most 4 decimal places"),
+    (",", "has to be a number with at most 4 decimal places"),
+  )
+
+  with_workshop(() => {
+    expect run_command("w out --reach-tolerance={value}") == CommandResult {
+      exit_code: 2,
+      stderr: "unite-tools: --reach-tolerance {complaint} (see --help)\n",
+    }
+  })
+}
