@@ -16,8 +16,8 @@ Build it with `stet build -o tmp/unite-tools`, and try it on the example worksho
 | `--reach-tolerance` | 2 mm | how far a cutter sticks out of its holder |
 | `--angle-tolerance` | 0.5° | point and chamfer angles |
 
-These options take a decimal point. Kind, material, flutes, pitch, kind of holder and taper have to
-be the same.
+These options take a decimal comma or point. Kind, material, flutes, pitch, kind of holder and taper
+have to be the same.
 
 Eight standard kinds are compared by their columns alone: end mill, ball end mill, bull nose end
 mill, face mill, chamfer mill, drill, spot drill and countersink, under the German and English words

@@ -4,7 +4,7 @@ import error
 import io
 import system
 import ./library
-import ./measures { Dimension }
+import ./measures { Dimension, Measure }
 import ./reports
 import ./results
 import ./tolerances { Tolerances }
@@ -27,17 +27,36 @@ claim before results.save(_, made) inside run {
   }
 }
 
+// On the command line, a tolerance may have a decimal comma or a decimal point.
+data Tolerance { size: Dimension }
+
+Tolerance is Shown {
+  fn text(self) -> Text { @size.text() }
+}
+
+Tolerance is FromText {
+  misfit = "has to be a number with at most 4 decimal places, and must be at least 0"
+
+  fn read(text: Str) -> Tolerance? {
+    Tolerance { size: try Dimension.of(try Measure.read(text.replace(",", "."))) }
+  }
+}
+
 const defaults = Tolerances {}
 
 // Unites the tool lists in WORKSHOP/machines into one numbered library, and remaps the job sheets
 // in WORKSHOP/jobs to match.
 data Options {
   workshop: cli.File,  // the folder with machines/ and jobs/, which is only read
-  out: cli.File,  // a new folder for the result
-  diameter_tolerance: Dimension = defaults.diameter,  // for diameters, widths and corner radii
-  length_tolerance: Dimension = defaults.length,  // for cutting lengths and holder lengths
-  reach_tolerance: Dimension = defaults.reach,  // for how far a cutter sticks out of its holder
-  angle_tolerance: Dimension = defaults.angle,  // for point and chamfer angles
+  out: cli.File,       // a new folder for the result
+  // for diameters, widths and corner radii (at least 0)
+  diameter_tolerance: Tolerance = Tolerance { size: defaults.diameter },
+  // for cutting lengths and holder lengths (at least 0)
+  length_tolerance: Tolerance = Tolerance { size: defaults.length },
+  // for how far a cutter sticks out of its holder (at least 0)
+  reach_tolerance: Tolerance = Tolerance { size: defaults.reach },
+  // for point and chamfer angles (at least 0)
+  angle_tolerance: Tolerance = Tolerance { size: defaults.angle },
 }
 
 Options is cli.Cli {
@@ -51,10 +70,10 @@ Options is cli.Cli {
 
 fn Options.tolerances(self) -> Tolerances {
   Tolerances {
-    diameter: @diameter_tolerance,
-    length: @length_tolerance,
-    reach: @reach_tolerance,
-    angle: @angle_tolerance,
+    diameter: @diameter_tolerance.size,
+    length: @length_tolerance.size,
+    reach: @reach_tolerance.size,
+    angle: @angle_tolerance.size,
   }
 }
 
@@ -63,10 +82,10 @@ type OutAmongInputs {}
 
 fn run(options: Options) {
   claim before library.unite(_, _, tolerances) {
-    tolerances.diameter == options.diameter_tolerance
-      and tolerances.length == options.length_tolerance
-      and tolerances.reach == options.reach_tolerance
-      and tolerances.angle == options.angle_tolerance
+    tolerances.diameter == options.diameter_tolerance.size
+      and tolerances.length == options.length_tolerance.size
+      and tolerances.reach == options.reach_tolerance.size
+      and tolerances.angle == options.angle_tolerance.size
   }
 
   claim if succeeds { results.save returned _ }

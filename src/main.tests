@@ -457,13 +457,8 @@ test "each tolerance is taken as the report prints it, and with a point" with sc
 }
 
 test "a tolerance that's negative, too fine or not one number is refused" with scenarios {
-  (value, complaint) = each(
-    ("-0,5", "must be at least 0"),
-    ("0,00001", "has to be a number with at most 4 decimal places"),
-    ("1.000,5", "has to be a number with at most 4 decimal places"),
-    (",", "has to be a number with at most 4 decimal places"),
-  )
-
+  value = each("-0,5", "0,00001", "1.000,5", ",")
+  complaint = "has to be a number with at most 4 decimal places, and must be at least 0"
   with_workshop(() => {
     expect run_command("w out --reach-tolerance={value}") == CommandResult {
       exit_code: 2,
