@@ -1,24 +1,9 @@
 # Notes
 
 ## Open questions
-- **Should more differences keep cutters apart?** By README.md's rules, each of these pairs becomes
-  one tool, so a step can get the wrong one:
-  - Cutters that differ in an unknown column, such as Nutbreite. The report lists both values as
-    settings. Comparing such columns would also part tools that only lie on different shelves.
-- **Should the job steps decide which tools merge?** They only decide the numbers afterwards. So a
-  tool may lose its number to the busier of another machine's two equal tools, and an unused Ø9,995
-  keeps Ø10 and Ø10,001 apart. Grouping the most-used tools first would change fewer steps.
-- **What do the workshop's files look like?** SPEC.md doesn't say. The program reads CSV as a German
-  spreadsheet saves it, with German or English headings. It reads no control's own tool table, and
-  remaps no NC program.
-- **Which tolerances?** SPEC.md calls them "stated" and gives none. They're options with cautious
-  defaults, and the report states the ones that were used.
-- **Is "the same size" exact?** It's taken to mean within those tolerances, or nothing could merge
-  but identical tools. Tolerances of 0 make it exact.
-- **What makes a number "most-used"?** The job steps that call for it, and then the machines that
-  list it.
-- **Should the output be in German?** Its words are English, like SPEC.md. Its tables have semicolons
-  and decimal commas, for a German spreadsheet.
+- **Is "6, 8" the same as "6,8"?** It is now, since a space only counts where it's between two digits.
+  That's right for a loosely typed 6.8 mm, but not for a step drill of 6 and 8 mm. Counting a space
+  beside a comma or a point as a break would keep the two apart.
 
 ## Rules that always hold
 1. Every job step still calls for a tool of the same kind and size, with at least the same reach.
@@ -40,6 +25,10 @@
 12. No accepted job sheet has a tool in a second, numbered tool column.
 
 ## Other rules
+- "The same size" means within the tolerances. Tolerances of 0 make it exact.
+- The output's words are English. Its tables have semicolons and decimal commas, for a German
+  spreadsheet. No control's own tool table is read, and no NC program is remapped.
+- Job steps don't decide which tools merge, only which numbers they get afterwards.
 - Two tools of one machine never merge, since each has its own corrections. They may share parts.
 - Parts are grouped first, by kind and size, and tools merge only if both their parts did. Tools that
   share a number merge before others. So the library isn't always the smallest possible.
@@ -59,7 +48,7 @@
 - Case, spaces, hyphens, underscores and ä/ae don't matter in machine names and headings, even between
   digits: "FP4-2" is "FP42".
 - In a part's words, a break isn't a comma, and a comma isn't a point: "R1_5", "R1,5" and "R1.5" all
-  differ. A space beside a comma or a point doesn't count.
+  differ.
 - Common German and English words for a kind of cutter are synonyms (src/terms.stet), and any other
   kind is accepted.
 - A line break counts as a space, and a heading may give the unit mm, ° or Grad, as in "Breite (mm)",

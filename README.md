@@ -28,8 +28,14 @@ In the words of cutters and holders, case, spaces, hyphens, underscores and ä/a
 "ER 32" is "ER32". But between two digits, any number of spaces, hyphens and underscores is one break:
 "R1_5", "R1 5" and "r 1 - 5" are the same, and "R15" is another.
 
-**Some sizes aren't compared:** one in an unknown column, and, for those eight kinds, one that's only
-in the description.
+**These limits remain,** and each can give a step the wrong cutter:
+
+- For the eight standard kinds, a hand or a size that only the description gives isn't compared. So
+  "Bohrer 5" and "Linksbohrer 5" may become one cutter. The report gives both descriptions.
+- Unknown columns aren't compared. The report lists their values as settings.
+- A tool number under some other heading of a job sheet, such as "Wkz 2", or in a heading, isn't
+  remapped. The report points out T12, Werkzeug 12 or tool 12 in a cell, but not a bare 12, and
+  nothing in a heading.
 
 It exits with 1 for mistakes in the workshop's files, which it lists, with 2 for a wrong command line
 or a file that can't be read, and with 3 if the result couldn't be saved. If only the summary can't be
