@@ -37,7 +37,9 @@ pub fn Workshop.tools(self) -> List<Tool> {
   var listed = List<Tool>()
   for _, machine in @machines {
     invariant tools.have_distinct_ids(listed)
-    invariant every tool in listed { not _rest.has(terms.fold(tool.id.machine)) }
+    invariant every tool in listed {
+      any key, done in @machines { not _rest.has(key) and tool.id.machine == done.name }
+    }
 
     listed.extend(machine.tools)
   }
