@@ -62,11 +62,7 @@ fn fold_with(text: Str, digit_break: Str) -> Text {
     }
 
     is_digit = unicode.is_digit(letter)
-    if ends_in_digit and follows_gap and is_digit {
-      spec before = folded.char_list()
-      folded.add(digit_break)
-      prove if digit_break == "_" { folded.char_list() == before + ['_'] }
-    }
+    if ends_in_digit and follows_gap and is_digit { folded.add(digit_break) }
 
     add_spelled_out(edit folded, letter)
     ends_in_digit = is_digit

@@ -36,6 +36,7 @@ pub fn Workshop.tools(self) -> List<Tool> {
 
   var listed = List<Tool>()
   for _, machine in @machines {
+    // The ids stay distinct, since all the tools so far are those of other machines.
     invariant tools.have_distinct_ids(listed)
     invariant every tool in listed {
       any key, done in @machines { not _rest.has(key) and tool.id.machine == done.name }
