@@ -20,6 +20,7 @@ TOLERANCES = {
     "reach": Decimal(2),
 }
 STANDARD_KINDS = ["Schaftfräser", "Bohrer"]
+KINDS = [*STANDARD_KINDS, "Reibahle", "Radienfräser"]
 LENGTHS = ["cutting length", "holder length", "reach"]
 rng = random.Random(12)
 
@@ -44,7 +45,7 @@ def number(cell):
 def random_tool():
     """Each size comes from a chain whose neighbours are within tolerance, and whose ends aren't."""
     return {
-        "kind": rng.choice([*STANDARD_KINDS, "Reibahle", "Radienfräser"]),
+        "kind": rng.choice(KINDS),
         "description": rng.choice(["R3", "R5", ""]),
         "holder": rng.choice(["ER32", "Weldon"]),
         "diameter": rng.randint(3, 20) + Decimal("0.004") * rng.randrange(3),
@@ -120,7 +121,11 @@ for n, steps in enumerate(jobs):
 groups = defaultdict(list)
 for tool, new in new_number.items():
     groups[new].append(tools[tool])
-assert groups.keys() == library.keys() and len(groups) < len(tools) / 2
+assert groups.keys() == library.keys()
+for kind in KINDS:
+    sizes = [len(group) for group in groups.values() if group[0]["kind"] == kind]
+    share = 1 / 2 if kind in STANDARD_KINDS else 2 / 3  # Three descriptions part the others.
+    assert len(sizes) < sum(sizes) * share, kind
 for new, group in groups.items():
     assert all(are_equivalent(a, b) for a, b in combinations(group, 2)), new
 
