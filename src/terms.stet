@@ -50,12 +50,15 @@ fn fold_with(text: Str, digit_break: Str) -> Text {
   }
 
   var folded = "", ends_in_digit = false, follows_gap = false
-  letters = unicode.name_key(text).char_list()
-  for at, letter in letters {
+  spec var done: [Char] = []
+  key = unicode.name_key(text)
+  for letter in key.chars {
+    invariant done + _rest.char_list() == key.char_list()
     invariant ends_in_digit == has_last_digit(folded.char_list())
-    invariant has_last_digit(letters[..at]) == (ends_in_digit and not follows_gap)
-    invariant if digit_break == "_" { digits_of(folded.char_list()) == digits_of(letters[..at]) }
+    invariant has_last_digit(done) == (ends_in_digit and not follows_gap)
+    invariant if digit_break == "_" { digits_of(folded.char_list()) == digits_of(done) }
 
+    spec done += [letter]
     if is_gap(letter) {
       follows_gap = true
       continue
