@@ -1,9 +1,9 @@
 # Notes
 
 ## Open questions
-- **Is "6, 8" the same as "6,8"?** It is now, since a space only counts where it's between two digits.
-  That's right for a loosely typed 6.8 mm, but not for a step drill of 6 and 8 mm. Counting a space
-  beside a comma or a point as a break would keep the two apart.
+- **Is "6, 8" the same as "6,8"?** It is now, since a space only counts where it's between two
+  digits. That's right for a loosely typed 6.8 mm, but not for a step drill of 6 and 8 mm. Counting
+  a space beside a comma or a point as a break would keep the two apart.
 
 ## Rules that always hold
 1. Every job step still calls for a tool of the same kind and size, with at least the same reach.
@@ -18,8 +18,8 @@
 7. The workshop's own files are never changed, and the result appears whole or not at all.
 8. No job step gets a cutter whose width is out of tolerance of the one that it called for.
 9. No tool is accepted with a blank or a 0 for a size that its kind needs.
-10. Two taps, two reamers, or two cutters of any other kind outside README.md's eight share a library
-    entry only if their descriptions are the same.
+10. Two taps, two reamers, or two cutters of any other kind outside README.md's eight share a
+    library entry only if their descriptions are the same.
 11. When cutters or holders are compared by their words, digits that form different numbers never
     count as the same.
 12. No accepted job sheet has a tool in a second, numbered tool column.
@@ -38,15 +38,16 @@
   synonyms such as tap and Gewindebohrer don't make two descriptions the same.
 - The report says that only descriptions keep two tools apart by looking at that pair alone. It does
   so even if one of them has merged with another tool of the other's machine.
-- A shared cutter's descriptions are those of all its tools, without the blanks. Spellings that count
-  as the same get one line in the report, in the spelling of the first tool by machine and number.
+- A shared cutter's descriptions are those of all its tools, without the blanks. Spellings that
+  count as the same get one line in the report, in the spelling of the first tool by machine and
+  number.
 - A tap needs a pitch, a chamfer mill, countersink or spot drill an angle, and a bull nose end mill a
   corner radius. So does a kind whose name contains the German word, as Maschinengewindebohrer does,
   or by chance Titanbohrer, and a Gewindeformer needs a pitch.
 - Where a kind doesn't need a size, 0 is accepted there, and doesn't match a blank.
 - Diameter and reach have to be above 0. More than four decimal places are refused.
-- Case, spaces, hyphens, underscores and ä/ae don't matter in machine names and headings, even between
-  digits: "FP4-2" is "FP42".
+- Case, spaces, hyphens, underscores and ä/ae don't matter in machine names and headings, even
+  between digits: "FP4-2" is "FP42".
 - In a part's words, a break isn't a comma, and a comma isn't a point: "R1_5", "R1,5" and "R1.5" all
   differ.
 - Common German and English words for a kind of cutter are synonyms (src/terms.stet), and any other
@@ -61,11 +62,12 @@
 - Tool numbers start at 1. A list's row that has only a number is an empty pocket, and is ignored.
 - A job step whose tool is blank or a dash is left alone. An unknown machine or tool stops the run.
   A dash in a job sheet is one - or –.
-- A numbered tool column is spelled as freely as any heading, as in "t-nr. 2", and "Werkzeug 1" is one
-  too. "Werkzeug (2)", "Werkzeug Nr. 2" and "Werkzeug 2 (mm)" are other headings.
-- T12, t 12, T-12 or T=12 in a remark isn't changed, and nor is Werkzeug 12 or tool 12, in capitals or
-  not. The report points it out if it was renumbered on a machine that its row names, or, in a row
-  without a tool, on any that the sheet uses. The end of a word, as in Spannwerkzeug 12, doesn't count.
+- A numbered tool column is spelled as freely as any heading, as in "t-nr. 2", and "Werkzeug 1" is
+  one too. "Werkzeug (2)", "Werkzeug Nr. 2" and "Werkzeug 2 (mm)" are other headings.
+- T12, t 12, T-12 or T=12 in a remark isn't changed, and nor is Werkzeug 12 or tool 12, in capitals
+  or not. The report points it out if it was renumbered on a machine that its row names, or, in a
+  row without a tool, on any that the sheet uses. The end of a word, as in Spannwerkzeug 12, doesn't
+  count.
 - A list with a heading that's garbled by a mix of encodings, such as "ZÃ¤hne", is refused.
 - A file whose lines end in a CR alone is refused.
 - Files that don't end in .csv are skipped and named in the report. Hidden ones are ignored.

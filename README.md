@@ -25,8 +25,8 @@ in src/terms.stet. Taps, reamers and cutters of any other kind, such as a Gewind
 also need the same description. A blank matches only a blank.
 
 In the words of cutters and holders, case, spaces, hyphens, underscores and ä/ae don't matter, so
-"ER 32" is "ER32". But between two digits, any number of spaces, hyphens and underscores is one break:
-"R1_5", "R1 5" and "r 1 - 5" are the same, and "R15" is another.
+"ER 32" is "ER32". But between two digits, any number of spaces, hyphens and underscores is one
+break: "R1_5", "R1 5" and "r 1 - 5" are the same, and "R15" is another.
 
 **These limits remain,** and each can give a step the wrong cutter:
 
@@ -77,9 +77,9 @@ corner radius. A blank or a 0 there is refused.
 **WORKSHOP/jobs/** holds the job sheets, in any subfolders. Each has a column **machine** (or
 Maschine), a column **tool** (or T, T-Nr, Werkzeug, Werkzeugnummer), and any others.
 
-A step has one tool. A sheet is refused if it has more than a blank or a dash under a heading such as
-"Werkzeug 2", which is Werkzeug, Werkzeugnummer, T-Nr or tool and then a number. Give each tool a row
-of its own.
+A step has one tool. A sheet is refused if it has more than a blank or a dash under a heading such
+as "Werkzeug 2", which is Werkzeug, Werkzeugnummer, T-Nr or tool and then a number. Give each tool a
+row of its own.
 
 ## What it writes
 
@@ -117,8 +117,8 @@ that are handed over to be saved. A claim in src/main.stet ties them together fo
 - No old number comes to mean an assembly that never had it.
 - Two taps, two reamers, or two cutters of any other kind outside the eight share an entry only if
   their descriptions are the same.
-- Two words of a cutter or a holder count as the same only if they have the same runs of digits, in
-  the same order.
+- Two words of a cutter or a holder count as the same only if, in lower case, they have the same
+  runs of digits in the same order.
 
 **Proved** of what's read:
 
@@ -148,8 +148,8 @@ which OUT is put together.
 
 - The rest of reading: that no file or row is missed, splitting them into cells, which heading means
   which column, reading numbers, and that sound files are accepted.
-- Which other spellings count as the same, which words name the eight kinds, taps and reamers, and that
-  related kinds such as a Maschinengewindebohrer need their sizes too.
+- Which other spellings count as the same, which words name the eight kinds, taps and reamers, and
+  that related kinds such as a Maschinengewindebohrer need their sizes too.
 - That equivalent tools do merge, that ties are settled in the best way, and that a
   new number is the lowest one.
 - Writing the three tables in library/, and the report, with its settings that had no place.

@@ -136,7 +136,8 @@ proof fn synonyms_keep_numbers(folded: Str) {
 }
 
 // The kinds of cutter whose size the columns give. A word that only contains one of these, such as
-// Stufenbohrer, may have a size that no column holds. So do taps and reamers: a hand and a fit.
+// Stufenbohrer, may have a size that no column holds. Nor does any hold a tap's hand or a reamer's
+// fit.
 pub fn Term.is_standard_kind(self) -> Bool {
   @key is "schaftfraeser" | "kugelfraeser" | "torusfraeser" | "planfraeser" | "fasenfraeser"
     | "bohrer" | "ncanbohrer" | "kegelsenker"
