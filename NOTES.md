@@ -1,9 +1,9 @@
 # Notes
 
 ## Open questions
-- **Is "6, 8" the same as "6,8"?** It is now, since a space only counts where it's between two
-  digits. That's right for a loosely typed 6.8 mm, but not for a step drill of 6 and 8 mm. Counting
-  a space beside a comma or a point as a break would keep the two apart.
+- **Do parentheses nest in a .nc file?** They don't now: a comment ends at its first `)`. So in
+  `(FRAESER (VHM) D10)`, D10 is a tool number. If they nested, the T12 in `(ALT (VHM) T12` would keep
+  its old number, which is the worse mistake.
 
 ## Rules that always hold
 1. Every job step still calls for a tool of the same kind and size, with at least the same reach.
@@ -23,12 +23,17 @@
 11. When cutters or holders are compared by their words, digits that form different numbers never
     count as the same.
 12. No accepted job sheet has a tool in a second, numbered tool column.
+13. Every tool number in a program still means a tool of the same kind and size, with at least the
+    same reach, and the same measured corrections on that machine.
+14. A program changes only in its tool numbers.
+15. A program and a job sheet that named the same tool still do.
 
 ## Other rules
 - "The same size" means within the tolerances. Tolerances of 0 make it exact.
 - The output's words are English. Its tables have semicolons and decimal commas, for a German
-  spreadsheet. No control's own tool table is read, and no NC program is remapped.
-- Job steps don't decide which tools merge, only which numbers they get afterwards.
+  spreadsheet. No control's own tool table is read.
+- Job steps and programs don't decide which tools merge, only which numbers they get afterwards. A
+  program counts as one step for each tool whose number it has outside its comments, however often.
 - Two tools of one machine never merge, since each has its own corrections. They may share parts.
 - Parts are grouped first, by kind and size, and tools merge only if both their parts did. Tools that
   share a number merge before others. So the library isn't always the smallest possible.
@@ -69,7 +74,20 @@
   row without a tool, on any that the sheet uses. The end of a word, as in Spannwerkzeug 12, doesn't
   count.
 - A list with a heading that's garbled by a mix of encodings, such as "ZÃ¤hne", is refused.
-- A file whose lines end in a CR alone is refused.
-- Files that don't end in .csv are skipped and named in the report. Hidden ones are ignored.
-  A link to a folder is skipped and named too, and a link to a .csv file outside WORKSHOP is refused.
-- OUT can't be `.` or inside machines/ or jobs/, and the folder that holds it has to exist.
+- A CSV file whose lines end in a CR alone is refused. In a program, LF, CR LF and CR each end a line.
+- A program in UTF-16 is refused, since its tools wouldn't be seen. Zero bytes as padding are kept.
+- An umlaut is a letter, so a T that touches one is no tool word.
+- A tool's number or name isn't plain if a digit, one of `. + - * / = < > [ #`, or an operator such
+  as MOD comes next, even after spaces, or if an underscore or a decimal comma touches it. So `T1 2`,
+  `T=12 MOD 5` and `T12_A` are refused. So are a tool word T, H or D with no tool, and `T=12` in a
+  .nc file.
+- A `TOOL CALL` has no tool if nothing follows it, or an axis, a speed, a feed, DL or DR does.
+  `TOOLCALL` counts only at the start of a block, since elsewhere it may be a program's name.
+- In a comment, the report points out what it does in a remark, and also `TOOL CALL 12` and
+  `TOOL DEF 12`. It doesn't point out H12 or D12, which is usually a diameter there.
+- The mistakes in job sheets and programs are listed together, once the lists are sound.
+- Files that don't end in .csv, or in programs/ in a control's ending, are skipped and named in the
+  report, even outside a machine's folder. Hidden ones are ignored. A link to a folder is skipped and
+  named too, and a link to a .csv file or a program outside WORKSHOP is refused.
+- OUT can't be `.` or inside machines/, jobs/ or programs/, even one that isn't there yet, and the
+  folder that holds it has to exist.

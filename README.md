@@ -32,6 +32,7 @@ break: "R1_5", "R1 5" and "r 1 - 5" are the same, and "R15" is another.
 
 - For the eight standard kinds, a hand or a size that only the description gives isn't compared. So
   "Bohrer 5" and "Linksbohrer 5" may become one cutter. The report gives both descriptions.
+- A space beside a comma is no break, so "6, 8" is "6,8", even if it means a step drill of 6 and 8.
 - Unknown columns aren't compared. The report lists their values as settings.
 - A tool number under some other heading of a job sheet, such as "Wkz 2", or in a heading, isn't
   remapped. The report points out T12, Werkzeug 12 or tool 12 in a cell, but not a bare 12, and
