@@ -1,0 +1,91 @@
+// Finds the words that give a tool, such as T12 or TOOL CALL 12, in the code that
+// `Control.separate` returns.
+import ./controls { Control, Span }
+
+// How a word gives its tool.
+pub type Form = number | name | other
+
+// `address` is where T or TOOL CALL stands, and `tool` where the digits or the name do.
+pub data ToolWord { address: Span, tool: Span, form: Form }
+
+const blanks = ascii_set(" \t")
+const digits = ascii_set("0123456789")
+const letters = ascii_set("ABCDEFGHIJKLMNOPQRSTUVWXYZ_")
+const axes = ascii_set("XYZUVW")
+const operators = ascii_set(".+-*/=<>[#")
+const operator_words: [Str] = ["DIV", "MOD", "EX", "AND", "OR", "XOR", "B_AND", "B_OR", "B_XOR"]
+const call_settings: [Str] = ["", "S", "VC", "F", "FU", "FZ", "DL", "DR"]
+
+pub fn find(control: Control, code: [u8]) -> List<ToolWord> {
+  var words = List<ToolWord>(), at: Size = 0
+  while at < code.size {
+    if address_end(control, code, at) is some(end) {
+      word = read_word(control, code, Span { from: at, to: end })
+      words.push(word)
+      at = word.tool.to
+    } else {
+      at += 1
+    }
+  }
+
+  words
+}
+
+// Returns none unless a tool word starts here.
+fn address_end(control: Control, code: [u8], at: Size) -> Size? {
+  is_address = code[at] == 'T' or (control is :fanuc and code[at] is 'H' | 'D')
+  if not is_address or is_letter_at(code, at - 1) { return none }
+  if control is :heidenhain { return tool_command_end(code, at) }
+  if is_letter_at(code, at + 1) { none } else { at + 1 }
+}
+
+fn is_letter_at(code: [u8], at: Int) -> Bool { code.get(at) is some(byte) and letters.has(byte) }
+
+fn tool_command_end(code: [u8], at: Size) -> Size? {
+  gap = try after("TOOL", code, at)
+  verb = code.skip(gap, blanks)
+  if verb == gap and not controls.starts_block(code, at) { return none }  // As in PGM TOOLDEF1.
+  if after("DEF", code, verb) is some(end) { return end }
+
+  end = try after("CALL", code, verb)
+  if has_no_tool(code[code.skip(end, blanks)..]) { none } else { end }
+}
+
+fn after(word: Str, code: [u8], at: Size) -> Size? {
+  if code[at..].starts_with(word) { at + word.size } else { none }
+}
+
+// Whether the rest of a TOOL CALL is empty, or starts with an axis or a setting, as in Z or SQ5.
+fn has_no_tool(rest: [u8]) -> Bool {
+  if rest.first() is none | some('\r' | '\n') { return true }
+  (word, _) = rest[..rest.skip(0, letters)].cut('Q')
+  not word.is_empty() and call_settings.any(setting => setting.bytes == word.trim_start_chars(axes))
+}
+
+fn read_word(control: Control, code: [u8], address: Span) -> ToolWord {
+  next = code.skip(address.to, blanks)
+  has_equals_sign = code.get(next) == '='
+  from = if has_equals_sign { code.skip(next + 1, blanks) } else { next }
+  is_name = code.get(from) == '"'
+  to = if is_name { code.skip(from, "\"") } else { code.skip(from, digits) }
+  form: Form = if to == from or continues_value(code[to..]) {
+    :other
+  } else if is_name {
+    :name
+  } else if has_equals_sign and control is not :siemens {
+    :other
+  } else {
+    :number
+  }
+
+  ToolWord { address, tool: Span { from, to }, form }
+}
+
+// Whether what follows a number or a name makes it part of something else, as in 12.1 or 12 + 1.
+fn continues_value(rest: [u8]) -> Bool {
+  if rest is ['_', ..] | [',', '0'..='9', ..] { return true }
+  next = rest.trim_start_chars(blanks)
+  first = next.first() else return false
+  word = next[..next.skip(0, letters)]
+  first.is_digit() or operators.has(first) or operator_words.any(known => known.bytes == word)
+}
