@@ -1,0 +1,89 @@
+// An NC program of one machine, and the tools that it calls for.
+import ./controls { Control, Span }
+import ./sheets { BadRows, Problem }
+import ./tool_lists { Machine }
+import ./tool_words { ToolWord }
+import ./tools { ToolId, ToolNumber }
+
+// One occurrence of a tool number other than 0.
+pub data Call { digits: Span, tool: ToolId }
+
+pub type Program { pub readonly calls: List<Call>, bytes: List<u8> }
+
+// It goes on past a mistake, so that a person can mend them all at once. A problem's row is a line.
+pub fn parse(control: Control, bytes: [u8], machine: Machine) -> Program {
+  if is_utf16(bytes) {
+    fail Problem { message: "it isn't text in UTF-8 or Windows-1252" }
+  }
+
+  (code, _) = control.separate(bytes)
+  lines = Lines(bytes)
+  var calls = List<Call>(), problems = List<Problem>()
+  for word in tool_words.find(control, code) {
+    if word.form is :name { continue }
+    called = tool_of(word, bytes, machine) catch problem {
+      problems.push(Problem { ..problem, row: lines.number_at(word.address.from) })
+      continue
+    }
+
+    if called is some(tool) { calls.push(Call { digits: word.tool, tool }) }
+  }
+
+  if not problems.is_empty() { fail BadRows { problems } }
+  Program { calls, bytes }
+}
+
+// Zero bytes alone don't show this, since a control may pad a program with them.
+fn is_utf16(bytes: [u8]) -> Bool {
+  for at in 2..bytes.size {
+    if bytes[at - 2..at + 1] is [0, '0'..='9' | 'A'..='Z' | 'a'..='z', 0] { return true }
+  }
+
+  false
+}
+
+// Returns none for the number 0.
+fn tool_of(word: ToolWord, bytes: [u8], machine: Machine) -> ToolId? {
+  if word.form is not :number {
+    address = bytes[word.address.from..word.address.to].utf8_lossy()
+    fail Problem { message: "the tool after {address} isn't a plain whole number or a quoted name" }
+  }
+
+  number = bytes[word.tool.from..word.tool.to].parse_digits(10)
+  if number == 0 { return none }
+  tool = machine.tools.first_where(listed => listed.id.number == number) else {
+    written = bytes[word.address.from..word.tool.to].utf8_lossy()
+    fail Problem { message: "{written} isn't in the list of {machine.name}" }
+  }
+
+  tool.id
+}
+
+// Returns the file with each tool's new number. A number that stays keeps its leading zeros.
+pub fn Program.remapped(self, new_numbers: Map<ToolId, ToolNumber>) -> List<u8> {
+  var file = List<u8>(), copied: Size = 0
+  for call in @calls {
+    number = new_numbers[call.tool]
+    if number == call.tool.number { continue }
+    file.extend(@bytes[copied..call.digits.from])
+    file.extend("{number}")
+    copied = call.digits.to
+  }
+
+  file.extend(@bytes[copied..])
+  file
+}
+
+// Where each line starts. LF, CR LF and a CR alone all end one.
+type Lines { starts: List<Size> }
+
+fn Lines.new(bytes: [u8]) -> Lines {
+  var starts: List<Size> = [0]
+  for at, byte in bytes {
+    if byte == '\n' or (byte == '\r' and bytes.get(at + 1) != '\n') { starts.push(at + 1) }
+  }
+
+  Lines { starts }
+}
+
+fn Lines.number_at(self, at: Size) -> Size { @starts.partition_point(start => start <= at) }

@@ -1,0 +1,94 @@
+// T1 and T2 swap their numbers, T12 gets a shorter one, T7 a longer one, and T5 keeps its own.
+const renumbering: List<(ToolNumber, ToolNumber)> = [(1, 2), (2, 1), (12, 3), (7, 100), (5, 5)]
+
+fn program_of(control: Control, bytes: [u8]) -> Program {
+  rows = renumbering.map(((number, _)) => "{number};Bohrer;5;ER32;50;\n").join("")
+  parse(control, bytes, Machine.read("A", "T;Typ;D;Halter;reach;L\n{rows}"))
+}
+
+fn remap(control: Control, bytes: [u8]) -> List<u8> {
+  new_numbers = Map.of(renumbering, ((number, new)) => (ToolId { machine: "A", number }, new))
+  program_of(control, bytes).remapped(new_numbers)
+}
+
+fn remap_text(control: Control, text: Str) -> Text { remap(control, text).utf8_lossy() }
+
+test remap_text {
+  :fanuc, ""                                       => ""
+  :fanuc, "T01H2 d 012\r\nT005 H00 T7"             => "T2H1 d 3\r\nT005 H00 T100"
+  :siemens, `T = 12 D1 T="12" ; T12`               => `T = 3 D1 T="12" ; T12`
+  :heidenhain, "12 TOOL CALL 12 Z S12\nTOOL DEF 7" => "12 TOOL CALL 3 Z S12\nTOOL DEF 100"
+}
+
+test "padding, and bytes of any encoding, stay" {
+  (before, after) = (concat([[0, 0], "%\n(", [0xe4, 0x81], "ä)"]), concat(["\n%", [0, 0, 0x1a]]))
+  expect remap(:fanuc, concat([before, "T12", after])) == concat([before, "T3", after])
+}
+
+test "a program in UTF-16 is refused" {
+  wide = "TOOL CALL 12".bytes.flat_map(byte => concat([[0, byte]]))
+  expect program_of(:heidenhain, wide[each(0, 1)..]) fails Problem { row: none, .. }
+}
+
+test "every mistake is named with its line" {
+  expected: List<Problem> = [
+    Problem { row: 1, message: "T9 isn't in the list of A" },
+    Problem { row: 3, message: "the tool after H isn't a plain whole number or a quoted name" },
+    Problem { row: 3, message: "d 03 isn't in the list of A" },
+    Problem { row: 4, message: "T18446744073709551617 isn't in the list of A" },
+  ]
+
+  _ = program_of(:fanuc, "T9\r\n\nT1 H#4 d 03\rT18446744073709551617") catch BadRows(bad) {
+    expect bad.problems == expected
+    return
+  }
+
+  panic("it's refused")
+}
+
+// A generated program is put together from parts whose meaning is known, so nothing has to read it
+// to say what should become of it.
+type Choice = Int where 0 <= it < 60
+type Part = tool(word: Choice, tool: Choice, has_zero: Bool) | other(Choice) | line_end(Choice)
+
+fn spellings_of(control: Control) -> List<Text> {
+  match control {
+    :heidenhain => ["TOOL CALL ", "tool  def ", "Tool Call"]
+    :fanuc => ["T", "H", "D", "t ", "h\t", "d(T1)"]
+    :siemens => ["T", "T=", "t = ", "(T"]
+  }
+}
+
+fn decoys_of(control: Control) -> List<Text> {
+  common: List<Text> = [" ", "M6", "GT12", " POS_T1", `M0"T1;(ä"`, "; T1 \"\n", "M0\"TOOL DEF 1\n"]
+  own: List<Text> = match control {
+    :heidenhain => ["T1", "TOOL CALL Z S12", `TOOL CALL "1"`, "TOOL DEF 00", "\n7 * TOOL DEF 1\n"]
+    :fanuc => ["(T1)", `(;")`, "(H1\r", "H0", "DO1", "X1."]
+    :siemens => ["D1", "H12", `T="1"`, "T=0", "CYCLE81(1,2)"]
+  }
+
+  common + own
+}
+
+test "just the tool numbers of any program change" (control: Control, parts: List<Part>) {
+  (spellings, decoys, ends) = (spellings_of(control), decoys_of(control), ["\n", "\r\n", "\r"])
+  var program = "", expected = ""
+  for part in parts {
+    kept: Str = match part {
+      :tool(choice, _, _) => spellings[choice % spellings.size]
+      :other(choice) => decoys[choice % decoys.size]
+      :line_end(choice) => ends[choice % ends.size]
+    }
+
+    program += kept
+    expected += kept
+    if part is :tool(_, choice, has_zero) {
+      (number, new) = renumbering[choice % renumbering.size]
+      written = if has_zero { "0{number}" } else { "{number}" }
+      program += written
+      expected += if new == number { written } else { "{new}" }
+    }
+  }
+
+  expect remap_text(control, program) == expected
+}
