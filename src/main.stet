@@ -45,9 +45,9 @@ Tolerance is FromText {
 const defaults = Tolerances {}
 
 // Unites the tool lists in WORKSHOP/machines into one numbered library, and remaps the job sheets
-// in WORKSHOP/jobs to match.
+// in WORKSHOP/jobs and the NC programs in WORKSHOP/programs to match.
 data Options {
-  workshop: cli.File,  // the folder with machines/ and jobs/, which is only read
+  workshop: cli.File,  // the folder with machines/, jobs/ and programs/, which is only read
   out: cli.File,       // a new folder for the result
   // for diameters, widths and corner radii (at least 0)
   diameter_tolerance: Tolerance = Tolerance { size: defaults.diameter },
@@ -77,8 +77,8 @@ fn Options.tolerances(self) -> Tolerances {
   }
 }
 
-// A later run would read such a result as input, and remap its job sheets a second time.
-type OutAmongInputs {}
+// A later run would read such a result as input, and remap its files a second time.
+type OutAmongInputs { folders: Text }
 
 fn run(options: Options) {
   claim before library.unite(_, _, tolerances) {
@@ -92,8 +92,10 @@ fn run(options: Options) {
 
   (source, out) = (options.workshop.path(), options.out.path())
   if io.is_within(out, "{source}/jobs") or io.is_within(out, "{source}/machines") {
-    fail OutAmongInputs {}
+    fail OutAmongInputs { folders: "machines/ or jobs/" }
   }
+
+  if io.is_within(out, "{source}/programs") { fail OutAmongInputs { folders: "programs/" } }
 
   workshop = workshops.load(source)
   united = library.unite(workshop.tools(), workshop.calls(), options.tolerances())
@@ -114,7 +116,7 @@ fn main() -> u8 {
         for message in mistakes.messages { Log.line(system.unquoted_line(message)) }
         stop(1, "nothing was written")
       }
-      OutAmongInputs(_) => stop(2, "OUT can't be inside machines/ or jobs/")
+      OutAmongInputs(e) => stop(2, "OUT can't be inside {e.folders}")
       io.Error(e) => stop(2, "{e}")
       error.Error(e) if e.code == "exists" =>
         stop(2, "{options.out.text()} is already there, so name a new folder")

@@ -466,3 +466,136 @@ test "a tolerance that's negative, too fine or not one number is refused" with s
     }
   })
 }
+
+// Runs the command on the lists of A and B, and on these other files of the workshop.
+fn after_remapping(files: [(Str, Str)], inspect: fn(CommandResult)) {
+  scenarios.run(main, autostart: false, () => {
+    write_file("w/machines/A.csv", two_twelves[0])
+    write_file("w/machines/B.csv", two_twelves[1])
+    for (name, contents) in files { write_file("w/{name}", contents) }
+    inspect(run_command("w out"))
+  })
+}
+
+// With this sheet, B keeps its T12, and A's becomes T2.
+const twice_b12: (Str, Str) = ("jobs/1.csv", "Maschine;Werkzeug\nB;12\nB;12\n")
+
+const flansch = """
+  0 BEGIN PGM FLANSCH MM
+  1 * - TOOL CALL 99 entfällt
+  2 TOOL CALL 1 Z S1200
+  3 TOOL DEF 12
+  4 TOOL CALL 12 Z S1000 ; T12 prüfen
+  5 TOOL CALL Z S3000
+  6 TOOL CALL "TASTER" Z
+  7 TOOL CALL 0 Z
+  8 END PGM FLANSCH MM
+
+  """
+
+test "each Heidenhain program gets the new numbers of its own machine" with scenarios {
+  platte = "0 BEGIN PGM PLATTE MM\n1 TOOL CALL 12 Z S2000\n2 END PGM PLATTE MM\n"
+  files = [twice_b12, ("programs/A/anna/FLANSCH.H", flansch), ("programs/B/platte.h", platte)]
+  after_remapping(files, outcome => {
+    expect outcome.exit_code == 0
+    expect read_file("out/programs/A/anna/FLANSCH.H") == flansch.replace(" 12", " 2")
+    expect read_file("out/programs/B/platte.h") == platte
+    expect read_file("w/programs/A/anna/FLANSCH.H") == flansch
+  })
+}
+
+test "a Fanuc program's T, H and D are remapped" with scenarios {
+  program = "%\r\nO100 (T99 ALT)\r\nN10T12M6\r\nN20 G43 H12 Z50. (VORWAHL; BOHRER) T01\r\n"
+    + "N30 g41 d 12 X10.\r\nN40 IF[#1GT12]GOTO60\r\nN50 G49 H0 ; T98\r\nN60 M30\r\n%\r\n"
+  after_remapping([twice_b12, ("programs/a/o100.nc", program)], outcome => {
+    expect outcome.exit_code == 0
+    expect read_file("out/programs/a/o100.nc")
+      == program.replace("T12M6", "T2M6").replace("H12", "H2").replace("d 12", "d 2")
+  })
+}
+
+const welle = """
+  DEF REAL POS_T12=5
+  N10 T=12 D1
+  N20 MSG("T99 (alt)") ; T98
+  N30 CYCLE81(10,0,2,-20)
+  N40 T12 D2 M6
+  N50 T="TASTER"
+  N60 M30
+
+  """
+
+test "Siemens programs are remapped, and other files aren't written" with scenarios {
+  files = [
+    twice_b12,
+    ("programs/A/welle.mpf", welle),
+    ("programs/A/unter.spf", "T1 D1 M6\nM17\n"),
+    ("programs/A/notiz.txt", "T99\n"),
+    ("programs/A/.alt.mpf", "T99\n"),
+  ]
+
+  after_remapping(files, outcome => {
+    expect outcome.exit_code == 0
+    expect read_file("out/programs/A/welle.mpf")
+      == welle.replace("T=12", "T=2").replace(" T12", " T2")
+    expect read_file("out/programs/A/unter.spf") == "T1 D1 M6\nM17\n"
+    expect read_file("out/programs/A/notiz.txt") is none
+    expect read_file("out/programs/A/.alt.mpf") is none
+  })
+}
+
+test "two numbers can swap, in a workshop that has no jobs/" with scenarios {
+  calls = "1 TOOL CALL 1 Z S1200\n2 TOOL CALL 2 Z S1000\n"
+  (five, six) = ("Bohrer 5;Bohrer;5;ER32;55", "Bohrer 6;Bohrer;6;ER32;85")
+  scenarios.run(main, autostart: false, () => {
+    write_file("w/machines/A.csv", "{described}\n1;{five};125\n2;{six};155\n")
+    write_file("w/machines/FP4-2.csv", "{described}\n1;{six};156\n2;{five};126\n")
+    write_file("w/programs/A/1.h", calls)
+    write_file("w/programs/A/2.h", calls)
+    write_file("w/programs/fp42/o1.nc", "T1 M6\nG43 H1 Z50.\nT2 M6\nG43 H2 Z50.\n")
+    outcome = run_command("w out")
+    expect outcome.exit_code == 0
+    expect read_file("out/programs/fp42/o1.nc") == "T2 M6\nG43 H2 Z50.\nT1 M6\nG43 H1 Z50.\n"
+    expect rows_of("out/corrections/FP4-2.csv")
+      == ["1;2;Bohrer 5;55;126;;", "2;1;Bohrer 6;85;156;;"]
+  })
+}
+
+test "without the folder programs/, jobs/ is still needed" with scenarios {
+  after_remapping([(each("notes", "programs"), "")], outcome => {
+    expect outcome.exit_code == 2 and outcome.stderr.contains("w/jobs")
+  })
+}
+
+test "the mistakes of all the job sheets and programs are listed together" with scenarios {
+  files: List<(Str, Str)> = [
+    ("jobs/1.csv", "Maschine;Werkzeug\nB;1\n"),
+    ("programs/A.h", ""),
+    ("programs/A/a.h", "1 TOOL CALL Q5 Z S1000\n"),
+    ("programs/A/summe.mpf", "T=12+1\n"),
+    ("programs/B/o7.nc", "T12 M6\nG43 H12 Z50.\nG41 D1 X0.\n"),
+    ("programs/Maho/A/platte.h", ""),
+    ("programs/Maho/platte.h", "1 TOOL CALL 12 Z S1000\n"),
+  ]
+
+  after_remapping(files, outcome => {
+    expect outcome == refused("""
+      jobs/1.csv: row 2: T1 isn't in the list of B
+      programs/A.h: a program has to be in its machine's folder, programs/MACHINE/
+      programs/A/a.h: line 1: the tool after TOOL CALL isn't a plain whole number or a quoted name
+      programs/A/summe.mpf: line 1: the tool after T isn't a plain whole number or a quoted name
+      programs/B/o7.nc: line 3: D1 isn't in the list of B
+      programs/Maho/A/platte.h: there's no list for the machine "Maho"
+      programs/Maho/platte.h: there's no list for the machine "Maho"
+      """)
+    expect read_file("out/report.txt") is none
+  })
+}
+
+test "OUT can't be inside programs/" with scenarios {
+  with_workshop(() => {
+    write_file("w/programs/A/1.h", "")
+    expect run_command("w w/programs/A/new")
+      == CommandResult { exit_code: 2, stderr: "unite-tools: OUT can't be inside programs/\n" }
+  })
+}

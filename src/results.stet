@@ -52,7 +52,10 @@ pub fn files(workshop: Workshop, library: Library) -> List<File> {
     text_file("library/assemblies.csv", tables.assemblies(library)),
   ]
 
-  made + correction_files(workshop, library) + job_files(workshop, library)
+  made
+    + correction_files(workshop, library)
+    + job_files(workshop, library)
+    + program_files(workshop, library)
 }
 
 fn correction_files(workshop: Workshop, library: Library) -> List<File> {
@@ -68,6 +71,11 @@ fn job_files(workshop: Workshop, library: Library) -> List<File> {
 
   new_numbers = library.new_numbers()
   workshop.jobs.map(job => File { name: job.file, contents: job.sheet.remapped(new_numbers) })
+}
+
+fn program_files(workshop: Workshop, library: Library) -> List<File> {
+  new_numbers = library.new_numbers()
+  workshop.programs.map(one => File { name: one.file, contents: one.program.remapped(new_numbers) })
 }
 
 fn text_file(name: Str, take text: Text) -> File { File { name, contents: text.into_bytes() } }

@@ -1,8 +1,10 @@
-// Reads the workshop's folder, which has a list in machines/ for each machine, and job sheets
-// anywhere below jobs/.
+// Reads the workshop's folder, which has a list in machines/ for each machine, job sheets
+// anywhere below jobs/, and NC programs anywhere below programs/MACHINE/.
 import io
+import ./controls { Control }
 import ./job_sheets { JobSheet, Machines }
 import ./library { Calls, Library }
+import ./programs { Program }
 import ./sheets { BadRows, Problem }
 import ./terms
 import ./tool_lists { Machine }
@@ -10,11 +12,15 @@ import ./tools { Tool, ToolId }
 
 // Files are named from the workshop's folder, as in jobs/anna/flansch.csv.
 pub data Job { file: Text, sheet: JobSheet }
+pub data ProgramFile { file: Text, program: Program }
 
 pub type Workshop {
   pub readonly machines: Machines = Map(),
   pub readonly jobs: List<Job> = [],
-  pub readonly skipped_files: List<Text> = [],
+  pub readonly skipped_files: List<Text> = [],  // Those in machines/ and jobs/.
+  pub readonly has_programs_folder: Bool = false,
+  pub readonly programs: List<ProgramFile> = [],
+  pub readonly skipped_programs: List<Text> = [],
 }
   // No two machines have one name.
   claim job_sheets.are_keyed_by_name(@machines)
@@ -90,16 +96,33 @@ pub fn Workshop.calls(self) -> Calls {
   calls
 }
 
-// The job sheets wait until the lists are sound, or one bad row would be blamed on all of them.
+// The job sheets and programs wait until the lists are sound, or one bad row would be blamed on all
+// of them.
 pub fn load(folder: Path) -> Workshop {
-  var workshop = Workshop()
-  skipped_lists = read_each(folder, "machines", (file, bytes) => workshop.add_list(file, bytes))
+  var workshop = Workshop(), messages = List<Text>()
+  var skipped =
+    read_each(folder, :machines, edit messages, (file, bytes) => { workshop.add_list(file, bytes) })
+
+  if not messages.is_empty() { fail Mistakes { messages } }
   if workshop.machines.is_empty() {
     fail Mistakes { messages: ["machines: there's no .csv file in it"] }
   }
 
-  skipped_jobs = read_each(folder, "jobs", (file, bytes) => workshop.add_job(file, bytes))
-  workshop.skipped_files = skipped_lists + skipped_jobs
+  workshop.has_programs_folder = has_subfolder(folder, :programs)
+  if not workshop.has_programs_folder or has_subfolder(folder, :jobs) {
+    skipped += read_each(folder, :jobs, edit messages, (file, bytes) => {
+      workshop.add_job(file, bytes)
+    })
+  }
+
+  if workshop.has_programs_folder {
+    workshop.skipped_programs = read_each(folder, :programs, edit messages, (file, bytes) => {
+      workshop.add_program(file, bytes)
+    })
+  }
+
+  if not messages.is_empty() { fail Mistakes { messages } }
+  workshop.skipped_files = skipped
   workshop
 }
 
@@ -130,17 +153,53 @@ pub fn Workshop.add_job(edit self, file: Str, bytes: [u8]) {
   @jobs.push(Job { file, sheet: job_sheets.parse(bytes, @machines) })
 }
 
-// Passes `add` every CSV file below a subfolder, and returns the names of the other files there.
+pub fn Workshop.add_program(edit self, file: Str, bytes: [u8]) {
+  control = Control.of_file(file) else panic("a file with another ending is skipped")
+  name = machine_folder(file)
+    else fail Problem { message: "a program has to be in its machine's folder, programs/MACHINE/" }
+  machine = @machines.get(terms.fold(name))
+    else fail Problem { message: "there's no list for the machine \"{name}\"" }
+  @programs.push(ProgramFile { file, program: programs.parse(control, bytes, machine) })
+}
+
+fn machine_folder(file: Str) -> Str? {
+  (name, below) = (try file.strip_prefix("programs/")).cut('/')
+  if below is none { none } else { name }
+}
+
+// `place` is what a message calls a part of one of its files.
+table Subfolder | place: Str {
+  machines      | "row"
+  jobs          | "row"
+  programs      | "line"
+}
+
+fn Subfolder.reads(self, file: Str) -> Bool {
+  match self {
+    :machines | :jobs => file.lower_ascii().ends_with(".csv")
+    :programs => Control.of_file(file) is not none
+  }
+}
+
+// A broken link counts, so that reading it fails and its files aren't silently left out.
+fn has_subfolder(folder: Path, subfolder: Subfolder) -> Bool {
+  path: Path = "{folder}/{subfolder.name}"
+  io.exists(path) and io.stat(path)?.kind != :file
+}
+
+// Passes `add` every file of the subfolder's kind, and returns the names of the other files there.
+// The mistakes that it finds are added to `messages`.
 fn read_each(
   folder: Path,
-  subfolder: Str,
+  subfolder: Subfolder,
+  edit messages: List<Text>,
   add: fn(Str, [u8]) fails Problem | BadRows,
 ) -> List<Text> {
-  var skipped = List<Text>(), messages = List<Text>()
-  for entry in io.walk("{folder}/{subfolder}", below => not is_hidden(below)) {
-    file = "{subfolder}/{entry.name}"
+  var skipped = List<Text>()
+  for entry in io.walk("{folder}/{subfolder.name}", below => not is_hidden(below)) {
+    file = "{subfolder.name}/{entry.name}"
     if entry.stat.kind is :folder or is_hidden(file) { continue }
-    if not file.lower_ascii().ends_with(".csv") or entry.stat.kind is not :file | :link {
+    if not subfolder.reads(file) or entry.stat.kind is not :file | :link {
       skipped.push(file)
       continue
     }
@@ -148,22 +207,21 @@ fn read_each(
     bytes = io.read(folder.inside(file) else panic("a walk stays inside its folder"))
     add(file, bytes) catch e {
       match e {
-        Problem(problem) => messages.push(describe(file, problem))
-        BadRows(bad) => messages += bad.problems.map(problem => describe(file, problem))
+        Problem(problem) => messages.push(subfolder.describe(file, problem))
+        BadRows(bad) => messages += bad.problems.map(problem => subfolder.describe(file, problem))
       }
     }
   }
 
-  if not messages.is_empty() { fail Mistakes { messages } }
   skipped
 }
 
 fn base_name(file: Str) -> Str { file.cut_last('/').1 else file }
 fn is_hidden(file: Str) -> Bool { base_name(file).starts_with(".") }
 
-fn describe(file: Str, problem: Problem) -> Text {
+fn Subfolder.describe(self, file: Str, problem: Problem) -> Text {
   if problem.row is some(row) {
-    "{file}: row {row}: {problem.message}"
+    "{file}: {@place} {row}: {problem.message}"
   } else {
     "{file}: {problem.message}"
   }
