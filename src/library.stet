@@ -64,7 +64,7 @@ pub spec fn holds_exactly(library: Library, tools: [Tool]) -> Bool {
     and every assembly in library.assemblies, tool in assembly.tools { tools.has(tool) }
 }
 
-// How many job steps call for each tool. One that no step calls for may be left out.
+// How many job steps and programs call for each tool. One that none calls for may be left out.
 pub type Calls = Map<ToolId, Int>
 
 // A tool's number changes only if its assembly keeps an old one that it uses at least as much, or

@@ -599,3 +599,27 @@ test "OUT can't be inside programs/" with scenarios {
       == CommandResult { exit_code: 2, stderr: "unite-tools: OUT can't be inside programs/\n" }
   })
 }
+
+test "a program counts as one step for each tool, however often it has its number" with scenarios {
+  call = "1 TOOL CALL 12 Z S1000\n"
+  files: List<(Str, Str)> = [
+    ("jobs/1.csv", "Maschine;Werkzeug\nB;12\n"),
+    ("programs/A/1.h", call),
+    ("programs/A/2.h", call),
+    ("programs/A/3.h", call),
+    ("programs/B/o1.nc", "T12 M6\nG43 H12 Z50.\nG41 D12 X0.\nG42 D12 X9.\n"),
+  ]
+
+  after_remapping(files, outcome => {
+    expect outcome.stdout.contains("Renumbered: 1 of 3 tools, 1 of 1 job step\n")
+    expect rows_of("out/jobs/1.csv") == ["B;2"]
+    expect read_file("out/programs/B/o1.nc") == "T2 M6\nG43 H2 Z50.\nG41 D2 X0.\nG42 D2 X9.\n"
+  })
+}
+
+test "comments and names don't count towards keeping a number" with scenarios {
+  (used, mentioned) = each(("A", "B"), ("B", "A"))
+  names = ["programs/{used}/1.nc", "programs/{mentioned}/2.nc", "programs/{mentioned}/3.mpf"]
+  files: List<(Str, Str)> = [(names[0], "H12"), (names[1], "(T12)"), (names[2], `T="12" ; T12`)]
+  after_remapping(files, _ => { expect read_file("out/{names[0]}") == "H12" })
+}

@@ -59,6 +59,12 @@ fn tool_of(word: ToolWord, bytes: [u8], machine: Machine) -> ToolId? {
   tool.id
 }
 
+pub fn Program.tools(self) -> Set<ToolId> {
+  var called = Set<ToolId>()
+  for call in @calls { called.add(call.tool) }
+  called
+}
+
 // Returns the file with each tool's new number. A number that stays keeps its leading zeros.
 pub fn Program.remapped(self, new_numbers: Map<ToolId, ToolNumber>) -> List<u8> {
   var file = List<u8>(), copied: Size = 0

@@ -22,7 +22,7 @@ fn Placed.is_renumbered(self) -> Bool { @number != @tool.id.number }
 pub fn summary(workshop: Workshop, library: Library) -> Text {
   placed = place(workshop, library)
   renumbered = placed.filter(one => one.is_renumbered())
-  calls = workshop.calls()
+  calls = workshop.job_steps()
   changed_steps = renumbered.sum(one => calls.get(one.tool.id) else 0)
   parts = "{count(library.cutters.size, "cutter")}, {count(library.holders.size, "holder")}"
   all_steps = count(calls.values().sum(), "job step")

@@ -65,17 +65,36 @@ pub spec fn Workshop.is_united_in(self, library: Library) -> Bool {
     }
 }
 
-// For each tool, `calls` has the number of rows that call for it in all of the job sheets.
+// For each tool, `calls` has the number of rows that call for it in all of the job sheets, plus the
+// number of programs that do.
 pub spec fn Workshop.is_counted_in(self, calls: Calls) -> Bool {
-  every id: ToolId { (calls.get(id) else 0) == steps_for(id, @jobs) }
+  every id: ToolId {
+    (calls.get(id) else 0) == steps_for(id, @jobs) + programs_for(id, @programs)
+  }
 }
 
 spec fn steps_for(id: ToolId, jobs: [Job]) -> Int {
   jobs.sum(job => job.sheet.calls_for.count(tool => tool == id))
 }
 
+spec fn programs_for(id: ToolId, files: [ProgramFile]) -> Int {
+  files.count(one => one.program.calls.any(call => call.tool == id))
+}
+
 pub fn Workshop.calls(self) -> Calls {
   claim @is_counted_in(result)
+
+  var calls = @job_steps()
+  for one in @programs {
+    for id in one.program.tools() { calls.get_or_insert(id, 0) += 1 }
+  }
+
+  calls
+}
+
+// The calls of the job sheets alone.
+pub fn Workshop.job_steps(self) -> Calls {
+  claim every id: ToolId { (result.get(id) else 0) == steps_for(id, @jobs) }
 
   var calls: Calls = Map()
   for done, job in @jobs {
