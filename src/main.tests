@@ -480,6 +480,17 @@ fn after_remapping(files: [(Str, Str)], inspect: fn(CommandResult)) {
 // With this sheet, B keeps its T12, and A's becomes T2.
 const twice_b12: (Str, Str) = ("jobs/1.csv", "Maschine;Werkzeug\nB;12\nB;12\n")
 
+fn remapped(
+  counts: Str,
+  steps: Str = "0 of 2 job steps",
+  skipped: Str = "0 files",
+) -> CommandResult {
+  CommandResult {
+    stdout: "Read:       2 lists, 1 job sheet\nLibrary:    3 cutters, 1 holder, 3 assemblies\n"
+      + "Renumbered: 1 of 3 tools, {steps}\nRemapped:   {counts}\nSkipped:    {skipped}\n",
+  }
+}
+
 const flansch = """
   0 BEGIN PGM FLANSCH MM
   1 * - TOOL CALL 99 entfällt
@@ -497,7 +508,7 @@ test "each Heidenhain program gets the new numbers of its own machine" with scen
   platte = "0 BEGIN PGM PLATTE MM\n1 TOOL CALL 12 Z S2000\n2 END PGM PLATTE MM\n"
   files = [twice_b12, ("programs/A/anna/FLANSCH.H", flansch), ("programs/B/platte.h", platte)]
   after_remapping(files, outcome => {
-    expect outcome.exit_code == 0
+    expect outcome == remapped("1 of 2 programs, 2 of 4 tool numbers")
     expect read_file("out/programs/A/anna/FLANSCH.H") == flansch.replace(" 12", " 2")
     expect read_file("out/programs/B/platte.h") == platte
     expect read_file("w/programs/A/anna/FLANSCH.H") == flansch
@@ -508,7 +519,7 @@ test "a Fanuc program's T, H and D are remapped" with scenarios {
   program = "%\r\nO100 (T99 ALT)\r\nN10T12M6\r\nN20 G43 H12 Z50. (VORWAHL; BOHRER) T01\r\n"
     + "N30 g41 d 12 X10.\r\nN40 IF[#1GT12]GOTO60\r\nN50 G49 H0 ; T98\r\nN60 M30\r\n%\r\n"
   after_remapping([twice_b12, ("programs/a/o100.nc", program)], outcome => {
-    expect outcome.exit_code == 0
+    expect outcome == remapped("1 of 1 program, 3 of 4 tool numbers")
     expect read_file("out/programs/a/o100.nc")
       == program.replace("T12M6", "T2M6").replace("H12", "H2").replace("d 12", "d 2")
   })
@@ -535,7 +546,7 @@ test "Siemens programs are remapped, and other files aren't written" with scenar
   ]
 
   after_remapping(files, outcome => {
-    expect outcome.exit_code == 0
+    expect outcome == remapped("1 of 2 programs, 2 of 3 tool numbers", skipped: "1 file")
     expect read_file("out/programs/A/welle.mpf")
       == welle.replace("T=12", "T=2").replace(" T12", " T2")
     expect read_file("out/programs/A/unter.spf") == "T1 D1 M6\nM17\n"
@@ -553,8 +564,14 @@ test "two numbers can swap, in a workshop that has no jobs/" with scenarios {
     write_file("w/programs/A/1.h", calls)
     write_file("w/programs/A/2.h", calls)
     write_file("w/programs/fp42/o1.nc", "T1 M6\nG43 H1 Z50.\nT2 M6\nG43 H2 Z50.\n")
-    outcome = run_command("w out")
-    expect outcome.exit_code == 0
+    expect run_command("w out").stdout.lines() == [
+      "Read:       2 lists, 0 job sheets",
+      "Library:    2 cutters, 1 holder, 2 assemblies",
+      "Renumbered: 2 of 4 tools, 0 of 0 job steps",
+      "Remapped:   1 of 3 programs, 4 of 8 tool numbers",
+      "Skipped:    0 files",
+    ]
+
     expect read_file("out/programs/fp42/o1.nc") == "T2 M6\nG43 H2 Z50.\nT1 M6\nG43 H1 Z50.\n"
     expect rows_of("out/corrections/FP4-2.csv")
       == ["1;2;Bohrer 5;55;126;;", "2;1;Bohrer 6;85;156;;"]
@@ -611,7 +628,7 @@ test "a program counts as one step for each tool, however often it has its numbe
   ]
 
   after_remapping(files, outcome => {
-    expect outcome.stdout.contains("Renumbered: 1 of 3 tools, 1 of 1 job step\n")
+    expect outcome == remapped("1 of 4 programs, 4 of 7 tool numbers", steps: "1 of 1 job step")
     expect rows_of("out/jobs/1.csv") == ["B;2"]
     expect read_file("out/programs/B/o1.nc") == "T2 M6\nG43 H2 Z50.\nG41 D2 X0.\nG42 D2 X9.\n"
   })
@@ -622,4 +639,13 @@ test "comments and names don't count towards keeping a number" with scenarios {
   names = ["programs/{used}/1.nc", "programs/{mentioned}/2.nc", "programs/{mentioned}/3.mpf"]
   files: List<(Str, Str)> = [(names[0], "H12"), (names[1], "(T12)"), (names[2], `T="12" ; T12`)]
   after_remapping(files, _ => { expect read_file("out/{names[0]}") == "H12" })
+}
+
+test "the summary has its line for programs whenever there's a folder programs/" with scenarios {
+  (name, counts) = each(
+    ("programs/.old/A/1.nc", "0 of 0 programs, 0 of 0 tool numbers"),
+    ("programs/A/1.nc", "0 of 1 program, 0 of 1 tool number"),
+  )
+
+  after_remapping([twice_b12, (name, "T01 H0")], outcome => { expect outcome == remapped(counts) })
 }

@@ -26,14 +26,30 @@ pub fn summary(workshop: Workshop, library: Library) -> Text {
   changed_steps = renumbered.sum(one => calls.get(one.tool.id) else 0)
   parts = "{count(library.cutters.size, "cutter")}, {count(library.holders.size, "holder")}"
   all_steps = count(calls.values().sum(), "job step")
-  lines: List<Text> = [
+  var lines: List<Text> = [
     "Read:       {count(workshop.machines.size, "list")}, {count(workshop.jobs.size, "job sheet")}",
     "Library:    {parts}, {count(library.assemblies.size, "assembly", "assemblies")}",
     "Renumbered: {renumbered.size} of {count(placed.size, "tool")}, {changed_steps} of {all_steps}",
-    "Skipped:    {count(workshop.skipped_files.size, "file")}",
   ]
 
+  if workshop.has_programs_folder {
+    lines.push("Remapped:   {remapped_counts(workshop, library)}")
+  }
+
+  skipped = workshop.skipped_files.size + workshop.skipped_programs.size
+  lines.push("Skipped:    {count(skipped, "file")}")
   lines.join("\n")
+}
+
+fn remapped_counts(workshop: Workshop, library: Library) -> Text {
+  new_numbers = library.new_numbers()
+  changes = workshop.programs.map(one => {
+    one.program.calls.count(call => new_numbers[call.tool] != call.tool.number)
+  })
+
+  all_numbers = workshop.programs.sum(one => one.program.calls.size)
+  "{changes.count(changed => changed > 0)} of {count(changes.size, "program")}, "
+    + "{changes.sum()} of {count(all_numbers, "tool number")}"
 }
 
 // A comma between thousands would read as a decimal comma here.
