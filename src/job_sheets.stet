@@ -1,5 +1,6 @@
 // An apprentice's job sheet: a row for each step, which names a machine and one of its tools.
 import unicode
+import ./remarks
 import ./sheets { Problem, Row, Sheet }
 import ./terms
 import ./tool_lists { Machine }
@@ -180,7 +181,7 @@ pub fn JobSheet.mentions(self, machines: Machines) -> List<Mention> {
   for at, row in @sheet.rows {
     var numbers = List<ToolNumber>()
     for column, cell in row.cells {
-      if column != @tool_column { numbers += numbers_in(cell) }
+      if column != @tool_column { numbers += remarks.numbers_in(cell) }
     }
 
     if numbers.is_empty() { continue }
@@ -195,29 +196,6 @@ pub fn JobSheet.mentions(self, machines: Machines) -> List<Mention> {
   }
 
   found.keys()
-}
-
-const tool_words: [Str] = ["T", "tool", "Werkzeug"]
-const gaps = ascii_set(" -=")
-const digits = ascii_set("0123456789")
-
-// Finds T12, t 12, T-12, T=12 and Werkzeug 12, even in N10T12M6, but not at the end of a word, as
-// in St 37.
-fn numbers_in(remark: Str) -> List<ToolNumber> {
-  var numbers = List<ToolNumber>(), is_in_word = false
-  for (at, letter) in unicode.char_indices(remark) {
-    for word in tool_words {
-      if is_in_word or not remark[at..].starts_with_no_case_ascii(word) { continue }
-      from = remark.skip(at + word.size, gaps)
-      if tools.parse_number(remark[from..remark.skip(from, digits)]) is some(number) {
-        numbers.push(number)
-      }
-    }
-
-    is_in_word = unicode.is_letter(letter)
-  }
-
-  numbers
 }
 
 fn machines_in(cell: Str, machines: Machines) -> List<Text> {

@@ -1,0 +1,26 @@
+// Tool numbers in text that's written for people, which are pointed out and never changed.
+import unicode
+import ./tools { ToolNumber }
+
+const tool_words: [Str] = ["T", "tool", "Werkzeug"]
+const gaps = ascii_set(" -=")
+const digits = ascii_set("0123456789")
+
+// Finds T12, t 12, T-12, T=12 and Werkzeug 12, even in N10T12M6, but not at the end of a word, as
+// in St 37.
+pub fn numbers_in(remark: Str) -> List<ToolNumber> {
+  var numbers = List<ToolNumber>(), is_in_word = false
+  for (at, letter) in unicode.char_indices(remark) {
+    for word in tool_words {
+      if is_in_word or not remark[at..].starts_with_no_case_ascii(word) { continue }
+      from = remark.skip(at + word.size, gaps)
+      if tools.parse_number(remark[from..remark.skip(from, digits)]) is some(number) {
+        numbers.push(number)
+      }
+    }
+
+    is_in_word = unicode.is_letter(letter)
+  }
+
+  numbers
+}
