@@ -21,6 +21,11 @@ pub fn Encoding.decode(self, bytes: [u8]) -> Text? {
   }
 }
 
+// For a part of a file, which needn't be in the same encoding as the rest.
+pub fn text_of(bytes: [u8]) -> Text {
+  if bytes.utf8() is some(text) { text } else { from_windows_1252(bytes) }
+}
+
 fn from_windows_1252(bytes: [u8]) -> Text {
   var decoded = ""
   for byte in bytes {

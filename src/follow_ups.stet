@@ -115,3 +115,34 @@ fn stale_remarks(workshop: Workshop, library: Library) -> List<Text> {
 
   lines
 }
+
+fn program_sections(workshop: Workshop, library: Library) -> List<Text> {
+  [
+    section("Tools that programs call by name, which stay as they are", named_tools(workshop)),
+    section("Comments that may still name an old number", stale_comments(workshop, library)),
+    section(
+      "Files in programs/ that were skipped, and weren't remapped",
+      workshop.skipped_programs,
+    ),
+  ]
+}
+
+fn named_tools(workshop: Workshop) -> List<Text> {
+  workshop.programs.flat_map(one => {
+    one.program.named_tools.map(tool => "{one.file}, line {tool.line}: {tool.name}")
+  })
+}
+
+fn stale_comments(workshop: Workshop, library: Library) -> List<Text> {
+  new_numbers = library.new_numbers()
+  var lines = List<Text>()
+  for one in workshop.programs {
+    for mention in one.program.mentions {
+      if new_numbers.get(mention.tool) is some(number) and number != mention.tool.number {
+        lines.push("{one.file}, line {mention.line}: {mention.tool} is now T{number}")
+      }
+    }
+  }
+
+  lines
+}

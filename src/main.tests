@@ -649,3 +649,45 @@ test "the summary has its line for programs whenever there's a folder programs/"
 
   after_remapping([twice_b12, (name, "T01 H0")], outcome => { expect outcome == remapped(counts) })
 }
+
+test "the report gives the names, comments and files in programs/ that weren't changed"
+    with scenarios {
+  files = [
+    twice_b12,
+    ("jobs/2.xlsx", ""),
+    ("programs/A/anna/FLANSCH.H", flansch),
+    ("programs/A/welle.mpf", "; T1 T99\nT=\"FRÄSER\"\nMSG(\"Werkzeug 12\")"),
+    ("programs/B/1.nc", "T12 (T12)"),
+    ("programs/Maho/1.i", "T12"),
+    ("programs/liste.csv", "T12"),
+  ]
+
+  after_remapping(files, outcome => {
+    expect outcome.stdout.ends_with("Skipped:    3 files\n")
+    report = read_file("out/report.txt") else panic("it's missing")
+    expect report.cut_text("\njobs/2.xlsx\n\n").1 == """
+      Tools that programs call by name, which stay as they are
+      --------------------------------------------------------
+      programs/A/anna/FLANSCH.H, line 7: "TASTER"
+      programs/A/welle.mpf, line 2: "FRÄSER"
+
+      Comments that may still name an old number
+      ------------------------------------------
+      programs/A/anna/FLANSCH.H, line 5: A T12 is now T2
+      programs/A/welle.mpf, line 3: A T12 is now T2
+
+      Files in programs/ that were skipped, and weren't remapped
+      ----------------------------------------------------------
+      programs/Maho/1.i
+      programs/liste.csv
+
+      """
+  })
+}
+
+test "without programs/, the report says nothing of programs" with scenarios {
+  after_remapping([twice_b12], _ => {
+    report = read_file("out/report.txt") else panic("it's missing")
+    expect not report.contains("program") and not report.contains("Comments")
+  })
+}

@@ -1,5 +1,7 @@
 // An NC program of one machine, and the tools that it calls for.
 import ./controls { Control, Span }
+import ./encodings
+import ./remarks
 import ./sheets { BadRows, Problem }
 import ./tool_lists { Machine }
 import ./tool_words { ToolWord }
@@ -8,7 +10,15 @@ import ./tools { ToolId, ToolNumber }
 // One occurrence of a tool number other than 0.
 pub data Call { digits: Span, tool: ToolId }
 
-pub type Program { pub readonly calls: List<Call>, bytes: List<u8> }
+pub data NamedTool { line: Size, name: Text }  // The name has its quotes.
+pub data Mention { line: Size, tool: ToolId }
+
+pub type Program {
+  pub readonly calls: List<Call>,
+  pub readonly named_tools: List<NamedTool>,
+  pub readonly mentions: List<Mention>,  // These are in comments, and needn't be in the list.
+  bytes: List<u8>,
+}
 
 // It goes on past a mistake, so that a person can mend them all at once. A problem's row is a line.
 pub fn parse(control: Control, bytes: [u8], machine: Machine) -> Program {
@@ -16,13 +26,18 @@ pub fn parse(control: Control, bytes: [u8], machine: Machine) -> Program {
     fail Problem { message: "it isn't text in UTF-8 or Windows-1252" }
   }
 
-  (code, _) = control.separate(bytes)
+  (code, comments) = control.separate(bytes)
   lines = Lines(bytes)
-  var calls = List<Call>(), problems = List<Problem>()
+  var calls = List<Call>(), named_tools = List<NamedTool>(), problems = List<Problem>()
   for word in tool_words.find(control, code) {
-    if word.form is :name { continue }
+    line = lines.number_at(word.address.from)
+    if word.form is :name {
+      named_tools.push(NamedTool { line, name: text_at(word.tool, bytes) })
+      continue
+    }
+
     called = tool_of(word, bytes, machine) catch problem {
-      problems.push(Problem { ..problem, row: lines.number_at(word.address.from) })
+      problems.push(Problem { ..problem, row: line })
       continue
     }
 
@@ -30,7 +45,20 @@ pub fn parse(control: Control, bytes: [u8], machine: Machine) -> Program {
   }
 
   if not problems.is_empty() { fail BadRows { problems } }
-  Program { calls, bytes }
+  Program { calls, named_tools, mentions: mentions_in(comments, bytes, lines, machine.name), bytes }
+}
+
+fn text_at(span: Span, bytes: [u8]) -> Text { encodings.text_of(bytes[span.from..span.to]) }
+
+fn mentions_in(comments: [Span], bytes: [u8], lines: Lines, machine: Str) -> List<Mention> {
+  var found = Set<Mention>()
+  for comment in comments {
+    for number in remarks.numbers_in_comment(text_at(comment, bytes)) {
+      found.add(Mention { line: lines.number_at(comment.from), tool: ToolId { machine, number } })
+    }
+  }
+
+  found.keys()
 }
 
 // Zero bytes alone don't show this, since a control may pad a program with them.
@@ -45,14 +73,14 @@ fn is_utf16(bytes: [u8]) -> Bool {
 // Returns none for the number 0.
 fn tool_of(word: ToolWord, bytes: [u8], machine: Machine) -> ToolId? {
   if word.form is not :number {
-    address = bytes[word.address.from..word.address.to].utf8_lossy()
+    address = text_at(word.address, bytes)
     fail Problem { message: "the tool after {address} isn't a plain whole number or a quoted name" }
   }
 
   number = bytes[word.tool.from..word.tool.to].parse_digits(10)
   if number == 0 { return none }
   tool = machine.tools.first_where(listed => listed.id.number == number) else {
-    written = bytes[word.address.from..word.tool.to].utf8_lossy()
+    written = text_at(Span { from: word.address.from, to: word.tool.to }, bytes)
     fail Problem { message: "{written} isn't in the list of {machine.name}" }
   }
 

@@ -46,6 +46,11 @@ test "every mistake is named with its line" {
   panic("it's refused")
 }
 
+test "a comment's tools are found once for each line, in either encoding" {
+  program = program_of(:fanuc, concat(["(T1) (t 1)\n(Ma", [0xdf], "t 4 T2) (Maßt 4) \"T1\""]))
+  expect program.mentions.map(one => "{one.line}: {one.tool}") == ["1: A T1", "2: A T2", "2: A T1"]
+}
+
 // A generated program is put together from parts whose meaning is known, so nothing has to read it
 // to say what should become of it.
 type Choice = Int where 0 <= it < 60

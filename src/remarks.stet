@@ -3,15 +3,24 @@ import unicode
 import ./tools { ToolNumber }
 
 const tool_words: [Str] = ["T", "tool", "Werkzeug"]
+const tool_commands: [Str] = ["TOOL CALL", "TOOL DEF"]
 const gaps = ascii_set(" -=")
 const digits = ascii_set("0123456789")
 
 // Finds T12, t 12, T-12, T=12 and Werkzeug 12, even in N10T12M6, but not at the end of a word, as
 // in St 37.
-pub fn numbers_in(remark: Str) -> List<ToolNumber> {
+pub fn numbers_in(remark: Str) -> List<ToolNumber> { numbers_after(tool_words, remark) }
+
+// A program's comment may also be a block that's switched off for now.
+pub fn numbers_in_comment(comment: Str) -> List<ToolNumber> {
+  single_spaced = comment.words().list().join(" ")
+  numbers_in(single_spaced) + numbers_after(tool_commands, single_spaced)
+}
+
+fn numbers_after(words: [Str], remark: Str) -> List<ToolNumber> {
   var numbers = List<ToolNumber>(), is_in_word = false
   for (at, letter) in unicode.char_indices(remark) {
-    for word in tool_words {
+    for word in words {
       if is_in_word or not remark[at..].starts_with_no_case_ascii(word) { continue }
       from = remark.skip(at + word.size, gaps)
       if tools.parse_number(remark[from..remark.skip(from, digits)]) is some(number) {

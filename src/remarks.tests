@@ -10,3 +10,6 @@ test "a number is found after each word for a tool, unless that's part of a long
 }
 
 expect numbers_in("Werkzeug T3, tool 4/Werkzeug 5; Werkzeuge 6, too 7, Werkzeuä, tool") == [3, 4, 5]
+
+expect numbers_in_comment(";5 TOOL  CALL 3 Z, tool def 4, Werkzeug\t2 D10 H7") == [2, 3, 4]
+expect numbers_in("TOOL CALL 3").is_empty()

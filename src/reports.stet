@@ -59,7 +59,7 @@ fn count(amount: Int, noun: Str, plural: Str? = none) -> Text {
 
 pub fn write(workshop: Workshop, library: Library) -> Text {
   placed = place(workshop, library)
-  sections = [
+  var sections: List<Text> = [
     summary(workshop, library) + "\n",
     section("Tolerances", stated_tolerances(library)),
     section("Renumbered tools", placed.filter(one => one.is_renumbered()).map(outcome)),
@@ -75,6 +75,7 @@ pub fn write(workshop: Workshop, library: Library) -> Text {
     section("Files that were skipped, since they aren't CSV", workshop.skipped_files),
   ]
 
+  if workshop.has_programs_folder { sections += program_sections(workshop, library) }
   sections.join("\n")
 }
 
