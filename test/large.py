@@ -12,6 +12,7 @@ from pathlib import Path
 
 MACHINES = [f"M{n}" for n in range(20)]
 TOOLS_PER_MACHINE, SHEETS, STEPS_PER_SHEET = 500, 500, 100
+PROGRAMS, CALLS_PER_PROGRAM, MOVES_PER_CALL = 500, 20, 100
 TOLERANCES = {
     "diameter": Decimal("0.005"),
     "width": Decimal("0.005"),
@@ -85,6 +86,20 @@ def are_equivalent(a, b):
     )
 
 
+# {t} is a tool number, and {old} a number that has to stay.
+TOOL_CHANGES = {
+    "h": "{old} TOOL CALL {t} Z S{old} ; T{old} fräsen\n7 * TOOL DEF {old}\n8 TOOL DEF {t}\n",
+    "nc": "N{old}T{t}M6 (T{old}; fräsen) G43H{t}\r\nIF[#1GT{old}]GOTO9\r\ng41 d {t}\r\n",
+    "mpf": 'T={t} D{old} H{old} MSG("T{old} fräsen")\nPOS_T{old}=1 T{t}\n',
+}
+
+
+def program_bytes(ending, called, number_of):
+    moves = "X+123.456 Y-78.901 Z-2.345 F1200\n" * MOVES_PER_CALL
+    changes = (TOOL_CHANGES[ending].format(t=number_of(tool), old=tool[1]) for tool in called)
+    return "".join(change + moves for change in changes).encode("cp1252")
+
+
 old_numbers = range(1, TOOLS_PER_MACHINE + 1)
 tools = {(machine, old): random_tool() for machine in MACHINES for old in old_numbers}
 jobs = [rng.choices(list(tools), k=STEPS_PER_SHEET) for _ in range(SHEETS)]
@@ -92,6 +107,15 @@ for machine in MACHINES:
     write_csv(f"in/machines/{machine}.csv", [{"T": old, **tools[machine, old]} for old in old_numbers])
 for n, steps in enumerate(jobs):
     write_csv(f"in/jobs/{n}.csv", [{"Maschine": m, "T": old, "Text": "fräsen"} for m, old in steps])
+
+programs = []
+for n in range(PROGRAMS):
+    machine, ending = rng.choice(MACHINES), rng.choice(list(TOOL_CHANGES))
+    called = [(machine, old) for old in rng.choices(old_numbers, k=CALLS_PER_PROGRAM)]
+    name = f"programs/{machine.lower()}/{n}.{ending}"
+    programs.append((name, ending, called))
+    Path("in", name).parent.mkdir(parents=True, exist_ok=True)
+    Path("in", name).write_bytes(program_bytes(ending, called, lambda tool: tool[1]))
 
 subprocess.run([os.environ["PROGRAM"], "in", "out"], check=True)
 library = read_library()
@@ -114,6 +138,14 @@ for n, steps in enumerate(jobs):
     for tool, row in zip(steps, rows):
         assert row == {"Maschine": tool[0], "T": str(new_number[tool]), "Text": "fräsen"}, row
         before, after = tools[tool], library[int(row["T"])]
+        assert are_equivalent(before, after), tool
+        assert all(after[size] >= before[size] for size in LENGTHS), tool
+
+# Every program has the numbers that its machine's corrections have, and no other change.
+for name, ending, called in programs:
+    assert Path("out", name).read_bytes() == program_bytes(ending, called, new_number.get), name
+    for tool in called:
+        before, after = tools[tool], library[new_number[tool]]
         assert are_equivalent(before, after), tool
         assert all(after[size] >= before[size] for size in LENGTHS), tool
 
@@ -149,6 +181,7 @@ assert not any(only_descriptions_differ(a, b) for a in others - named for b in o
 
 # A tool's number changes only for one that's used at least as much, or to a rival that is.
 calls = Counter((new_number[tool], tool[1]) for steps in jobs for tool in steps)
+calls.update((new_number[tool], tool[1]) for _, _, called in programs for tool in set(called))
 lists = Counter((new, old) for (_, old), new in new_number.items())
 usage = defaultdict(lambda: (0, 0), {wish: (calls[wish], lists[wish]) for wish in lists})
 for new, old in lists:
