@@ -22,6 +22,7 @@ claim before results.save(_, made) inside run {
         and workshop.is_counted_in(calls)
         and library.keep_most_used_numbers(united.assemblies, calls)
         and results.serve_every_job(made, workshop, united)
+        and results.serve_every_program(made, workshop, united)
         and results.keep_every_correction(made, workshop, united)
     }
   }

@@ -17,11 +17,23 @@ pub type Program {
   pub readonly calls: List<Call>,
   pub readonly named_tools: List<NamedTool>,
   pub readonly mentions: List<Mention>,  // These are in comments, and needn't be in the list.
-  bytes: List<u8>,
+  pub readonly bytes: List<u8>,
+}
+  // The calls don't overlap, and each is made of the digits of its tool's old number.
+  claim every i in 0..@calls.size, j in 0..i { @calls[j].digits.to <= @calls[i].digits.from }
+  claim every call in @calls { number_at(call.digits, @bytes) == call.tool.number }
+
+spec fn number_at(digits: Span, bytes: [u8]) -> Int? {
+  (try bytes.slice(digits.from, digits.to)).parse_digits(10)
 }
 
 // It goes on past a mistake, so that a person can mend them all at once. A problem's row is a line.
 pub fn parse(control: Control, bytes: [u8], machine: Machine) -> Program {
+  claim if succeeds {
+    result.bytes == bytes
+      and every call in result.calls { machine.tools.any(tool => tool.id == call.tool) }
+  }
+
   if is_utf16(bytes) {
     fail Problem { message: "it isn't text in UTF-8 or Windows-1252" }
   }
@@ -72,6 +84,10 @@ fn is_utf16(bytes: [u8]) -> Bool {
 
 // Returns none for the number 0.
 fn tool_of(word: ToolWord, bytes: [u8], machine: Machine) -> ToolId? {
+  claim if succeeds and result is some(id) {
+    number_at(word.tool, bytes) == id.number and machine.tools.any(tool => tool.id == id)
+  }
+
   if word.form is not :number {
     address = text_at(word.address, bytes)
     fail Problem { message: "the tool after {address} isn't a plain whole number or a quoted name" }
@@ -87,20 +103,58 @@ fn tool_of(word: ToolWord, bytes: [u8], machine: Machine) -> ToolId? {
   tool.id
 }
 
+pub spec fn Program.calls_for(self, id: ToolId) -> Bool { @calls.any(call => call.tool == id) }
+
 pub fn Program.tools(self) -> Set<ToolId> {
+  claim every id: ToolId { result.has(id) == @calls_for(id) }
+
   var called = Set<ToolId>()
   for call in @calls { called.add(call.tool) }
   called
 }
 
+// `file` is this program with these numbers, and every other byte as it was.
+pub spec fn Program.is_remapped_in(self, file: [u8], new_numbers: Map<ToolId, ToolNumber>) -> Bool {
+  @calls.all(call => new_numbers.has(call.tool))
+    and file
+      == remapped_through(@calls, @bytes, new_numbers)
+        + between(end_of(@calls), @bytes.size, @bytes)
+}
+
+// The new file, up to the end of the last of these calls.
+spec fn remapped_through(calls: [Call], bytes: [u8], new_numbers: Map<ToolId, ToolNumber>) -> [u8] {
+  call = calls.last() else return []
+  number = new_numbers.get(call.tool) else return []
+  earlier = calls[..calls.size - 1]
+  remapped_through(earlier, bytes, new_numbers)
+    + between(end_of(earlier), call.digits.from, bytes)
+    + if number == call.tool.number {
+      between(call.digits.from, call.digits.to, bytes)
+    } else {
+      "{number}".bytes
+    }
+}
+
+spec fn end_of(calls: [Call]) -> Int { calls.last()?.digits.to else 0 }
+spec fn between(from: Int, to: Int, bytes: [u8]) -> [u8] { bytes.slice(from, to) else [] }
+
 // Returns the file with each tool's new number. A number that stays keeps its leading zeros.
 pub fn Program.remapped(self, new_numbers: Map<ToolId, ToolNumber>) -> List<u8> {
+  claim @is_remapped_in(result, new_numbers)
+
   var file = List<u8>(), copied: Size = 0
-  for call in @calls {
+  for done, call in @calls {
+    invariant copied == end_of(@calls[..done])
+    invariant file == remapped_through(@calls[..done], @bytes, new_numbers)
+
     number = new_numbers[call.tool]
-    if number == call.tool.number { continue }
     file.extend(@bytes[copied..call.digits.from])
-    file.extend("{number}")
+    if number == call.tool.number {
+      file.extend(@bytes[call.digits.from..call.digits.to])
+    } else {
+      file.extend("{number}")
+    }
+
     copied = call.digits.to
   }
 

@@ -5,6 +5,7 @@ import ./job_sheets { JobSheet }
 import ./library { Library }
 import ./reports
 import ./tables
+import ./tools { ToolId, ToolNumber }
 import ./workshops { Workshop }
 
 pub data File { name: Text, contents: List<u8> }
@@ -30,6 +31,20 @@ spec fn serves_every_step(file: [u8], sheet: JobSheet, library: Library) -> Bool
   }
 }
 
+// Every program is there, and each of its tool numbers means an assembly that can do the work of
+// the tool that it meant before. No other byte of it has changed.
+pub spec fn serve_every_program(made: [File], workshop: Workshop, library: Library) -> Bool {
+  opaque
+  any numbers: Map<ToolId, ToolNumber> {
+    (every id, number in numbers { library.serves(number, id) })
+      and every one in workshop.programs {
+        any file in made {
+          file.name == one.file and one.program.is_remapped_in(file.contents, numbers)
+        }
+      }
+  }
+}
+
 // Every machine has its own table, with the corrections of its own tools.
 pub spec fn keep_every_correction(made: [File], workshop: Workshop, library: Library) -> Bool {
   opaque
@@ -43,6 +58,7 @@ pub spec fn keep_every_correction(made: [File], workshop: Workshop, library: Lib
 
 pub fn files(workshop: Workshop, library: Library) -> List<File> {
   claim serve_every_job(result, workshop, library)
+  claim serve_every_program(result, workshop, library)
   claim keep_every_correction(result, workshop, library)
 
   made: List<File> = [
@@ -74,6 +90,8 @@ fn job_files(workshop: Workshop, library: Library) -> List<File> {
 }
 
 fn program_files(workshop: Workshop, library: Library) -> List<File> {
+  claim serve_every_program(result, workshop, library)
+
   new_numbers = library.new_numbers()
   workshop.programs.map(one => File { name: one.file, contents: one.program.remapped(new_numbers) })
 }

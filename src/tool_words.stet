@@ -17,8 +17,13 @@ const operator_words: [Str] = ["DIV", "MOD", "EX", "AND", "OR", "XOR", "B_AND", 
 const call_settings: [Str] = ["", "S", "VC", "F", "FU", "FZ", "DL", "DR"]
 
 pub fn find(control: Control, code: [u8]) -> List<ToolWord> {
+  claim every i in 0..result.size, j in 0..i { result[j].tool.to <= result[i].tool.from }
+  claim every word in result { word.tool.from <= word.tool.to <= code.size }
+
   var words = List<ToolWord>(), at: Size = 0
   while at < code.size {
+    invariant every word in words { word.tool.to <= at }
+
     if address_end(control, code, at) is some(end) {
       word = read_word(control, code, Span { from: at, to: end })
       words.push(word)
@@ -33,6 +38,8 @@ pub fn find(control: Control, code: [u8]) -> List<ToolWord> {
 
 // Returns none unless a tool word starts here.
 fn address_end(control: Control, code: [u8], at: Size) -> Size? {
+  claim if result is some(end) { end > at }
+
   is_address = code[at] == 'T' or (control is :fanuc and code[at] is 'H' | 'D')
   if not is_address or is_letter_at(code, at - 1) { return none }
   if control is :heidenhain { return tool_command_end(code, at) }
@@ -63,6 +70,8 @@ fn has_no_tool(rest: [u8]) -> Bool {
 }
 
 fn read_word(control: Control, code: [u8], address: Span) -> ToolWord {
+  claim address.to <= result.tool.from <= result.tool.to <= code.size
+
   next = code.skip(address.to, blanks)
   has_equals_sign = code.get(next) == '='
   from = if has_equals_sign { code.skip(next + 1, blanks) } else { next }

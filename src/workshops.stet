@@ -28,6 +28,12 @@ pub type Workshop {
   claim every job in @jobs, tool in job.sheet.calls_for {
     if tool is some(id) { job_sheets.is_listed(id, @machines) }
   }
+  // So does every tool number of a program, whose machine is that of its folder.
+  claim every one in @programs, call in one.program.calls {
+    job_sheets.is_listed(call.tool, @machines)
+      and machine_folder(one.file) is some(name)
+      and terms.fold(name) == terms.fold(call.tool.machine)
+  }
 
 pub fn Workshop.new() -> Workshop { Workshop {} }
 
@@ -78,15 +84,29 @@ spec fn steps_for(id: ToolId, jobs: [Job]) -> Int {
 }
 
 spec fn programs_for(id: ToolId, files: [ProgramFile]) -> Int {
-  files.count(one => one.program.calls.any(call => call.tool == id))
+  files.count(one => one.program.calls_for(id))
 }
 
 pub fn Workshop.calls(self) -> Calls {
   claim @is_counted_in(result)
 
   var calls = @job_steps()
-  for one in @programs {
-    for id in one.program.tools() { calls.get_or_insert(id, 0) += 1 }
+  for done, one in @programs {
+    // The earlier programs are counted, and in the inner loop this one's earlier tools too.
+    invariant every id: ToolId {
+      (calls.get(id) else 0) == steps_for(id, @jobs) + programs_for(id, @programs[..done])
+    }
+
+    spec before = calls
+    called = one.program.tools()
+    for tool in called {
+      invariant every id: ToolId {
+        (calls.get(id) else 0)
+          == (before.get(id) else 0) + if called.has(id) and not _rest.has(id) { 1 } else { 0 }
+      }
+
+      calls.get_or_insert(tool, 0) += 1
+    }
   }
 
   calls
@@ -173,6 +193,14 @@ pub fn Workshop.add_job(edit self, file: Str, bytes: [u8]) {
 }
 
 pub fn Workshop.add_program(edit self, file: Str, bytes: [u8]) {
+  // A program that's accepted is kept, and displaces none.
+  claim if succeeds {
+    @programs.last() is some(one)
+      and one.file == file
+      and one.program.bytes == bytes
+      and @programs == old @programs + [one]
+  }
+
   control = Control.of_file(file) else panic("a file with another ending is skipped")
   name = machine_folder(file)
     else fail Problem { message: "a program has to be in its machine's folder, programs/MACHINE/" }
