@@ -5,7 +5,8 @@ import ./job_sheets { JobSheet }
 import ./library { Library }
 import ./reports
 import ./tables
-import ./tools { ToolId, ToolNumber }
+import ./terms
+import ./tools { Tool, ToolId, ToolNumber }
 import ./workshops { Workshop }
 
 pub data File { name: Text, contents: List<u8> }
@@ -54,6 +55,38 @@ pub spec fn keep_every_correction(made: [File], workshop: Workshop, library: Lib
         and tables.has_corrections_of(file.contents, library, machine.name)
     }
   }
+}
+
+// A job sheet and a program may spell a machine differently, and still get one number for its tool.
+pub proof fn same_tool_has_same_number(
+  workshop: Workshop,
+  library: Library,
+  in_sheet: (ToolId, ToolNumber),
+  in_program: (ToolId, ToolNumber),
+) {
+  require every (id, number) in [in_sheet, in_program] {
+    job_sheets.is_listed(id, workshop.machines) and library.serves(number, id)
+  }
+
+  require terms.fold(in_sheet.0.machine) == terms.fold(in_program.0.machine)
+  require in_sheet.0.number == in_program.0.number
+  claim in_sheet.1 == in_program.1
+}
+
+// Under a tool's new number, its machine's table has what was measured for that tool, and no
+// other's.
+pub proof fn new_number_has_same_corrections(
+  library: Library,
+  tool: Tool,
+  number: ToolNumber,
+  corrections: [u8],
+) {
+  require library.assemblies.any(assembly => assembly.tools.has(tool))
+  require library.serves(number, tool.id)
+  require tables.has_corrections_of(corrections, library, tool.id.machine)
+  claim tables.measured_in(corrections) is some(rows)
+    and rows.any(row => row.number == number)
+    and rows.all(row => row.number != number or row.corrections == tool.corrections)
 }
 
 pub fn files(workshop: Workshop, library: Library) -> List<File> {

@@ -134,7 +134,7 @@ pub fn corrections(library: Library, machine: Str) -> Text {
 }
 
 // Reads a table of corrections by its headings, as a person would.
-fn measured_in(file: [u8]) -> List<Measured>? {
+pub fn measured_in(file: [u8]) -> List<Measured>? {
   var reader = csv.named_reader(try file.utf8(), ';') catch _ { return none }
   var rows = List<Measured>()
   while reader.next() catch _ { return none } {
