@@ -34,6 +34,11 @@ pub fn parse(control: Control, bytes: [u8], machine: Machine) -> Program {
       and every call in result.calls { machine.tools.any(tool => tool.id == call.tool) }
   }
 
+  // Every tool word that's found is a call, a name or a 0, and nothing else is a call.
+  claim if succeeds {
+    are_calls_of(result.calls, tool_words.find(control, control.separate(bytes).0), bytes)
+  }
+
   if is_utf16(bytes) {
     fail Problem { message: "it isn't text in UTF-8 or Windows-1252" }
   }
@@ -41,7 +46,10 @@ pub fn parse(control: Control, bytes: [u8], machine: Machine) -> Program {
   (code, comments) = control.separate(bytes)
   lines = Lines(bytes)
   var calls = List<Call>(), named_tools = List<NamedTool>(), problems = List<Problem>()
-  for word in tool_words.find(control, code) {
+  words = tool_words.find(control, code)
+  for done, word in words {
+    invariant if problems.is_empty() { are_calls_of(calls, words[..done], bytes) }
+
     line = lines.number_at(word.address.from)
     if word.form is :name {
       named_tools.push(NamedTool { line, name: text_at(word.tool, bytes) })
@@ -58,6 +66,17 @@ pub fn parse(control: Control, bytes: [u8], machine: Machine) -> Program {
 
   if not problems.is_empty() { fail BadRows { problems } }
   Program { calls, named_tools, mentions: mentions_in(comments, bytes, lines, machine.name), bytes }
+}
+
+spec fn are_calls_of(calls: [Call], words: [ToolWord], bytes: [u8]) -> Bool {
+  (every word in words {
+    word.form is :name
+      or (word.form is :number
+        and (number_at(word.tool, bytes) == 0 or calls.any(call => call.digits == word.tool)))
+  })
+    and every call in calls {
+      words.any(word => word.form is :number and word.tool == call.digits)
+    }
 }
 
 fn text_at(span: Span, bytes: [u8]) -> Text { encodings.text_of(bytes[span.from..span.to]) }
@@ -86,6 +105,10 @@ fn is_utf16(bytes: [u8]) -> Bool {
 fn tool_of(word: ToolWord, bytes: [u8], machine: Machine) -> ToolId? {
   claim if succeeds and result is some(id) {
     number_at(word.tool, bytes) == id.number and machine.tools.any(tool => tool.id == id)
+  }
+
+  claim if succeeds {
+    word.form is :number and (result is none) == (number_at(word.tool, bytes) == 0)
   }
 
   if word.form is not :number {

@@ -16,13 +16,35 @@ const operators = ascii_set(".+-*/=<>[#")
 const operator_words: [Str] = ["DIV", "MOD", "EX", "AND", "OR", "XOR", "B_AND", "B_OR", "B_XOR"]
 const call_settings: [Str] = ["", "S", "VC", "F", "FU", "FZ", "DL", "DR"]
 
+// A T, or in a .nc file an H or D too, that touches no letter or underscore.
+spec fn is_tool_letter(control: Control, code: [u8], at: Int) -> Bool {
+  (control, code.get(at)) is (:fanuc, some('T' | 'H' | 'D')) | (:siemens, some('T'))
+    and code.get(at - 1) is not some('A'..='Z' | '_')
+    and code.get(at + 1) is not some('A'..='Z' | '_')
+}
+
 pub fn find(control: Control, code: [u8]) -> List<ToolWord> {
   claim every i in 0..result.size, j in 0..i { result[j].tool.to <= result[i].tool.from }
   claim every word in result { word.tool.from <= word.tool.to <= code.size }
 
+  // No T, H or D is overlooked, even where words run together.
+  claim every at in 0..code.size {
+    if is_tool_letter(control, code, at) { result.any(word => word.address.from == at) }
+  }
+
+  // No number is only the start of a longer one, of a sum or of an assignment.
+  claim every word in result {
+    if word.form is :number {
+      code.get(word.tool.to) is not some('0'..='9' | '.' | '+' | '-' | '*' | '/' | '=')
+    }
+  }
+
   var words = List<ToolWord>(), at: Size = 0
   while at < code.size {
     invariant every word in words { word.tool.to <= at }
+    invariant every done in 0..at {
+      if is_tool_letter(control, code, done) { words.any(word => word.address.from == done) }
+    }
 
     if address_end(control, code, at) is some(end) {
       word = read_word(control, code, Span { from: at, to: end })
