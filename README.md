@@ -1,7 +1,7 @@
 # unite-tools
 
 Combines the tool lists of a workshop's machines into one numbered library of cutters, holders and
-assemblies, and remaps the apprentices' job sheets to match.
+assemblies, and remaps the apprentices' job sheets and NC programs to match.
 
 Build it with `stet build -o tmp/unite-tools`, and try it on the example workshop:
 
@@ -37,6 +37,9 @@ break: "R1_5", "R1 5" and "r 1 - 5" are the same, and "R15" is another.
 - A tool number under some other heading of a job sheet, such as "Wkz 2", or in a heading, isn't
   remapped. The report points out T12, Werkzeug 12 or tool 12 in a cell, but not a bare 12, and
   nothing in a heading.
+- H and D in a .nc file are taken to be tool numbers. One that means something else, such as a
+  macro's argument, is renumbered too, or refused if the list has no such tool.
+- A tool number in a cycle's parameter or a system variable isn't seen, and stays as it is.
 
 It exits with 1 for mistakes in the workshop's files, which it lists, with 2 for a wrong command line
 or a file that can't be read, and with 3 if the result couldn't be saved. If only the summary can't be
@@ -44,8 +47,8 @@ printed, the result is saved, and it exits with 101, or with 141 for a closed pi
 
 ## What it reads
 
-All files are CSV with a row of headings, in UTF-8 or Windows-1252, with semicolons, commas or tabs.
-Sizes are in millimetres and degrees, with a decimal comma or point.
+Lists and job sheets are CSV with a row of headings, in UTF-8 or Windows-1252, with semicolons,
+commas or tabs. Sizes are in millimetres and degrees, with a decimal comma or point.
 
 **WORKSHOP/machines/NAME.csv** is the list of the machine NAME. The columns in bold are required.
 
@@ -82,6 +85,24 @@ A step has one tool. A sheet is refused if it has more than a blank or a dash un
 as "Werkzeug 2", which is Werkzeug, Werkzeugnummer, T-Nr or tool and then a number. Give each tool a
 row of its own.
 
+**WORKSHOP/programs/MACHINE/** holds that machine's NC programs, in any subfolders. programs/ is
+optional, and with it jobs/ may be missing. Files with other endings than these are skipped.
+
+| Ending | Control | Tool numbers | Also a comment |
+|-|-|-|-|
+| .h | Heidenhain | `TOOL CALL 12`, `TOOL DEF 12` | a block that begins with `*` |
+| .nc | Fanuc style | `T12`, `H12`, `D12` | text in parentheses |
+| .mpf, .spf | Siemens | `T12`, `T=12` | |
+
+In all three, a semicolon starts a comment, and text in double quotes counts as one. No comment
+outlasts its line. Case and extra spaces don't matter. Words may run together, as in `N10T12M6`, but
+a T, H or D that touches a letter or underscore is no tool word. The number 0 stays, and so does a
+tool that's called by name.
+
+A program is refused if it isn't under the folder of a machine that has a list, if a tool number
+isn't in that list, or if it gives a tool by anything but a plain whole number or a name, as in
+`TOOL CALL Q5` or `T=12+1`.
+
 ## What it writes
 
 OUT has to be a new or empty folder.
@@ -90,17 +111,21 @@ OUT has to be a new or empty folder.
   its kind is outside the eight.
 - **corrections/NAME.csv** has each machine's new and old numbers, with its measured corrections.
 - **jobs/** has the job sheets with their new numbers.
+- **programs/** has the programs with their new numbers. A changed number loses its leading zeros,
+  and every other byte stays, including the comments.
 - **report.txt** lists the renumbered tools, conflicting numbers and descriptions, and the settings
   that had no place. It also names the tools that differ from their assembly: measure those again
   when you set them up as the library says. Where only their descriptions keep two tools of different
   machines apart, it names both, so that you can make the descriptions agree if they are one tool.
   Where assemblies share a cutter under different descriptions, it names the cutter, and gives each
-  description with its tools.
+  description with its tools. For programs, it gives the file and line of each tool that's called by
+  name and each renumbered tool in a comment, and names the files that weren't remapped.
 
 ## How sure it is
 
-The proofs start from the tools and the job sheets' cells once they're read, and end at the files
-that are handed over to be saved. A claim in src/main.stet ties them together for every run.
+The proofs start from the tools and the job sheets' cells once they're read, and from the programs'
+bytes. They end at the files that are handed over to be saved. A claim in src/main.stet ties them
+together for every run.
 
 **Proved** of the library:
 
@@ -114,7 +139,8 @@ that are handed over to be saved. A claim in src/main.stet ties them together fo
   assemblies have the same number.
 - The most-used numbers are kept. A tool's number changes only if its assembly keeps an old number
   that it uses at least as much, or the number stays with another assembly that uses it at least as
-  much. Use is counted in the steps of all the job sheets, and then in the lists.
+  much. Use is counted in the steps of all the job sheets, with one more for each program that has
+  the tool's number, and then in the lists.
 - No old number comes to mean an assembly that never had it.
 - Two taps, two reamers, or two cutters of any other kind outside the eight share an entry only if
   their descriptions are the same.
@@ -131,12 +157,24 @@ that are handed over to be saved. A claim in src/main.stet ties them together fo
 - No tap, chamfer mill, countersink, spot drill or bull nose end mill is accepted with a blank or a 0
   for the size that it needs.
 
+**Proved** of the tool numbers that are found in programs:
+
+- Each program that was read is in the result under its own path. Each of its tool numbers other
+  than 0 is now the new number of the tool that it meant on its folder's machine, and no other byte
+  has changed.
+- A program and a job sheet that named the same tool get the same number for it.
+- In what's taken for the code of a Fanuc or Siemens program, no T is overlooked unless it touches a
+  letter or underscore, and nor is a Fanuc H or D. It's taken for a listed tool, a 0 or a name, or
+  the program is refused. Telling code from comments and names, and finding `TOOL CALL` and
+  `TOOL DEF`, are only tested.
+
 **Proved up to the cells, and checked on every run from there to the bytes:**
 
 - Each job sheet that was read is in the result. Each of its steps has the new number of the tool
   that it called for, and no other cell has changed.
 - Each machine has a table of corrections, with one row for each of its tools and no others. The row
-  has the tool's new and old numbers, and its own reach and corrections, unchanged.
+  has the tool's new and old numbers, and its own reach and corrections, unchanged. So a program's
+  new number has the corrections that its old one had on that machine.
 
 Writing these cells as CSV isn't proved. Instead each of these files is read back before anything is
 saved, and if it doesn't hold those cells, the program stops with 101 and writes nothing. Reading
@@ -149,6 +187,8 @@ which OUT is put together.
 
 - The rest of reading: that no file or row is missed, splitting them into cells, which heading means
   which column, reading numbers, and that sound files are accepted.
+- Which ending means which control, which folder is a program's machine, and that every tool that
+  isn't a plain number or a name is refused.
 - Which other spellings count as the same, which words name the eight kinds, taps and reamers, and
   that related kinds such as a Maschinengewindebohrer need their sizes too.
 - That equivalent tools do merge, that ties are settled in the best way, and that a
@@ -160,4 +200,5 @@ which OUT is put together.
   kill or a power cut.
 
 src/results.tests checks the rules on the files of generated workshops. test/large.py does so for
-10,000 tools and 50,000 job steps, which take just over a second to unite.
+10,000 tools, 50,000 job steps and a million lines of programs, which take about a second to unite.
+src/programs.tests remaps generated programs for each control.
