@@ -1,9 +1,10 @@
 # Notes
 
 ## Open questions
-- **Do parentheses nest in a .nc file?** They don't now: a comment ends at its first `)`. So in
-  `(FRAESER (VHM) D10)`, D10 is a tool number. If they nested, the T12 in `(ALT (VHM) T12` would keep
-  its old number, which is the worse mistake.
+- **With `--highest-number`, is an old number that no assembly keeps "free"?** It isn't now, because of
+  rule 5: an old printout or program would call for the wrong tool by it. Say that A T1 and B T2
+  merge as T1, and A also has a T101. With N = 3, T101 becomes T3. With N = 2 the run is refused, and
+  says why, though there are only two assemblies. To give out T2 there, rule 5 would have to go.
 
 ## Rules that always hold
 1. Every job step still calls for a tool of the same kind and size, with at least the same reach.
@@ -11,8 +12,8 @@
 3. Tools merge only when every pair in the group is within tolerance, and so do cutters and holders.
 4. A number means one assembly in the whole workshop, and every tool has just one.
 5. A tool's number changes only if its assembly keeps one that's used at least as much, or that
-   number stays with another assembly that uses it at least as much. No old number comes to mean an
-   assembly that never had it.
+   number stays with another assembly that uses it at least as much, or it's above
+   `--highest-number`. No old number comes to mean an assembly that never had it.
 6. Nothing is lost silently: a job sheet changes only in its tool numbers, and a setting that has no
    place in the library is in the report.
 7. The workshop's own files are never changed, and the result appears whole or not at all.
@@ -27,6 +28,8 @@
     same reach, and the same measured corrections on that machine.
 14. A program changes only in its tool numbers.
 15. A program and a job sheet that named the same tool still do.
+16. With `--highest-number N`, no assembly, job step or program gets a tool number above N.
+17. Where the lists and the library already stay within N, that option changes no number.
 
 ## Other rules
 - "The same size" means within the tolerances. Tolerances of 0 make it exact.
@@ -64,6 +67,9 @@
 - A tie for a number is settled so that as many as possible of the most-used numbers are kept, then
   of the next most used, and so on.
 - An assembly that can keep none of its numbers gets the lowest that no listed tool had.
+- With `--highest-number N`, the old numbers up to N are settled as if those above it weren't there.
+  A more-used number isn't given up to make the library fit.
+- No tool number can be 2^63 or more, so such an N is a wrong command line.
 - Tool numbers start at 1. A list's row that has only a number is an empty pocket, and is ignored.
 - A job step whose tool is blank or a dash is left alone. An unknown machine or tool stops the run.
   A dash in a job sheet is one - or –.
