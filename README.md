@@ -39,6 +39,8 @@ break: "R1_5", "R1 5" and "r 1 - 5" are the same, and "R15" is another.
   nothing in a heading.
 - H and D in a .nc file are taken to be tool numbers. One that means something else, such as a
   macro's argument, is renumbered too, or refused if the list has no such tool.
+- Parentheses don't nest in a .nc file, so a comment ends at its first `)`. The D10 in
+  `(FRAESER (VHM) D10)` is a tool number, and is renumbered, or refused if the list has no T10.
 - A tool number in a cycle's parameter or a system variable isn't seen, and stays as it is.
 
 It exits with 1 for mistakes in the workshop's files, which it lists, with 2 for a wrong command line
