@@ -19,6 +19,24 @@ pub spec fn uses_as_much(wishes: [Wish], number: ToolNumber, usage: Usage) -> Bo
   any wish in wishes { wish.number == number and wish.usage >= usage }
 }
 
+// The assemblies need more numbers than there are. The retired ones are old numbers up to `highest`
+// that no assembly keeps, and that can't go to another.
+pub data TooFewNumbers { highest: ToolNumber, assemblies: Size, retired: Size }
+
+// As `assign`, but gives up every old number above `highest`, and hands out none there.
+pub fn assign_up_to(highest: ToolNumber, wishes: [List<Wish>]) -> List<ToolNumber> {
+  claim if succeeds { result.all(number => number <= highest) }
+
+  allowed = wishes.map(its_wishes => its_wishes.filter(wish => wish.number <= highest))
+  numbers = assign(allowed)
+  if numbers.any(number => number > highest) {
+    retired = old_numbers_in(allowed).difference(Set.of(numbers)).size
+    fail TooFewNumbers { highest, assemblies: wishes.size, retired }
+  }
+
+  numbers
+}
+
 // Takes the wishes of each assembly, and returns its number.
 pub fn assign(wishes: [List<Wish>]) -> List<ToolNumber> {
   claim result.size == wishes.size

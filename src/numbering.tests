@@ -105,3 +105,56 @@ test "no more of the most-used numbers could be kept, and then of the next, and 
 
   expect kept.sorted().reversed() == best_uses(wishes, [])
 }
+
+test "a number above the highest is given up, however much it's used, and gives no advantage" {
+  expect assign_up_to(32, [[wish(32, 1)], [wish(33, 9)]]) == [32, 1]
+  expect assign_up_to(32, [[wish(5, 1)], [wish(101, 9), wish(5, 2)]]) == [1, 5]
+  expect assign_up_to(32, [[wish(5, 2)], [wish(101, 9), wish(5, 1)]]) == [5, 1]
+}
+
+test "the highest number can be handed out, but not the next" {
+  wishes: List<List<Wish>> = [[wish(1, 2)], [wish(1, 1)], [wish(40, 0)]]
+  expect assign_up_to(3, wishes) == [1, 2, 3]
+  expect assign_up_to(2, wishes) fails TooFewNumbers { highest: 2, assemblies: 3, retired: 0 }
+}
+
+test "no number goes to a stranger, and no more-used one is given up, to make the assemblies fit" {
+  wishes: List<List<Wish>> = [[wish(1, 2), wish(2, 1)], [wish(each(1, 101), 1)]]
+  expect assign_up_to(3, wishes) == [1, 3]
+  expect assign_up_to(2, wishes) fails TooFewNumbers { highest: 2, assemblies: 2, retired: 1 }
+}
+
+test "the numbers up to the highest are kept as well as they can be, and the rest are the lowest" (
+  seed: Int,
+) {
+  var rng = random.new(seed), wishes = List.filled(1 + rng.below(6), List<Wish>())
+  highest = 1 + rng.below(9)
+  var allowed = copy wishes, free = List.filled_by(highest, at => at + 1)
+  for assembly in 0..wishes.size {
+    for number in 1..=8 {
+      if rng.below(4) > 0 { continue }
+      drawn = wish(number, rng.below(2), lists: 1 + rng.below(2))
+      wishes[assembly].push(drawn)
+      if number <= highest { allowed[assembly].push(drawn) }
+      free.retain(other => other != number)
+    }
+  }
+
+  best = best_uses(allowed, [])
+  if best.size + free.size < wishes.size {
+    expect assign_up_to(highest, wishes) fails TooFewNumbers { .. }
+    return
+  }
+
+  var kept = List<Usage>(), new_numbers = List<Int>()
+  for assembly, number in assign_up_to(highest, wishes) {
+    if allowed[assembly].first_where(had => had.number == number) is some(had) {
+      kept.push(had.usage)
+    } else {
+      new_numbers.push(number)
+    }
+  }
+
+  expect kept.sorted().reversed() == best
+  expect new_numbers == free[..wishes.size - best.size]
+}
