@@ -17,12 +17,17 @@ pub data Assembly {
 
 pub type Library {
   pub readonly tolerances: Tolerances,
+  pub readonly highest_number: ToolNumber?,  // Where the shortest tool table ends, if it's given.
   pub readonly cutters: List<Cutter>,
   pub readonly holders: List<Holder>,
   pub readonly assemblies: List<Assembly>,  // In order of their numbers.
 }
   // A number means one assembly.
   claim every i in 0..@assemblies.size, j in 0..i { @assemblies[i].number != @assemblies[j].number }
+  // Every number has a place in that table.
+  claim if @highest_number is some(highest) {
+    every assembly in @assemblies { assembly.number <= highest }
+  }
   // A tool has one number: it isn't in two assemblies, or twice in one.
   claim every assembly in @assemblies { have_distinct_ids(assembly.tools) }
   claim every first in @assemblies, a in first.tools, second in @assemblies, b in second.tools {
@@ -68,12 +73,17 @@ pub spec fn holds_exactly(library: Library, tools: [Tool]) -> Bool {
 pub type Calls = Map<ToolId, Int>
 
 // A tool's number changes only if its assembly keeps an old one that it uses at least as much, or
-// if the number stays with another assembly that uses it at least as much. A number that stays with
-// none of the assemblies that had it isn't used again.
-pub spec fn keep_most_used_numbers(assemblies: [Assembly], calls: Calls) -> Bool {
+// if the number stays with another assembly that uses it at least as much, or is above the highest.
+// A number that stays with none of the assemblies that had it isn't used again.
+pub spec fn keep_most_used_numbers(
+  assemblies: [Assembly],
+  calls: Calls,
+  highest_number: ToolNumber?,
+) -> Bool {
   every assembly in assemblies, tool in assembly.tools {
     spec lost = usage(assembly.tools, tool.id.number, calls)
-    (keeps_as_much(assembly, lost, calls) or any rival in assemblies {
+    spec is_too_high = highest_number is some(highest) and tool.id.number > highest
+    (is_too_high or keeps_as_much(assembly, lost, calls) or any rival in assemblies {
       rival.number == tool.id.number and keeps_as_much(rival, lost, calls)
     }) and every other in assemblies { other.number != tool.id.number or has_old_number(other) }
   }
@@ -99,10 +109,23 @@ spec fn keeps_as_much(assembly: Assembly, lost: (Int, Int), calls: Calls) -> Boo
 // A tool, with the positions of the entries that stand for its parts.
 data Member { tool: Tool, cutter: Size, holder: Size }
 
-pub fn unite(tools: [Tool], calls: Calls, tolerances: Tolerances) -> Library {
+pub fn unite(
+  tools: [Tool],
+  calls: Calls,
+  tolerances: Tolerances,
+  highest_number: ToolNumber? = none,
+) -> Library {
   proved require have_distinct_ids(tools)
-  claim holds_exactly(result, tools) and result.tolerances == tolerances
-  claim keep_most_used_numbers(result.assemblies, calls)
+  claim if highest_number is none { succeeds }
+  claim if succeeds {
+    holds_exactly(result, tools)
+      and result.tolerances == tolerances
+      and result.highest_number == highest_number
+  }
+
+  claim if succeeds {
+    keep_most_used_numbers(result.assemblies, calls, highest_number)
+  }
 
   (cutters, holders, members) = break_down(tools, tolerances)
   prove grouping.has_no_repeats(members)
@@ -119,7 +142,7 @@ pub fn unite(tools: [Tool], calls: Calls, tolerances: Tolerances) -> Library {
     a.tool.id != b.tool.id or i == j
   }
 
-  assemblies = assemble_all(groups, calls)
+  assemblies = assemble_all(groups, calls, highest_number)
   prove every at, group in groups {
     every member in group { assemblies[at].tools.has(member.tool) }
   }
@@ -139,6 +162,7 @@ pub fn unite(tools: [Tool], calls: Calls, tolerances: Tolerances) -> Library {
 
   Library {
     tolerances,
+    highest_number,
     cutters,
     holders,
     assemblies: assemblies.sorted_by(assembly => assembly.number),
@@ -197,14 +221,32 @@ fn group_members(members: [Member], tolerances: Tolerances) -> List<List<Member>
   grouping.merge(namesakes, (a, b) => can_merge(a, b, tolerances))
 }
 
-fn assemble_all(groups: [List<Member>], calls: Calls) -> List<Assembly> {
-  claim result.size == groups.size and every at, group in groups { is_made_of(result[at], group) }
-  claim every i in 0..result.size, j in 0..i { result[i].number != result[j].number }
-  claim keep_most_used_numbers(result, calls)
+fn assemble_all(
+  groups: [List<Member>],
+  calls: Calls,
+  highest_number: ToolNumber?,
+) -> List<Assembly> {
+  claim if highest_number is none { succeeds }
+  claim if succeeds {
+    result.size == groups.size and every at, group in groups { is_made_of(result[at], group) }
+  }
+
+  claim if succeeds {
+    every i in 0..result.size, j in 0..i { result[i].number != result[j].number }
+  }
+
+  claim if succeeds { keep_most_used_numbers(result, calls, highest_number) }
+  claim if succeeds and highest_number is some(highest) {
+    every assembly in result { assembly.number <= highest }
+  }
 
   tools_of = groups.map(group => group.map(member => member.tool))
   wishes = tools_of.map(tools => wishes_of(tools, calls))
-  numbers = numbering.assign(wishes)
+  numbers = match highest_number {
+    some(highest) => numbering.assign_up_to(highest, wishes)
+    none => numbering.assign(wishes)
+  }
+
   assemblies = List.filled_by(groups.size, at => assemble(groups[at], numbers[at]))
   prove every at, assembly in assemblies { are_wishes_of(wishes[at], assembly.tools, calls) }
   assemblies

@@ -5,22 +5,24 @@ import io
 import system
 import ./library
 import ./measures { Dimension, Measure }
+import ./numbering { TooFewNumbers }
 import ./reports
 import ./results
 import ./tolerances { Tolerances }
+import ./tools { ToolNumber }
 import ./workshops { Mistakes }
 
 // Saving the result as a new folder is the only way in which the program changes any file.
 claim never uses files except [files.read, results.save]
 
-// Whatever is saved keeps the rules, for the workshop that was read and the tolerances that were
+// Whatever is saved keeps the rules, for the workshop that was read and the options that were
 // given.
 claim before results.save(_, made) inside run {
   any workshops.load(_) returned workshop {
-    any library.unite(_, calls, _) returned united {
+    any library.unite(_, calls, _, _) returned united {
       workshop.is_united_in(united)
         and workshop.is_counted_in(calls)
-        and library.keep_most_used_numbers(united.assemblies, calls)
+        and library.keep_most_used_numbers(united.assemblies, calls, united.highest_number)
         and results.serve_every_job(made, workshop, united)
         and results.serve_every_program(made, workshop, united)
         and results.keep_every_correction(made, workshop, united)
@@ -58,6 +60,8 @@ data Options {
   reach_tolerance: Tolerance = Tolerance { size: defaults.reach },
   // for point and chamfer angles (at least 0)
   angle_tolerance: Tolerance = Tolerance { size: defaults.angle },
+  // give every assembly a number from 1 to N, for a short tool table (at least 1)
+  highest_number: ToolNumber?,
 }
 
 Options is cli.Cli {
@@ -66,7 +70,8 @@ Options is cli.Cli {
   diameter_tolerance as "--diameter-tolerance MM",
   length_tolerance as "--length-tolerance MM",
   reach_tolerance as "--reach-tolerance MM",
-  angle_tolerance as "--angle-tolerance DEGREES"
+  angle_tolerance as "--angle-tolerance DEGREES",
+  highest_number as "--highest-number N"
 }
 
 fn Options.tolerances(self) -> Tolerances {
@@ -82,11 +87,12 @@ fn Options.tolerances(self) -> Tolerances {
 type OutAmongInputs { folders: Text }
 
 fn run(options: Options) {
-  claim before library.unite(_, _, tolerances) {
+  claim before library.unite(_, _, tolerances, highest_number) {
     tolerances.diameter == options.diameter_tolerance.size
       and tolerances.length == options.length_tolerance.size
       and tolerances.reach == options.reach_tolerance.size
       and tolerances.angle == options.angle_tolerance.size
+      and highest_number == options.highest_number
   }
 
   claim if succeeds { results.save returned _ }
@@ -99,10 +105,19 @@ fn run(options: Options) {
   if io.is_within(out, "{source}/programs") { fail OutAmongInputs { folders: "programs/" } }
 
   workshop = workshops.load(source)
-  united = library.unite(workshop.tools(), workshop.calls(), options.tolerances())
+  united =
+    library.unite(workshop.tools(), workshop.calls(), options.tolerances(), options.highest_number)
   prove workshop.is_united_in(united)
   results.save(out, results.files(workshop, united))
   Console.print(reports.summary(workshop, united))
+}
+
+fn explain(shortage: TooFewNumbers) -> Text {
+  assemblies = reports.count(shortage.assemblies, "assembly", "assemblies")
+  message = "the library's {assemblies} don't fit within --highest-number {shortage.highest}"
+  if shortage.retired == 0 { return message }
+  retired = reports.count(shortage.retired, "old number")
+  "{message}, where {retired} that no assembly keeps can't go to another tool"
 }
 
 fn stop(exit_code: u8, message: Str) -> u8 {
@@ -117,6 +132,7 @@ fn main() -> u8 {
         for message in mistakes.messages { Log.line(system.unquoted_line(message)) }
         stop(1, "nothing was written")
       }
+      TooFewNumbers(shortage) => stop(1, "{explain(shortage)}, so nothing was written")
       OutAmongInputs(e) => stop(2, "OUT can't be inside {e.folders}")
       io.Error(e) => stop(2, "{e}")
       error.Error(e) if e.code == "exists" =>

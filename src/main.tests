@@ -691,3 +691,114 @@ test "without programs/, the report says nothing of programs" with scenarios {
     expect not report.contains("program") and not report.contains("Comments")
   })
 }
+
+// A list of drills, from each one's number and diameter.
+fn drills(rows: [(Int, Int)]) -> Text {
+  "{described}\n"
+    + rows
+      .map(((number, size)) => "{number};Bohrer {size};Bohrer;{size};ER32;55;12{size}\n")
+      .join("")
+}
+
+fn after_fitting(highest: Str, lists: [Text], steps: Str, inspect: fn(CommandResult)) {
+  sheet = "Maschine;Werkzeug\n{steps}"
+  after_running("w out --highest-number {highest}", lists.map(list => list[..]), sheet, inspect)
+}
+
+test "a tool above the highest number moves, with its steps and corrections" with scenarios {
+  after_fitting("32", [drills([(1, 5), (32, 6), (33, 7)])], "A;33\nA;33\nA;32\n", outcome => {
+    expect outcome
+      == united("1 list", "3 cutters, 1 holder, 3 assemblies", "1 of 3 tools, 2 of 3 job steps")
+    expect rows_of("out/jobs/1.csv") == ["A;2", "A;2", "A;32"]
+    expect rows_of("out/corrections/A.csv")
+      == ["1;1;Bohrer 5;55;125;;", "2;33;Bohrer 7;55;127;;", "32;32;Bohrer 6;55;126;;"]
+  })
+}
+
+test "an assembly keeps a little-used number if its other one is too high" with scenarios {
+  steps = "A;101\n".repeat(3) + "B;5\n"
+  after_fitting("32", [drills([(101, 5)]), drills([(5, 5)])], steps, outcome => {
+    expect outcome
+      == united("2 lists", "1 cutter, 1 holder, 1 assembly", "1 of 2 tools, 3 of 4 job steps")
+    expect rows_of("out/jobs/1.csv") == ["A;5", "A;5", "A;5", "B;5"]
+  })
+}
+
+test "the use of a number that's too high doesn't help to win another" with scenarios {
+  (fives, counts, rows) = each(
+    ("B;5\nB;5\nA;5\n", "5 of 7", "A;5 A;5 A;5 A;5 B;5 B;5 A;1"),
+    ("B;5\nA;5\nA;5\nA;5\n", "5 of 8", "A;1 A;1 A;1 A;1 B;1 A;5 A;5 A;5"),
+  )
+
+  lists = [drills([(5, 6), (101, 5)]), drills([(5, 5)])]
+  after_fitting("32", lists, "A;101\n".repeat(4) + fives, outcome => {
+    expect outcome
+      == united("2 lists", "2 cutters, 1 holder, 2 assemblies", "2 of 3 tools, {counts} job steps")
+    expect rows_of("out/jobs/1.csv").join(" ") == rows
+  })
+}
+
+test "programs follow a tool that was above the highest number" with scenarios {
+  program = "%\nO100\nT101 M6\nG43 H101 Z50.\nT1 M6\nM30\n%\n"
+  scenarios.run(main, autostart: false, () => {
+    write_file("w/machines/A.csv", drills([(1, 5), (101, 6)]))
+    write_file("w/programs/A/a.nc", program)
+    write_file("w/programs/A/b.h", "0 BEGIN PGM B MM\n1 TOOL CALL 1 Z S1000\n2 END PGM B MM\n")
+    expect run_command("w out --highest-number 99").stdout.lines() == [
+      "Read:       1 list, 0 job sheets",
+      "Library:    2 cutters, 1 holder, 2 assemblies",
+      "Renumbered: 1 of 2 tools, 0 of 0 job steps",
+      "Remapped:   1 of 2 programs, 2 of 4 tool numbers",
+      "Skipped:    0 files",
+    ]
+
+    expect read_file("out/programs/A/a.nc") == program.replace("101", "2")
+  })
+}
+
+fn after_fitting_four(highest: Str, inspect: fn(CommandResult)) {
+  lists = [drills([(1, 5), (2, 6)]), drills([(1, 7), (40, 8)])]
+  after_fitting(highest, lists, "A;1\nA;1\nB;1\nB;40\n", inspect)
+}
+
+test "a library may fill the whole table" with scenarios {
+  after_fitting_four("4", outcome => {
+    expect outcome
+      == united("2 lists", "4 cutters, 1 holder, 4 assemblies", "2 of 4 tools, 2 of 4 job steps")
+    expect rows_of("out/jobs/1.csv") == ["A;1", "A;1", "B;3", "B;4"]
+  })
+}
+
+fn too_few(message: Str) -> CommandResult {
+  CommandResult { exit_code: 1, stderr: "unite-tools: {message}, so nothing was written\n" }
+}
+
+test "a library that's too large for the table is refused" with scenarios {
+  after_fitting_four("3", outcome => {
+    expect outcome == too_few("the library's 4 assemblies don't fit within --highest-number 3")
+    expect read_file("out/report.txt") is none
+  })
+}
+
+test "a library is refused if only another tool's old number is left for an assembly"
+    with scenarios {
+  after_fitting("2", [drills([(1, 5), (101, 6)]), drills([(2, 5)])], "A;1\n", outcome => {
+    expect outcome == too_few(
+      "the library's 2 assemblies don't fit within --highest-number 2, "
+        + "where 1 old number that no assembly keeps can't go to another tool"
+    )
+  })
+}
+
+test "mistakes in the files come before a table that's too short" with scenarios {
+  after_fitting("1", [drills([(1, 5), (2, 6)])], "A;3\n", outcome => {
+    expect outcome == refused("jobs/1.csv: row 2: T3 isn't in the list of A")
+  })
+}
+
+test "the highest number has to be a whole number of at least 1" with scenarios {
+  after_fitting_four(each("0", "-4", "4.0", "4,5", "T32", "1e3", "0x20", ""), outcome => {
+    expect outcome.exit_code == 2 and outcome.stdout.is_empty()
+    expect outcome.stderr.contains("--highest-number") and read_file("out/report.txt") is none
+  })
+}

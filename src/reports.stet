@@ -53,7 +53,7 @@ fn remapped_counts(workshop: Workshop, library: Library) -> Text {
 }
 
 // A comma between thousands would read as a decimal comma here.
-fn count(amount: Int, noun: Str, plural: Str? = none) -> Text {
+pub fn count(amount: Int, noun: Str, plural: Str? = none) -> Text {
   if amount == 1 { "1 {noun}" } else { "{amount} {plural else "{noun}s"}" }
 }
 
