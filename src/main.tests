@@ -802,3 +802,29 @@ test "the highest number has to be a whole number of at least 1" with scenarios 
     expect outcome.stderr.contains("--highest-number") and read_file("out/report.txt") is none
   })
 }
+
+test "the report gives the highest number, and lists a tool that moved as renumbered"
+    with scenarios {
+  after_fitting_four("32", _ => {
+    expect (read_file("out/report.txt") else panic("it's missing")).contains("""
+      Highest tool number
+      -------------------
+      T32
+
+      Renumbered tools
+      ----------------
+      B T1 (Bohrer Ø7, ER32, reach 55) is now T3
+      B T40 (Bohrer Ø8, ER32, reach 55) is now T4
+      """)
+  })
+}
+
+test "a highest number that's kept anyway only adds its section to the report" with scenarios {
+  with_workshop(() => {
+    expect run_command("w out --highest-number 12") == run_command("w plain")
+    expect read_file("out/jobs/anna/1.csv") == read_file("plain/jobs/anna/1.csv")
+    report = read_file("out/report.txt") else panic("it's missing")
+    expect report.replace("Highest tool number\n-------------------\nT12\n\n", "")
+      == read_file("plain/report.txt")
+  })
+}

@@ -62,6 +62,13 @@ pub fn write(workshop: Workshop, library: Library) -> Text {
   var sections: List<Text> = [
     summary(workshop, library) + "\n",
     section("Tolerances", stated_tolerances(library)),
+  ]
+
+  if library.highest_number is some(highest) {
+    sections.push(section("Highest tool number", ["T{highest}"]))
+  }
+
+  sections += [
     section("Renumbered tools", placed.filter(one => one.is_renumbered()).map(outcome)),
     section("Conflicts: one number for different tools", contested_numbers(placed)),
     section("Conflicts: one description for different tools", shared_descriptions(placed)),
