@@ -2,6 +2,7 @@
 // out. This covers what the proofs start after and stop before: reading the lists, and writing the
 // library's tables and the report.
 import csv
+import ./numbering { TooFewNumbers }
 import ./tolerances { Tolerances }
 
 // Neighbouring levels are within tolerance of each other, and the outer two aren't.
@@ -57,7 +58,7 @@ fn job_of(machine: Level, sketches: [Sketch]) -> Text {
   text
 }
 
-fn unite(sketches: [Sketch]) -> List<File> {
+fn unite(sketches: [Sketch], highest_number: ToolNumber? = none) -> List<File> {
   var workshop = Workshop()
   for machine in 0..3 {
     workshop.add_list("M{machine}.csv", list_of(machine, sketches))
@@ -67,7 +68,7 @@ fn unite(sketches: [Sketch]) -> List<File> {
     workshop.add_job("jobs/{machine}.csv", job_of(machine, sketches))
   }
 
-  files(workshop, library.unite(workshop.tools(), workshop.calls(), stated))
+  files(workshop, library.unite(workshop.tools(), workshop.calls(), stated, highest_number))
 }
 
 fn text_of(made: [File], name: Str) -> Text {
@@ -162,4 +163,34 @@ test "two tools of different machines merge just if they're within tolerance" {
   is_within = level == 0 or (level == 1 and varied != :pitch)
   expect only_row_with(made, "corrections/M0.csv", "old T", "1")["T"]
     == if is_within { "2" } else { "1" }
+}
+
+fn new_numbers_in(made: [File], sketches: [Sketch]) -> List<Int> {
+  sketches.map(tool => {
+    row = only_row_with(made, "corrections/M{tool.machine}.csv", "old T", "{tool.number}")
+    row["T"].to_int() else panic("it's a number")
+  })
+}
+
+test "a highest number is kept, merges the same tools, and changes no number that fits" (
+  drawn: Sketches,
+) {
+  sketches = Map.of(drawn, tool => ((tool.machine, tool.number), tool)).values()
+  unlimited = new_numbers_in(unite(sketches), sketches)
+  for highest in 1..=8 {
+    fits_already = sketches.all(tool => tool.number <= highest) and unlimited.all(n => n <= highest)
+    made = unite(sketches, highest) catch TooFewNumbers(shortage) {
+      expect not fits_already and shortage.assemblies == Set.of(unlimited).size
+      expect shortage.assemblies + shortage.retired > highest
+      continue
+    }
+
+    numbers = new_numbers_in(made, sketches)
+    if fits_already { expect numbers == unlimited }
+    for at, tool in sketches {
+      expect numbers[at] <= highest and numbers.find(numbers[at]) == unlimited.find(unlimited[at])
+      steps = rows_with(made, "jobs/{tool.machine}.csv", "note", tool.shelf())
+      expect steps.all(step => step["tool"] == "{numbers[at]}")
+    }
+  }
 }

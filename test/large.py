@@ -186,3 +186,35 @@ lists = Counter((new, old) for (_, old), new in new_number.items())
 usage = defaultdict(lambda: (0, 0), {wish: (calls[wish], lists[wish]) for wish in lists})
 for new, old in lists:
     assert max(usage[new, new], usage[old, old]) >= usage[new, old], (old, new)
+
+
+def run_up_to(highest, workshop, out):
+    command = [os.environ["PROGRAM"], workshop, out, "--highest-number", str(highest)]
+    return subprocess.run(command).returncode
+
+
+# With all their old numbers too high, the same tools move into a table that has just room for them.
+shift = len(library)
+for machine in MACHINES:
+    rows = [{"T": old + shift, **tools[machine, old]} for old in old_numbers]
+    write_csv(f"high/machines/{machine}.csv", rows)
+for n, steps in enumerate(jobs):
+    write_csv(f"high/jobs/{n}.csv", [{"Maschine": m, "T": old + shift} for m, old in steps])
+for name, ending, called in programs:
+    Path("high", name).parent.mkdir(parents=True, exist_ok=True)
+    Path("high", name).write_bytes(program_bytes(ending, called, lambda tool: tool[1] + shift))
+
+assert run_up_to(len(library) - 1, "high", "low") == 1 and not Path("low").exists()
+assert run_up_to(len(library), "high", "low") == 0
+low_number = {
+    (machine, int(row["old T"]) - shift): int(row["T"])
+    for machine in MACHINES
+    for row in read_csv(f"low/corrections/{machine}.csv")
+}
+assert set(low_number.values()) == set(range(1, len(library) + 1))
+assert len({(new_number[tool], low_number[tool]) for tool in tools}) == len(library)
+for n, steps in enumerate(jobs):
+    written = [int(row["T"]) for row in read_csv(f"low/jobs/{n}.csv", "cp1252")]
+    assert written == [low_number[tool] for tool in steps], n
+for name, ending, called in programs:
+    assert Path("low", name).read_bytes() == program_bytes(ending, called, low_number.get), name
