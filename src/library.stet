@@ -160,6 +160,10 @@ pub fn unite(
     a.id != b.id or i == j
   }
 
+  prove every assembly in assemblies, tool in assembly.tools {
+    0 <= assembly.reach - tool.reach <= tolerances.reach
+  }
+
   Library {
     tolerances,
     highest_number,

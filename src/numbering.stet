@@ -19,13 +19,46 @@ pub spec fn uses_as_much(wishes: [Wish], number: ToolNumber, usage: Usage) -> Bo
   any wish in wishes { wish.number == number and wish.usage >= usage }
 }
 
+// An old number is given up only for one that's used as much, or to a rival that uses it as much.
+spec fn is_settled(
+  wish: Wish,
+  assembly: Size,
+  wishes: [List<Wish>],
+  numbers: [ToolNumber],
+) -> Bool {
+  uses_as_much(wishes[assembly], numbers[assembly], wish.usage) or any rival, number in numbers {
+    number == wish.number and uses_as_much(wishes[rival], number, wish.usage)
+  }
+}
+
+// No old number comes to mean an assembly that never had it.
+spec fn go_to_no_stranger(numbers: [ToolNumber], wishes: [List<Wish>]) -> Bool {
+  every assembly, number in numbers {
+    wishes[assembly].any(wish => wish.number == number) or is_new(number, wishes)
+  }
+}
+
 // The assemblies need more numbers than there are. The retired ones are old numbers up to `highest`
 // that no assembly keeps, and that can't go to another.
 pub data TooFewNumbers { highest: ToolNumber, assemblies: Size, retired: Size }
 
 // As `assign`, but gives up every old number above `highest`, and hands out none there.
 pub fn assign_up_to(highest: ToolNumber, wishes: [List<Wish>]) -> List<ToolNumber> {
-  claim if succeeds { result.all(number => number <= highest) }
+  claim if succeeds {
+    result.size == wishes.size and result.all(number => number <= highest)
+  }
+
+  claim if succeeds {
+    every i in 0..result.size, j in 0..i { result[i] != result[j] }
+  }
+
+  claim if succeeds {
+    every assembly, its_wishes in wishes, wish in its_wishes {
+      wish.number > highest or is_settled(wish, assembly, wishes, result)
+    }
+  }
+
+  claim if succeeds { go_to_no_stranger(result, wishes) }
 
   allowed = wishes.map(its_wishes => its_wishes.filter(wish => wish.number <= highest))
   numbers = assign(allowed)
@@ -41,18 +74,11 @@ pub fn assign_up_to(highest: ToolNumber, wishes: [List<Wish>]) -> List<ToolNumbe
 pub fn assign(wishes: [List<Wish>]) -> List<ToolNumber> {
   claim result.size == wishes.size
   claim every i in 0..result.size, j in 0..i { result[i] != result[j] }
-
-  // An old number is given up only for one that's used as much, or to a rival that uses it as much.
   claim every assembly, its_wishes in wishes, wish in its_wishes {
-    uses_as_much(its_wishes, result[assembly], wish.usage) or any rival, number in result {
-      number == wish.number and uses_as_much(wishes[rival], number, wish.usage)
-    }
+    is_settled(wish, assembly, wishes, result)
   }
 
-  // No old number comes to mean an assembly that never had it.
-  claim every assembly, number in result {
-    wishes[assembly].any(wish => wish.number == number) or is_new(number, wishes)
-  }
+  claim go_to_no_stranger(result, wishes)
 
   var owners = keep_old_numbers(wishes)
   spec kept = owners
