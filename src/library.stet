@@ -244,8 +244,7 @@ fn assemble_all(
     every assembly in result { assembly.number <= highest }
   }
 
-  tools_of = groups.map(group => group.map(member => member.tool))
-  wishes = tools_of.map(tools => wishes_of(tools, calls))
+  wishes = wishes_of_all(groups, calls)
   numbers = match highest_number {
     some(highest) => numbering.assign_up_to(highest, wishes)
     none => numbering.assign(wishes)
@@ -262,6 +261,11 @@ spec fn are_wishes_of(wishes: [Wish], tools: [Tool], calls: Calls) -> Bool {
       tools.any(tool => tool.id.number == wish.number)
         and usage(tools, wish.number, calls) == (wish.usage.steps, wish.usage.lists)
     }
+}
+
+fn wishes_of_all(groups: [List<Member>], calls: Calls) -> List<List<Wish>> {
+  tools_of = groups.map(group => group.map(member => member.tool))
+  tools_of.map(tools => wishes_of(tools, calls))
 }
 
 fn wishes_of(tools: [Tool], calls: Calls) -> List<Wish> {
@@ -354,6 +358,38 @@ pub proof fn new_number_serves(tools: [Tool], library: Library, tool: Tool) {
       library.tolerances,
     )
     and assembly.reach >= tool.reach
+}
+
+// A job step or a program only ever gets a number that serves its tool.
+pub proof fn no_number_is_too_high(library: Library, number: ToolNumber, id: ToolId) {
+  require library.serves(number, id)
+  claim if library.highest_number is some(highest) { number <= highest }
+}
+
+// Where the lists and the library are within the highest number anyway, it refuses nothing, and the
+// assemblies are the same.
+pub proof fn high_limit_changes_nothing(
+  tools: [Tool],
+  calls: Calls,
+  tolerances: Tolerances,
+  highest: ToolNumber,
+) {
+  require have_distinct_ids(tools) and tools.all(tool => tool.id.number <= highest)
+  require unite(tools, calls, tolerances).assemblies.all(assembly => assembly.number <= highest)
+  claim unite(tools, calls, tolerances, highest).assemblies
+    == unite(tools, calls, tolerances).assemblies
+
+  groups = group_members(break_down(tools, tolerances).2, tolerances)
+  prove every group in groups, member in group { member.tool.id.number <= highest }
+  wishes = wishes_of_all(groups, calls)
+  prove every its_wishes in wishes, wish in its_wishes { wish.number <= highest }
+  assemblies = assemble_all(groups, calls, none)
+  prove unite(tools, calls, tolerances).assemblies
+    == assemblies.sorted_by(assembly => assembly.number)
+  prove every assembly in assemblies { assembly.number <= highest }
+  prove every at, number in numbering.assign(wishes) { assemblies[at].number == number }
+  numbering.high_limit_changes_nothing(highest, wishes)
+  prove assemble_all(groups, calls, highest) == assemblies
 }
 
 // Only its description may give the size of a cutter whose kind isn't standard.

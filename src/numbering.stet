@@ -70,6 +70,13 @@ pub fn assign_up_to(highest: ToolNumber, wishes: [List<Wish>]) -> List<ToolNumbe
   numbers
 }
 
+// Where the old numbers and the new ones are low enough anyway, the limit changes none.
+pub proof fn high_limit_changes_nothing(highest: ToolNumber, wishes: [List<Wish>]) {
+  require every its_wishes in wishes, wish in its_wishes { wish.number <= highest }
+  require assign(wishes).all(number => number <= highest)
+  claim assign_up_to(highest, wishes) == assign(wishes)
+}
+
 // Takes the wishes of each assembly, and returns its number.
 pub fn assign(wishes: [List<Wish>]) -> List<ToolNumber> {
   claim result.size == wishes.size
