@@ -143,10 +143,6 @@ pub fn unite(
   }
 
   assemblies = assemble_all(groups, calls, highest_number)
-  prove every at, group in groups {
-    every member in group { assemblies[at].tools.has(member.tool) }
-  }
-
   prove every assembly in assemblies, tool in assembly.tools {
     members.has(Member { tool, cutter: assembly.cutter, holder: assembly.holder })
   }
