@@ -8,6 +8,7 @@ Build it with `stet build -o tmp/unite-tools`, and try it on the example worksho
     tmp/unite-tools example tmp/united
     cat tmp/united/report.txt
     tmp/unite-tools example tmp/strict --diameter-tolerance 0 --reach-tolerance 0.5
+    tmp/unite-tools example tmp/short --highest-number 10
 
 | Option | Default | Applies to |
 |-|-|-|
@@ -18,6 +19,16 @@ Build it with `stet build -o tmp/unite-tools`, and try it on the example worksho
 
 These options take a decimal comma or point. Kind, material, flutes, pitch, kind of holder and taper
 have to be the same.
+
+**`--highest-number N`** is for a control whose tool table ends at N, which is a whole number of at
+least 1. It holds for the whole workshop: every assembly gets a number from 1 to N, and the job
+sheets, programs and corrections follow. An old number above N is given up, and its use counts for
+nothing. The others are settled by their use as usual, and the same tools merge. An assembly that's
+left over takes the lowest number that no list had.
+
+If there's no such number up to N, nothing is written. That can happen with N assemblies or fewer,
+since an old number that no assembly keeps never goes to another tool. The message then says how many
+of those there are.
 
 Eight standard kinds are compared by their columns alone: end mill, ball end mill, bull nose end
 mill, face mill, chamfer mill, drill, spot drill and countersink, under the German and English words
@@ -43,9 +54,10 @@ break: "R1_5", "R1 5" and "r 1 - 5" are the same, and "R15" is another.
   `(FRAESER (VHM) D10)` is a tool number, and is renumbered, or refused if the list has no T10.
 - A tool number in a cycle's parameter or a system variable isn't seen, and stays as it is.
 
-It exits with 1 for mistakes in the workshop's files, which it lists, with 2 for a wrong command line
-or a file that can't be read, and with 3 if the result couldn't be saved. If only the summary can't be
-printed, the result is saved, and it exits with 101, or with 141 for a closed pipe.
+It exits with 1 for mistakes in the workshop's files, which it lists, or else for a library that
+doesn't fit within `--highest-number`. It exits with 2 for a wrong command line or a file that can't
+be read, and with 3 if the result couldn't be saved. If only the summary can't be printed, the result
+is saved, and it exits with 101, or with 141 for a closed pipe.
 
 ## What it reads
 
@@ -121,7 +133,8 @@ OUT has to be a new or empty folder.
   machines apart, it names both, so that you can make the descriptions agree if they are one tool.
   Where assemblies share a cutter under different descriptions, it names the cutter, and gives each
   description with its tools. For programs, it gives the file and line of each tool that's called by
-  name and each renumbered tool in a comment, and names the files that weren't remapped.
+  name and each renumbered tool in a comment, and names the files that weren't remapped. It
+  gives any `--highest-number`, and the tools that had to move are among the renumbered ones.
 
 ## How sure it is
 
@@ -141,9 +154,11 @@ together for every run.
   assemblies have the same number.
 - The most-used numbers are kept. A tool's number changes only if its assembly keeps an old number
   that it uses at least as much, or the number stays with another assembly that uses it at least as
-  much. Use is counted in the steps of all the job sheets, with one more for each program that has
-  the tool's number, and then in the lists.
+  much, or it's above `--highest-number`. Use is counted in the steps of all the job sheets, with one
+  more for each program that has the tool's number, and then in the lists.
 - No old number comes to mean an assembly that never had it.
+- Where the lists and the library are within `--highest-number` anyway, the library isn't refused,
+  and has the same assemblies under the same numbers.
 - Two taps, two reamers, or two cutters of any other kind outside the eight share an entry only if
   their descriptions are the same.
 - Two words of a cutter or a holder count as the same only if, in lower case, they have the same
@@ -182,6 +197,9 @@ Writing these cells as CSV isn't proved. Instead each of these files is read bac
 saved, and if it doesn't hold those cells, the program stops with 101 and writes nothing. Reading
 them back is only tested.
 
+**Checked on every run** with `--highest-number`: no assembly has a number above it. It's proved that
+nothing is saved otherwise, and that job steps and programs only get the assemblies' numbers.
+
 **Enforced as it runs:** it can change no file but those of OUT, and of a hidden folder beside it in
 which OUT is put together.
 
@@ -195,6 +213,8 @@ which OUT is put together.
   that related kinds such as a Maschinengewindebohrer need their sizes too.
 - That equivalent tools do merge, that ties are settled in the best way, and that a
   new number is the lowest one.
+- That `--highest-number` merges the same tools, that a number above it gives no advantage, and that
+  a library is refused only if the numbers run out.
 - Writing the three tables in library/, and the report, with its settings that had no place.
 - That a job sheet keeps its quotes, spaces, blank lines and line endings. A cell whose number
   changes loses its spaces and leading zeros.

@@ -60,7 +60,7 @@ data Options {
   reach_tolerance: Tolerance = Tolerance { size: defaults.reach },
   // for point and chamfer angles (at least 0)
   angle_tolerance: Tolerance = Tolerance { size: defaults.angle },
-  // give every assembly a number from 1 to N, for a short tool table (at least 1)
+  // give every assembly a number from 1 to N, for a short tool table
   highest_number: ToolNumber?,
 }
 
