@@ -142,27 +142,32 @@ The proofs start from the tools and the job sheets' cells once they're read, and
 bytes. They end at the files that are handed over to be saved. A claim in src/main.stet ties them
 together for every run.
 
+Several rules compare words, such as kinds, descriptions and the names of machines. Apart from the
+rule on digits below, that comparison is only tested. So no proof says that "M8 LH" differs from "M8".
+
 **Proved** of the library:
 
 - A tool's new number means an assembly of the same kind, within tolerance, and with at least the
   same reach, cutting length and holder length.
 - Every pair of merged tools is within tolerance, and no two of them are on one machine. Every pair
   of cutters or of holders that share an entry is within tolerance too.
-- "Within tolerance" is just what the top of this page says, column by column, with the tolerances
-  of the command line. A blank size matches only a blank.
+- "Within tolerance" means that no size differs by more than its option allows, and that kind,
+  material, flutes, pitch, kind of holder and taper are the same. A blank size matches only a blank.
+  The options' default values are only tested.
 - Every tool that was read is in just one assembly, unaltered, and none is invented. No two
   assemblies have the same number.
-- The most-used numbers are kept. A tool's number changes only if its assembly keeps an old number
-  that it uses at least as much, or the number stays with another assembly that uses it at least as
-  much, or it's above `--highest-number`. Use is counted in the steps of all the job sheets, with one
-  more for each program that has the tool's number, and then in the lists.
-- No old number comes to mean an assembly that never had it.
+- The most-used numbers are kept. A tool's number changes only if its assembly keeps another old
+  number that it uses at least as much, or the number stays with another assembly that uses it at
+  least as much, or it's above `--highest-number`. Each job step is one use, and so is each program
+  that has the number. In a tie, the number that more lists give counts as more used.
+- An assembly gets either a number that it had on some machine, or one that no listed tool had. So
+  on any one machine, an old number can still come to mean another tool.
 - Where the lists and the library are within `--highest-number` anyway, the library isn't refused,
   and has the same assemblies under the same numbers.
 - Two taps, two reamers, or two cutters of any other kind outside the eight share an entry only if
   their descriptions are the same.
-- Two words of a cutter or a holder count as the same only if, in lower case, they have the same
-  runs of digits in the same order.
+- Two words of a cutter or a holder count as the same only if they have the same runs of digits in
+  the same order. So "R1_5" is never "R15".
 
 **Proved** of what's read:
 
@@ -174,18 +179,20 @@ together for every run.
 - No tap, chamfer mill, countersink, spot drill or bull nose end mill is accepted with a blank or a 0
   for the size that it needs.
 
-**Proved** of the tool numbers that are found in programs:
+**Proved** of the programs:
 
-- Each program that was read is in the result under its own path. Each of its tool numbers other
-  than 0 is now the new number of the tool that it meant on its folder's machine, and no other byte
-  has changed.
+- Each program that was read is in the result under its own path. Each tool number that was found in
+  it, other than 0, is now the new number of the tool that it meant on its folder's machine. No other
+  byte has changed.
 - A program and a job sheet that named the same tool get the same number for it.
-- In what's taken for the code of a Fanuc or Siemens program, no T is overlooked unless it touches a
-  letter or underscore, and nor is a Fanuc H or D. It's taken for a listed tool, a 0 or a name, or
-  the program is refused. Telling code from comments and names, and finding `TOOL CALL` and
-  `TOOL DEF`, are only tested.
+- In Fanuc code, each T, H or D that touches no letter or underscore is taken for a listed tool, a 0
+  or a tool's name, or else the program is refused. So is each such T in Siemens code.
 
-**Proved up to the cells, and checked on every run from there to the bytes:**
+The rest of finding the tool numbers is only tested: telling code from comments, telling a number
+from a name, finding `TOOL CALL` and `TOOL DEF`, and taking nothing else for a tool, such as a speed
+or a Siemens D1.
+
+**Proved** of the cells of the new job sheets and tables of corrections:
 
 - Each job sheet that was read is in the result. Each of its steps has the new number of the tool
   that it called for, and no other cell has changed.
@@ -193,12 +200,12 @@ together for every run.
   has the tool's new and old numbers, and its own reach and corrections, unchanged. So a program's
   new number has the corrections that its old one had on that machine.
 
-Writing these cells as CSV isn't proved. Instead each of these files is read back before anything is
-saved, and if it doesn't hold those cells, the program stops with 101 and writes nothing. Reading
-them back is only tested.
+**Checked on every run,** and it's proved that nothing is saved if a check fails:
 
-**Checked on every run** with `--highest-number`: no assembly has a number above it. It's proved that
-nothing is saved otherwise, and that job steps and programs only get the assemblies' numbers.
+- Each job sheet and table of corrections is read back from its CSV. If it doesn't hold those cells,
+  the program stops with 101. Reading them back is only tested.
+- No assembly has a number above `--highest-number`. Job steps and programs are proved to get only
+  the assemblies' numbers.
 
 **Enforced as it runs:** it can change no file but those of OUT, and of a hidden folder beside it in
 which OUT is put together.
@@ -209,8 +216,8 @@ which OUT is put together.
   which column, reading numbers, and that sound files are accepted.
 - Which ending means which control, which folder is a program's machine, and that every tool that
   isn't a plain number or a name is refused.
-- Which other spellings count as the same, which words name the eight kinds, taps and reamers, and
-  that related kinds such as a Maschinengewindebohrer need their sizes too.
+- Which words name the eight kinds, taps and reamers, and that related kinds such as a
+  Maschinengewindebohrer need their sizes too.
 - That equivalent tools do merge, that ties are settled in the best way, and that a
   new number is the lowest one.
 - That `--highest-number` merges the same tools, that a number above it gives no advantage, and that
