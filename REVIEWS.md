@@ -87,3 +87,91 @@ In a scratch copy, every claim was still proved with these four slips: S, H and 
 words in a Siemens program, `T=12` counted as a name, the letters l and h were dropped from
 descriptions, and the default reach tolerance was 20 mm. README.md now says plainly that those jobs
 are only tested.
+
+## 2027-01-08, second review, at 7cafd29
+
+### What was tried
+This review looked where the first didn't. The code is the same, so the bugs above still stand.
+
+- The three tables in library/ and the report's sections on tools, against a separate model, for
+  3,000 generated workshops with every column and varied tolerances. Only bug 2 showed. Another order
+  of rows or columns, separator or encoding changed no byte of the result.
+- 20,000 copies of the example with a few damaged bytes. Each ended with exit 0 or 1.
+- The largest and smallest numbers, ragged rows, names and messages in programs, and tools that are
+  called by name.
+- Saving: a kill, a write that fails, links as OUT and as programs/, and a prepared empty OUT. The
+  result was always whole or absent.
+- 16,384 columns, a million empty rows, 300,000 mistakes, and 50,000 remarks on 100 machines. None
+  took over 4 s.
+
+The cases use the first review's workshop, where A T12 becomes T2, unless they give their own lists.
+
+### Bugs, worst first
+Only the first could harm a workpiece.
+
+1. **A subprogram's name is renumbered, so another subprogram runs.** programs/A/ has BOHR5T12.spf
+   and BOHR5T2.spf, which drill 12 and 2 mm deep, and p.mpf with the block `N30 BOHR5T12`.
+   - Right: the call stays, or the program is refused. README.md's rule on words that run together
+     allows this reading, but NOTES.md's rule 14 says that a program changes only in its tool numbers.
+   - Seen: exit 0, with `N30 BOHR5T2`, and nothing in the report. The files keep their names.
+   - Likewise `M98 <D12BOHR>` in a .nc file becomes `M98 <D2BOHR>`. And sound programs are refused for
+     a name: `BOHR5T20` where there's no T20, or a first line `%_N_AUFGABE3T1_MPF` or `<FLANSCH-D12>`.
+2. **The report gives a false reason for keeping two equivalent tools apart.** With an empty jobs/:
+
+       machines/A.csv   T;Bezeichnung;Typ;D;Halter;Ausspannlänge;L;Halterlänge
+                        1;SF10;Schaftfräser;10;ER32;35;101;70
+                        2;Bo5;Bohrer;5;ER32;50;102;69,5
+       machines/B.csv   T;Bezeichnung;Typ;D;Halter;Ausspannlänge;L;Halterlänge
+                        1;SF10;Schaftfräser;10;ER32;35;201;70,1
+
+   - Right: A T1 and B T1 merge, since they're on different machines and 0.1 mm apart. NOTES.md allows
+     keeping them apart, but then the report has to give the real reason, which is the drill's holder.
+   - Seen: B T1 becomes T3, and the report says of the pair, "Merging these would join two tools of one
+     machine, or a pair that's out of tolerance." Neither is so for the tools under T1 and T3. 163 of
+     the 3,000 generated workshops had such a line.
+   - `--highest-number 2` refuses this workshop, yet accepts it with the stricter
+     `--length-tolerance 0,1`. The report's reason would send the owner the other way.
+3. **An empty OUT that was prepared for a group is closed to that group.** Make OUT with
+   `mkdir -m 2770`, and give it another group, such as the apprentices', with `chgrp`.
+   - Right: README.md allows an empty folder, and whoever could open it before still can.
+   - Seen: exit 0, and OUT has the mode 750 and the caller's own group.
+4. **A machine's name is garbled if its list's file name is in Windows-1252,** as machines/Fräse.csv
+   is with the byte E4.
+   - Right: the machine is Fräse, or the list is refused for its name.
+   - Seen: exit 0, and assemblies.csv has U+10FEE4 for the ä. A step on Fräse, in a Windows-1252 sheet,
+     is refused with "there's no list for the machine "Fräse"".
+
+### For the owner to decide
+**A machine's corrections can stand under the names of its other tools.** The table has the library's
+descriptions, and not the machine's own, while a program that calls a tool by name keeps the old name.
+Should the table give the old name too, as it gives the old number?
+
+- Under the heading Name, A has T1 FR1 (Ø10) and T2 FR2 (Ø20). B has the same end mills as T1 FR1
+  (Ø20, length 131) and T2 FR2 (Ø10, length 106). corrections/B.csv then says `1;2;FR1;35;106;;`, and B's
+  `T="FR1"` stays. Whoever enters that table with its names gets Ø10 for Ø20, and 25 mm less reach.
+  The report lists the conflicts and the call, but doesn't say that the name has changed its meaning.
+- A has two like end mills as T1 Schruppen and T2 Schlichten, and B as T3 Schlichten and T4 Schruppen.
+  They're paired crosswise, so B's finishing cutter is now called Schruppen. Should the same
+  description decide such a pairing?
+
+**A catalogue's small d and l are read as D and L,** much as t is in the first review's bug 1. Both
+cases end with exit 0, and the report shows the real column only as a setting that had no place.
+
+- With `DC` for the cutting diameter and `d` for the shank, end mills of Ø3 and Ø5 with 6 mm shanks
+  become one tool of Ø6.
+- With `l` for a cutting length of 52 and `Längenkorr.` for 130,2, the length correction is written
+  as 52.
+
+**Taps with no description at all count as having the same one.** With the descriptions under an
+unknown heading, such as Benennung, "M8" merges with "M8 LH". Two Gewindefräser of one diameter with
+blank descriptions and no pitch merge too, with no warning. Should those kinds need a description?
+
+**These end with exit 0 and no warning.**
+
+- A step's corrections, as 12 under the heading H or as "H12 D12" in a cell, stay while its tool
+  becomes 2. In a .nc program they change, so the sheet and the program then disagree.
+- A 12 under "2. Werkzeug", "Werkzeug 2:" or "Werkzeug #2" stays.
+- The remarks "Werkzeug: 12", "Werkzeug Nr. 12", "Werkzeugnummer 12" and "T-Nr. 12" aren't pointed out.
+  Nor is `;;T12 vermessen` if the sheet names A only in steps without a tool.
+- A private sheet, such as an exam's solution with the mode 600 in a folder of 700, is written as 644
+  in a folder of 755, under the usual umask. So anyone who can reach a new OUT can read it.
