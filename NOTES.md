@@ -1,10 +1,7 @@
 # Notes
 
 ## Open questions
-- **With `--highest-number`, is an old number that no assembly keeps "free"?** It isn't now, because of
-  rule 5: an old printout or program would call for the wrong tool by it. Say that A T1 and B T2
-  merge as T1, and A also has a T101. With N = 3, T101 becomes T3. With N = 2 the run is refused, and
-  says why, though there are only two assemblies. To give out T2 there, rule 5 would have to go.
+None.
 
 ## Rules that always hold
 1. Every job step still calls for a tool of the same kind and size, with at least the same reach.
@@ -68,7 +65,8 @@
   of the next most used, and so on.
 - An assembly that can keep none of its numbers gets the lowest that no listed tool had.
 - With `--highest-number N`, the old numbers up to N are settled as if those above it weren't there.
-  A more-used number isn't given up to make the library fit.
+  An old number that no assembly keeps isn't free, and a more-used number isn't given up to make the
+  library fit.
 - No tool number can be 2^63 or more, so such an N is a wrong command line.
 - Tool numbers start at 1. A list's row that has only a number is an empty pocket, and is ignored.
 - A job step whose tool is blank or a dash is left alone. An unknown machine or tool stops the run.
