@@ -828,3 +828,36 @@ test "a highest number that's kept anyway only adds its section to the report" w
       == read_file("plain/report.txt")
   })
 }
+
+// A's drill T12 becomes T2, and T12 comes to mean B's end mill. `files` may replace a list.
+fn after_moving_drill(files: [(Str, Str)], inspect: fn(CommandResult)) {
+  a = "{described}\n1;SF10;Schaftfräser;10;ER32;35;101\n12;Bo5;Bohrer;5;ER32;50;112\n"
+  b = "{described}\n12;SF20;Schaftfräser;20;ER32;40;212\n"
+  var workshop: List<(Str, Str)> = [
+    ("machines/A.csv", a),
+    ("machines/B.csv", b),
+    ("jobs/b.csv", "Maschine;Werkzeug\nB;12\nB;12\nB;12\n"),
+  ]
+
+  workshop.extend(files)
+  after_remapping(workshop, inspect)
+}
+
+test "the names in a program stay as they are" with scenarios {
+  siemens = "%_N_AUFGABE3T1_MPF\nN10T12M6\nN20 R1=$TC_DP6[$P_TOOLNO,1]\nN30 BOHR5T12\n"
+    + "N40BOHR5T20\nN50 M30 ; TOOL CALL 12, $TC_DP3[12,1]\n"
+  fanuc = "<FLANSCH-D12>\nG10 L2 P1 X0.\nG10L20P1X0.\nT1 M6 (G10 L10 P1)\nG43 H1 Z5.\n"
+    + "G10.6 Z50.\nM98 <D12BOHR>\n"
+  heidenhain = "1 TOOL CALL 1 Z S1000\n2 CYCL DEF 32.1 T0.05\n"
+  files: List<(Str, Str)> = [
+    ("programs/A/p.mpf", siemens),
+    ("programs/A/p.nc", fanuc),
+    ("programs/A/p.h", heidenhain),
+  ]
+  after_moving_drill(files, outcome => {
+    expect outcome == remapped("1 of 3 programs, 1 of 4 tool numbers", steps: "0 of 3 job steps")
+    expect read_file("out/programs/A/p.mpf") == siemens.replace("N10T12M6", "N10T2M6")
+    expect read_file("out/programs/A/p.nc") == fanuc
+    expect read_file("out/programs/A/p.h") == heidenhain
+  })
+}

@@ -97,3 +97,6 @@ test "just the tool numbers of any program change" (control: Control, parts: Lis
 
   expect remap_text(control, program) == expected
 }
+
+expect remap_text(:siemens, "N30 BOHR5T12") == "N30 BOHR5T12"
+expect remap_text(:fanuc, "M98 <D12BOHR>") == "M98 <D12BOHR>"
