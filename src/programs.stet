@@ -1,6 +1,7 @@
 // An NC program of one machine, and the tools that it calls for.
 import ./controls { Control, Span }
 import ./encodings
+import ./names
 import ./remarks
 import ./sheets { BadRows, Problem }
 import ./tool_lists { Machine }
@@ -37,6 +38,13 @@ pub fn parse(control: Control, bytes: [u8], machine: Machine) -> Program {
   // Every tool word that's found is a call, a name or a 0, and nothing else is a call.
   claim if succeeds {
     are_calls_of(result.calls, tool_words.find(control, control.separate(bytes).0), bytes)
+  }
+
+  // No name is changed, since only the digits of the calls ever are.
+  claim if succeeds {
+    every call in result.calls, at in call.digits.from..call.digits.to {
+      not names.is_in_name(control, control.separate(bytes).0, at)
+    }
   }
 
   if is_utf16(bytes) {

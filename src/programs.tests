@@ -100,3 +100,25 @@ test "just the tool numbers of any program change" (control: Control, parts: Lis
 
 expect remap_text(:siemens, "N30 BOHR5T12") == "N30 BOHR5T12"
 expect remap_text(:fanuc, "M98 <D12BOHR>") == "M98 <D12BOHR>"
+
+fn joined(pieces: [Str], choices: [Choice]) -> Text {
+  choices.map(choice => pieces[choice % pieces.size]).join("")
+}
+
+// T9 isn't in the list, so taking it for a tool would refuse the program.
+const name_pieces: [Str] = ["T12", "t1", "H2", "D7", "T9", "T", "5", "_", "B", "ä"]
+
+test "any Siemens name stays, and the tools around it are remapped" (choices: List<Choice>) {
+  name = "{each("_", "AB", "tt", "Tä", "T_")}{joined(name_pieces, choices)}"
+  (before, after) = (each(" ", "M6", "\n%", " R1=$"), each(" ", "\n", "(1)", ":", "=5"))
+  expect remap_text(:siemens, "T12{before}{name}{after}T7") == "T3{before}{name}{after}T100"
+}
+
+test "any name in a .nc file stays, and the tools around it are remapped" (
+  first: List<Choice>,
+  second: List<Choice>,
+) {
+  name = "<{joined(name_pieces, first)}{each("", "-", "+", ".")}{joined(name_pieces, second)}>"
+  before = each("\n", "M98", " M98 <")
+  expect remap_text(:fanuc, "T12{before}{name}T7") == "T3{before}{name}T100"
+}
