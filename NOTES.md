@@ -27,6 +27,7 @@ None.
 15. A program and a job sheet that named the same tool still do.
 16. With `--highest-number N`, no assembly, job step or program gets a tool number above N.
 17. Where the lists and the library already stay within N, that option changes no number.
+18. No name in a program is changed.
 
 ## Other rules
 - "The same size" means within the tolerances. Tolerances of 0 make it exact.
@@ -80,7 +81,8 @@ None.
 - A list with a heading that's garbled by a mix of encodings, such as "ZÃ¤hne", is refused.
 - A CSV file whose lines end in a CR alone is refused. In a program, LF, CR LF and CR each end a line.
 - A program in UTF-16 is refused, since its tools wouldn't be seen. Zero bytes as padding are kept.
-- An umlaut is a letter, so a T that touches one is no tool word.
+- An umlaut is a letter, so a T that touches one is no tool word. Since no address is an umlaut, one
+  is enough to start a Siemens name, as in `Ä5T12`.
 - A tool's number or name isn't plain if a digit, one of `. + - * / = < > [ #`, or an operator such
   as MOD comes next, even after spaces, or if an underscore or a decimal comma touches it. So `T1 2`,
   `T=12 MOD 5` and `T12_A` are refused. So are a tool word T, H or D with no tool, and `T=12` in a

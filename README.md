@@ -113,6 +113,10 @@ outlasts its line. Case and extra spaces don't matter. Words may run together, a
 a T, H or D that touches a letter or underscore is no tool word. The number 0 stays, and so does a
 tool that's called by name.
 
+A name stays as it is, and holds no tool word. In Siemens code, a name starts at an underscore or at
+two letters in a row, and takes in all the letters, digits and underscores that follow, as `BOHR5T12`
+does. In a .nc file, it's letters, digits and `_ - + .` between `<` and `>`, as in `M98 <D12BOHR>`.
+
 A program is refused if it isn't under the folder of a machine that has a list, if a tool number
 isn't in that list, or if it gives a tool by anything but a plain whole number or a name, as in
 `TOOL CALL Q5` or `T=12+1`.
@@ -185,8 +189,10 @@ rule on digits below, that comparison is only tested. So no proof says that "M8 
   it, other than 0, is now the new number of the tool that it meant on its folder's machine. No other
   byte has changed.
 - A program and a job sheet that named the same tool get the same number for it.
-- In Fanuc code, each T, H or D that touches no letter or underscore is taken for a listed tool, a 0
-  or a tool's name, or else the program is refused. So is each such T in Siemens code.
+- In Fanuc code, each T, H or D that touches no letter or underscore and isn't in a name is taken for
+  a listed tool, a 0 or a tool's name, or else the program is refused. So is each such T in Siemens
+  code.
+- No name in Fanuc or Siemens code is changed.
 
 The rest of finding the tool numbers is only tested: telling code from comments, telling a number
 from a name, finding `TOOL CALL` and `TOOL DEF`, and taking nothing else for a tool, such as a speed

@@ -77,7 +77,7 @@ fn decoys_of(control: Control) -> List<Text> {
 
 test "just the tool numbers of any program change" (control: Control, parts: List<Part>) {
   (spellings, decoys, ends) = (spellings_of(control), decoys_of(control), ["\n", "\r\n", "\r"])
-  var program = "", expected = ""
+  var program = "", expected = "", ends_in_name = false
   for part in parts {
     kept: Str = match part {
       :tool(choice, _, _) => spellings[choice % spellings.size]
@@ -91,8 +91,12 @@ test "just the tool numbers of any program change" (control: Control, parts: Lis
       (number, new) = renumbering[choice % renumbering.size]
       written = if has_zero { "0{number}" } else { "{number}" }
       program += written
-      expected += if new == number { written } else { "{new}" }
+      is_in_name = ends_in_name and kept[0].is_letter()
+      expected += if new == number or is_in_name { written } else { "{new}" }
     }
+
+    ends_in_name = (control is :siemens and kept is "GT12" | " POS_T1")
+      or (ends_in_name and kept.bytes.all(byte => byte.is_letter() or byte.is_digit()))
   }
 
   expect remap_text(control, program) == expected

@@ -1,6 +1,7 @@
 // Finds the words that give a tool, such as T12 or TOOL CALL 12, in the code that
 // `Control.separate` returns.
 import ./controls { Control, Span }
+import ./names
 
 // How a word gives its tool.
 pub type Form = number | name | other
@@ -16,11 +17,16 @@ const operators = ascii_set(".+-*/=<>[#")
 const operator_words: [Str] = ["DIV", "MOD", "EX", "AND", "OR", "XOR", "B_AND", "B_OR", "B_XOR"]
 const call_settings: [Str] = ["", "S", "VC", "F", "FU", "FZ", "DL", "DR"]
 
-// A T, or in a .nc file an H or D too, that touches no letter or underscore.
+// A T, or in a .nc file an H or D too, that touches no letter or underscore and isn't in a name.
 spec fn is_tool_letter(control: Control, code: [u8], at: Int) -> Bool {
   (control, code.get(at)) is (:fanuc, some('T' | 'H' | 'D')) | (:siemens, some('T'))
     and code.get(at - 1) is not some('A'..='Z' | '_')
     and code.get(at + 1) is not some('A'..='Z' | '_')
+    and not names.is_in_name(control, code, at)
+}
+
+spec fn is_outside_names(span: Span, control: Control, code: [u8]) -> Bool {
+  every at in span.from..span.to { not names.is_in_name(control, code, at) }
 }
 
 pub fn find(control: Control, code: [u8]) -> List<ToolWord> {
@@ -32,6 +38,9 @@ pub fn find(control: Control, code: [u8]) -> List<ToolWord> {
     if is_tool_letter(control, code, at) { result.any(word => word.address.from == at) }
   }
 
+  // No tool is part of a name.
+  claim every word in result { is_outside_names(word.tool, control, code) }
+
   // No number is only the start of a longer one, of a sum or of an assignment.
   claim every word in result {
     if word.form is :number {
@@ -42,6 +51,7 @@ pub fn find(control: Control, code: [u8]) -> List<ToolWord> {
   var words = List<ToolWord>(), at: Size = 0
   while at < code.size {
     invariant every word in words { word.tool.to <= at }
+    invariant names.is_between_names(control, code, at)
     invariant every done in 0..at {
       if is_tool_letter(control, code, done) { words.any(word => word.address.from == done) }
     }
@@ -51,7 +61,7 @@ pub fn find(control: Control, code: [u8]) -> List<ToolWord> {
       words.push(word)
       at = word.tool.to
     } else {
-      at += 1
+      at = names.step(control, code, at)
     }
   }
 

@@ -29,25 +29,27 @@ test "a Heidenhain tool is a plain number or a name" {
 }
 
 test fanuc {
-  "N10T12M6\nG43H12Z50.\ng41 d 012 X10."      => "12 12 012"
-  "T1H2D3\n4"                                 => "1 2 3"
-  "\u{feff}T1\u{1a}"                          => "1"
-  "(A)T(B)1(C; D2) T3 ; T4"                   => "1 3"
-  "G41 X5. D12,R2."                           => "12"
-  `T"TASTER" M6`                              => `"TASTER"`
-  "IF[#1GT12]THEN#2=1\nWHILE[#1LT2]DO1\nEND1" => ""
-  "POS_T12 T_12 ÄT12 HÖHE"                    => ""
+  "N10T12M6\nG43H12Z50.\ng41 d 012 X10."             => "12 12 012"
+  "T1H2D3\n4"                                        => "1 2 3"
+  "\u{feff}T1\u{1a}"                                 => "1"
+  "(A)T(B)1(C; D2) T3 ; T4"                          => "1 3"
+  "G41 X5. D12,R2."                                  => "12"
+  `T"TASTER" M6`                                     => `"TASTER"`
+  "IF[#1GT12]THEN#2=1\nWHILE[#1LT2]DO1\nEND1"        => ""
+  "<A-D1> <T2 A> <H3\nA> <D4(A)X> <<H5> BOHR5T6X<T7" => "2 3 4 6 7"
+  "POS_T12 T_12 ÄT12 HÖHE"                           => ""
 }
 
 expect fanuc(each("H#4", "T[#1+1]", "D12.", "D-1", "T=12", "T1(A)2", "T12#1", "T M6", "T\n1"))
   == "?"
 
 test siemens {
-  "T12 D1 H2\nt = 03 M6\nN10T=4M6"    => "12 03 4"
-  "(T1) T2 (A)"                       => "1 2"
-  `T = "TASTER" D1 MSG("T9") ; T8`    => `"TASTER"`
-  "DEF REAL POS_T12=5\nTRANS X=$P_T1" => ""
-  "T=1 MODUS=2 T2 _A=1"               => "1 2"
+  "T12 D1 H2\nt = 03 M6\nN10T=4M6"         => "12 03 4"
+  "(T1) T2 (A)"                            => "1 2"
+  `T = "TASTER" D1 MSG("T9") ; T8`         => `"TASTER"`
+  "DEF REAL POS_T12=5\nTRANS X=$P_T1"      => ""
+  "N10T12M6 L5T1 T2SUPA5T3 AB-T4 R1<T5 A>" => "12 1 2 4 5"
+  "T=1 MODUS=2 T2 _A=1"                    => "1 2"
 }
 
 test "a Siemens tool is a plain number or a name" {
