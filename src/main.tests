@@ -861,3 +861,23 @@ test "the names in a program stay as they are" with scenarios {
     expect read_file("out/programs/A/p.h") == heidenhain
   })
 }
+
+test "a program with another control's ending is refused" with scenarios {
+  (file, program, message) = each(
+    (
+      "programs/A/platte.nc",
+      "0 BEGIN PGM PLATTE MM\n1 TOOL CALL 12 Z S1000\n2 END PGM PLATTE MM\n",
+      "TOOL CALL and TOOL DEF are remapped only in a .h file",
+    ),
+    (
+      "programs/A/iso.h",
+      "%ISO G71\nN10 T12 G17\nN20 M30\n",
+      "this is G-code, whose tools aren't remapped in a .h file",
+    ),
+  )
+
+  after_moving_drill([(file, program)], outcome => {
+    expect outcome == refused("{file}: line 2: {message}")
+    expect read_file("out/{file}") is none
+  })
+}
