@@ -75,7 +75,8 @@ fn decoys_of(control: Control) -> List<Text> {
   common + own
 }
 
-test "just the tool numbers of any program change" (control: Control, parts: List<Part>) {
+// Returns a sound program, and what should become of it.
+fn put_together(control: Control, parts: [Part]) -> (Text, Text) {
   (spellings, decoys, ends) = (spellings_of(control), decoys_of(control), ["\n", "\r\n", "\r"])
   var program = "", expected = "", ends_in_name = false
   for part in parts {
@@ -99,6 +100,11 @@ test "just the tool numbers of any program change" (control: Control, parts: Lis
       or (ends_in_name and kept.bytes.all(byte => byte.is_letter() or byte.is_digit()))
   }
 
+  (program, expected)
+}
+
+test "just the tool numbers of any program change" (control: Control, parts: List<Part>) {
+  (program, expected) = put_together(control, parts)
   expect remap_text(control, program) == expected
 }
 
@@ -125,4 +131,38 @@ test "any name in a .nc file stays, and the tools around it are remapped" (
   name = "<{joined(name_pieces, first)}{each("", "-", "+", ".")}{joined(name_pieces, second)}>"
   before = each("\n", "M98", " M98 <")
   expect remap_text(:fanuc, "T12{before}{name}T7") == "T3{before}{name}T100"
+}
+
+// The sound lines around a block, and how the block is written.
+data Layout { above: List<Part>, below: List<Part>, line_end: Choice, gap: Choice, is_small: Bool }
+
+// A ~ in the block stands for any spaces or none. If the program is refused, that has to be for the
+// block's line alone. If not, the block has to stay as it is.
+fn Layout.refuses(self, control: Control, block: Str) -> Bool {
+  (above, new_above) = put_together(control, @above)
+  (below, new_below) = put_together(control, @below)
+  end = joined(["\n", "\r\n", "\r"], [@line_end])
+  spaced = block.replace("~", joined(["", " ", " \t ", "\u{a0}"], [@gap]))
+  line = "{end}{if @is_small { spaced.lower_ascii() } else { spaced }}{end}"
+  remapped = remap_text(control, above + line + below) catch BadRows(bad) {
+    lines_above = (above + end).replace("\r\n", "\n").replace("\r", "\n").count("\n")
+    expect bad.problems is [problem] and problem.row == lines_above + 1
+    return true
+  }
+
+  expect remapped == new_above + line + new_below
+  false
+}
+
+test "a Heidenhain tool command is refused anywhere in G-code, but for a comment" (layout: Layout) {
+  control: Control = each(:fanuc, :siemens)
+  command = each("1~TOOL ~", "~TOOL ", "N10~TOOL ", "/5~TOOL", "TOOL") + each("CALL", "DEF")
+  expect layout.refuses(control, "{command} ~12~Z")
+  expect not layout.refuses(control, "M0~;{command} ~12~Z")
+}
+
+test "a line of G-code is refused anywhere in a .h file, but for a comment" (layout: Layout) {
+  block = each("~N~10~T12~G17", "~G~99~T12", "~T~12~M6", "T0")
+  expect layout.refuses(:heidenhain, block)
+  expect not layout.refuses(:heidenhain, each(";", "7 * - ") + block)
 }
