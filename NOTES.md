@@ -89,6 +89,10 @@ None.
   .nc file.
 - A `TOOL CALL` has no tool if nothing follows it, or an axis, a speed, a feed, DL or DR does.
   `TOOLCALL` counts only at the start of a block, since elsewhere it may be a program's name.
+- A program with another control's ending is one mistake, and is named with the first line that shows
+  it. A `TOOL CALL` with no tool shows it too, and in a .h file so does ` n 10`, with its spaces.
+- In Siemens code, `TOOLCALL` and `TOOLDEF1` are names. They show a wrong ending only beside a bare
+  number, as in `5 TOOLDEF1` or `TOOLCALL 12`.
 - In a comment, the report points out what it does in a remark, and also `TOOL CALL 12` and
   `TOOL DEF 12`. It doesn't point out H12 or D12, which is usually a diameter there.
 - The mistakes in job sheets and programs are listed together, once the lists are sound.

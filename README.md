@@ -52,6 +52,8 @@ break: "R1_5", "R1 5" and "r 1 - 5" are the same, and "R15" is another.
   macro's argument, is renumbered too, or refused if the list has no such tool.
 - Parentheses don't nest in a .nc file, so a comment ends at its first `)`. The D10 in
   `(FRAESER (VHM) D10)` is a tool number, and is renumbered, or refused if the list has no T10.
+- A wrong ending is noticed only by `TOOL CALL` or `TOOL DEF` outside a .h file, or a line of G-code
+  in one. Other mix-ups aren't noticed, so a Fanuc program in a .mpf file keeps its H and D numbers.
 - A tool number in a cycle's parameter or a system variable isn't seen, and stays as it is.
 
 It exits with 1 for mistakes in the workshop's files, which it lists, or else for a library that
@@ -119,7 +121,11 @@ does. In a .nc file, it's letters, digits and `_ - + .` between `<` and `>`, as 
 
 A program is refused if it isn't under the folder of a machine that has a list, if a tool number
 isn't in that list, or if it gives a tool by anything but a plain whole number or a name, as in
-`TOOL CALL Q5` or `T=12+1`.
+`TOOL CALL Q5` or `T=12+1`. It's also refused for any of these outside its comments, since they would
+keep an old tool number:
+
+- `TOOL CALL` or `TOOL DEF` in a .nc, .mpf or .spf file.
+- A line of a .h file that begins with N, G or T and then a digit.
 
 ## What it writes
 
@@ -222,6 +228,7 @@ which OUT is put together.
   which column, reading numbers, and that sound files are accepted.
 - Which ending means which control, which folder is a program's machine, and that every tool that
   isn't a plain number or a name is refused.
+- That a program is refused for the signs of another control's code.
 - Which words name the eight kinds, taps and reamers, and that related kinds such as a
   Maschinengewindebohrer need their sizes too.
 - That equivalent tools do merge, that ties are settled in the best way, and that a

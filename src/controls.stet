@@ -15,7 +15,7 @@ pub fn Control.of_file(name: Str) -> Control? {
 // The bytes from..to of a program.
 pub data Span { from: Size, to: Size }
 
-const line_ends = ascii_set("\r\n")
+pub const line_ends = ascii_set("\r\n")
 const quote_ends = ascii_set("\"\r\n")
 const parenthesis_ends = ascii_set(")\r\n")
 const block_number = ascii_set("0123456789/ \t")  // A slash marks a block that may be skipped.

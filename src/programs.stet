@@ -1,6 +1,7 @@
 // An NC program of one machine, and the tools that it calls for.
 import ./controls { Control, Span }
 import ./encodings
+import ./hazards
 import ./names
 import ./remarks
 import ./sheets { BadRows, Problem }
@@ -53,7 +54,11 @@ pub fn parse(control: Control, bytes: [u8], machine: Machine) -> Program {
 
   (code, comments) = control.separate(bytes)
   lines = Lines(bytes)
-  var calls = List<Call>(), named_tools = List<NamedTool>(), problems = List<Problem>()
+  var calls = List<Call>(), named_tools = List<NamedTool>()
+  var problems = hazards.find(control, code).map(((at, hazard)) => {
+    Problem { row: lines.number_at(at), message: hazard.message }
+  })
+
   words = tool_words.find(control, code)
   for done, word in words {
     invariant if problems.is_empty() { are_calls_of(calls, words[..done], bytes) }
@@ -72,7 +77,7 @@ pub fn parse(control: Control, bytes: [u8], machine: Machine) -> Program {
     if called is some(tool) { calls.push(Call { digits: word.tool, tool }) }
   }
 
-  if not problems.is_empty() { fail BadRows { problems } }
+  if not problems.is_empty() { fail BadRows { problems: by_line(problems) } }
   Program { calls, named_tools, mentions: mentions_in(comments, bytes, lines, machine.name), bytes }
 }
 
@@ -85,6 +90,10 @@ spec fn are_calls_of(calls: [Call], words: [ToolWord], bytes: [u8]) -> Bool {
     and every call in calls {
       words.any(word => word.form is :number and word.tool == call.digits)
     }
+}
+
+fn by_line(problems: [Problem]) -> List<Problem> {
+  problems.sorted_by(problem => problem.row else panic("each of these has a line"))
 }
 
 fn text_at(span: Span, bytes: [u8]) -> Text { encodings.text_of(bytes[span.from..span.to]) }

@@ -67,7 +67,7 @@ fn spellings_of(control: Control) -> List<Text> {
 fn decoys_of(control: Control) -> List<Text> {
   common: List<Text> = [" ", "M6", "GT12", " POS_T1", `M0"T1;(ä"`, "; T1 \"\n", "M0\"TOOL DEF 1\n"]
   own: List<Text> = match control {
-    :heidenhain => ["T1", "TOOL CALL Z S12", `TOOL CALL "1"`, "TOOL DEF 00", "\n7 * TOOL DEF 1\n"]
+    :heidenhain => ["M6T1", "TOOL CALL Z S12", `TOOL CALL "1"`, "TOOL DEF 00", "\n7 * TOOL DEF 1\n"]
     :fanuc => ["(T1)", `(;")`, "(H1\r", "H0", "DO1", "X1."]
     :siemens => ["D1", "H12", `T="1"`, "T=0", "CYCLE81(1,2)"]
   }

@@ -9,7 +9,7 @@ pub type Form = number | name | other
 // `address` is where T or TOOL CALL stands, and `tool` where the digits or the name do.
 pub data ToolWord { address: Span, tool: Span, form: Form }
 
-const blanks = ascii_set(" \t")
+pub const blanks = ascii_set(" \t")
 const digits = ascii_set("0123456789")
 const letters = ascii_set("ABCDEFGHIJKLMNOPQRSTUVWXYZ_")
 const axes = ascii_set("XYZUVW")
@@ -78,16 +78,23 @@ fn address_end(control: Control, code: [u8], at: Size) -> Size? {
   if is_letter_at(code, at + 1) { none } else { at + 1 }
 }
 
-fn is_letter_at(code: [u8], at: Int) -> Bool { code.get(at) is some(byte) and letters.has(byte) }
+pub fn is_letter_at(code: [u8], at: Int) -> Bool {
+  code.get(at) is some(byte) and letters.has(byte)
+}
 
-fn tool_command_end(code: [u8], at: Size) -> Size? {
+// Returns none unless TOOL CALL or TOOL DEF starts here.
+pub fn command_end(code: [u8], at: Size) -> Size? {
   gap = try after("TOOL", code, at)
   verb = code.skip(gap, blanks)
   if verb == gap and not controls.starts_block(code, at) { return none }  // As in PGM TOOLDEF1.
-  if after("DEF", code, verb) is some(end) { return end }
+  after("DEF", code, verb) else after("CALL", code, verb)
+}
 
-  end = try after("CALL", code, verb)
-  if has_no_tool(code[code.skip(end, blanks)..]) { none } else { end }
+// The same, but a TOOL CALL that has no tool doesn't count.
+fn tool_command_end(code: [u8], at: Size) -> Size? {
+  end = try command_end(code, at)
+  if code[..end].ends_with("CALL") and has_no_tool(code[code.skip(end, blanks)..]) { return none }
+  end
 }
 
 fn after(word: Str, code: [u8], at: Size) -> Size? {
