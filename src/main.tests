@@ -881,3 +881,18 @@ test "a program with another control's ending is refused" with scenarios {
     expect read_file("out/{file}") is none
   })
 }
+
+test "a program that sets a correction by its tool's number is refused" with scenarios {
+  files: List<(Str, Str)> = [
+    ("programs/A/laenge.nc", "G10 L10 P12 R112.\nT12 M6\nG43 H12 Z5.\n"),
+    ("programs/A/laenge.mpf", "$TC_DP3[12,1]=112\nT12 D1 M6\n"),
+  ]
+
+  after_moving_drill(files, outcome => {
+    expect outcome == refused("""
+      programs/A/laenge.mpf: line 1: the tool number in a $TC_DP variable isn't remapped
+      programs/A/laenge.nc: line 1: G10 without L2 or L20 may set a correction by an old tool number
+      """)
+    expect read_file("out/report.txt") is none
+  })
+}
