@@ -166,3 +166,30 @@ test "a line of G-code is refused anywhere in a .h file, but for a comment" (lay
   expect layout.refuses(:heidenhain, block)
   expect not layout.refuses(:heidenhain, each(";", "7 * - ") + block)
 }
+
+const g10_words: [Str] = ["G~10", "G010", "G10.", "G10.0", "G(A)10"]
+const work_offset_words: [Str] = ["L~2", "L~20", "L02", "L020", "L2."]
+
+const other_words: [Str] = [
+  "G100", "G10.6", "G10.06", "G1", "G110", "#1=LOG10", "(G10)", "M98<A-G10>", "P12", "R112.",
+  "L1", "L10", "L12", "L21", "L200", "L2.5", "L#2", "CALL2", "(L2)", "M98<L20>",
+]
+
+test "a .nc block is refused just if it has G10, and neither L2 nor L20" (
+  layout: Layout,
+  choices: List<Choice>,
+) {
+  all_words = [g10_words, work_offset_words, other_words].flat_map(words => copy words)
+  words = choices.first_items(each(2, 6)).map(choice => all_words[choice % all_words.size])
+  expect layout.refuses(:fanuc, words.join("~") + each("", ";G10", ";L2"))
+    == (words.any(word => g10_words.has(word))
+      and not words.any(word => work_offset_words.has(word)))
+}
+
+test "a $TC_DP variable is refused just if its first index begins with a digit" (layout: Layout) {
+  index = each("12", "0", "1+R1", "$P_TOOLNO", "R12")
+  variable = "$TC_DP{each("3", "25", "C1", "H")}~[~{index}~,1]"
+  expect layout.refuses(:siemens, each("N10~{variable}=112", "R1=2*{variable}"))
+    == index[0].is_digit()
+  expect not layout.refuses(:siemens, "MSG(\"{variable}\");{variable}")
+}
