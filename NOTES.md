@@ -93,6 +93,9 @@ None.
   it. A `TOOL CALL` with no tool shows it too, and in a .h file so does ` n 10`, with its spaces.
 - In Siemens code, `TOOLCALL` and `TOOLDEF1` are names. They show a wrong ending only beside a bare
   number, as in `5 TOOLDEF1` or `TOOLCALL 12`.
+- G10, L2 and L20 go by their values, so `G010`, `G 10` and `G10.0` are G10. They don't count inside a
+  name. A block is one line.
+- A `$TC_DP` variable is any whose name begins so, such as `$TC_DPC1`, whether it's set or read.
 - In a comment, the report points out what it does in a remark, and also `TOOL CALL 12` and
   `TOOL DEF 12`. It doesn't point out H12 or D12, which is usually a diameter there.
 - The mistakes in job sheets and programs are listed together, once the lists are sound.

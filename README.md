@@ -54,7 +54,9 @@ break: "R1_5", "R1 5" and "r 1 - 5" are the same, and "R15" is another.
   `(FRAESER (VHM) D10)` is a tool number, and is renumbered, or refused if the list has no T10.
 - A wrong ending is noticed only by `TOOL CALL` or `TOOL DEF` outside a .h file, or a line of G-code
   in one. Other mix-ups aren't noticed, so a Fanuc program in a .mpf file keeps its H and D numbers.
-- A tool number in a cycle's parameter or a system variable isn't seen, and stays as it is.
+- Other ways to set corrections than G10 and a numbered `$TC_DP` variable aren't noticed, such as
+  `#2012=112.` or `$TC_DP3[R1,1]=112`. They go on setting those of the old number.
+- A tool number in a cycle's parameter or any other system variable isn't seen, and stays as it is.
 
 It exits with 1 for mistakes in the workshop's files, which it lists, or else for a library that
 doesn't fit within `--highest-number`. It exits with 2 for a wrong command line or a file that can't
@@ -126,6 +128,10 @@ keep an old tool number:
 
 - `TOOL CALL` or `TOOL DEF` in a .nc, .mpf or .spf file.
 - A line of a .h file that begins with N, G or T and then a digit.
+- A .nc block that has G10, unless it also has L2 or L20, which set a work offset. G100 and G10.6 are
+  other codes.
+- A Siemens `$TC_DP` variable whose first index begins with a digit, as in `$TC_DP3[12,1]`.
+  `$TC_DP6[$P_TOOLNO,1]` is accepted.
 
 ## What it writes
 
@@ -228,7 +234,7 @@ which OUT is put together.
   which column, reading numbers, and that sound files are accepted.
 - Which ending means which control, which folder is a program's machine, and that every tool that
   isn't a plain number or a name is refused.
-- That a program is refused for the signs of another control's code.
+- That a program is refused for the signs of another control's code, for G10 and for `$TC_DP`.
 - Which words name the eight kinds, taps and reamers, and that related kinds such as a
   Maschinengewindebohrer need their sizes too.
 - That equivalent tools do merge, that ties are settled in the best way, and that a

@@ -16,4 +16,9 @@ test hazards_in {
   :heidenhain, "\u{feff}N10 T1\nN20 M30"             => [:g_code]
   :heidenhain, "2 CYCL DEF 32.1 T0.05\n3 T12"        => []
   :heidenhain, "TOOL CALL 1\nTCH PROBE 1\nN\n1 L\nG" => []
+  :fanuc, "G10 G10\nL2\rG10"                         => [:g10, :g10]
+  :fanuc, "$TC_DP3[12,1]=112 G"                      => []
+  :siemens, "G10 $TC_DP $TC_DP3["                    => []
+  :siemens, "IF$TC_DP3[12,1]>0"                      => [:tool_variable]
+  :siemens, "$TC_DP3[$TC_DP1[1,1],1]"                => [:tool_variable]
 }

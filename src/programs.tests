@@ -46,6 +46,15 @@ test "every mistake is named with its line" {
   panic("it's refused")
 }
 
+expect program_of(:fanuc, "T9\nG10\nTOOL CALL 1\nT9") fails BadRows {
+  problems: [
+    Problem { row: some(1), .. },
+    Problem { row: some(2), .. },
+    Problem { row: some(3), .. },
+    Problem { row: some(4), .. },
+  ],
+}
+
 test "a comment's tools are found once for each line, in either encoding" {
   program = program_of(:fanuc, concat(["(T1) (t 1)\n(Ma", [0xdf], "t 4 T2) (Maßt 4) \"T1\""]))
   expect program.mentions.map(one => "{one.line}: {one.tool}") == ["1: A T1", "2: A T2", "2: A T1"]

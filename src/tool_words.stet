@@ -10,7 +10,7 @@ pub type Form = number | name | other
 pub data ToolWord { address: Span, tool: Span, form: Form }
 
 pub const blanks = ascii_set(" \t")
-const digits = ascii_set("0123456789")
+pub const digits = ascii_set("0123456789")
 const letters = ascii_set("ABCDEFGHIJKLMNOPQRSTUVWXYZ_")
 const axes = ascii_set("XYZUVW")
 const operators = ascii_set(".+-*/=<>[#")
