@@ -896,3 +896,42 @@ test "a program that sets a correction by its tool's number is refused" with sce
     expect read_file("out/report.txt") is none
   })
 }
+
+test "a sheet's tools are under Werkzeug-Nr., and its depth t stays" with scenarios {
+  sheet = "Maschine;Werkzeug-Nr.;t\nA;1;12\nA;12;1\nA;12;1\n"
+  after_moving_drill([("jobs/a.csv", sheet)], outcome => {
+    expect outcome == CommandResult {
+      stdout: "Read:       2 lists, 2 job sheets\nLibrary:    3 cutters, 1 holder, 3 assemblies\n"
+        + "Renumbered: 1 of 3 tools, 2 of 6 job steps\nSkipped:    0 files\n",
+    }
+
+    expect rows_of("out/jobs/a.csv") == ["A;1;12", "A;2;1", "A;2;1"]
+  })
+}
+
+test "a list isn't read by its running numbers" with scenarios {
+  list = "Nr.;Werkzeug-Nr.;Typ;D;Halter;Ausspannlänge;L\n1;2;Bohrer;5;ER32;50;102\n"
+    + "2;1;Schaftfräser;10;ER32;35;101\n"
+  after_moving_drill([("machines/A.csv", list)], outcome => {
+    expect outcome == refused(`machines/A.csv: the headings "Nr." and "Werkzeug-Nr." mean the same`)
+  })
+}
+
+test "a catalogue's shank d isn't the diameter" with scenarios {
+  list = "T;Typ;DC;d;Halter;Ausspannlänge;L\n1;Schaftfräser;3;6;ER32;35;103\n"
+    + "2;Schaftfräser;5;6;ER32;35;105\n"
+  after_moving_drill([("machines/A.csv", list)], outcome => {
+    expect outcome == refused(
+      `machines/A.csv: no column has the heading "diameter" or "Durchmesser" or "D" or "Ø"`
+    )
+  })
+}
+
+test "a catalogue's cutting length l isn't the length correction" with scenarios {
+  list = "T;Typ;D;l;Halter;Ausspannlänge;Längenkorr.\n1;Bohrer;5;52;ER32;60;130,2\n"
+  after_moving_drill([("machines/A.csv", list)], outcome => {
+    expect outcome == refused(
+      `machines/A.csv: no column has the heading "length correction" or "Längenkorrektur" or "L"`
+    )
+  })
+}
