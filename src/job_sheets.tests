@@ -117,7 +117,7 @@ test "no heading with a unit is that of the tools, in a job sheet or in a list" 
 }
 
 test "a numbered tool column is refused just if any cell of it is more than a blank or a dash" {
-  name = each("Werkzeug", "WERKZEUGNUMMER", "T-Nr.", "t nr", "Tool")
+  name = each("Werkzeug", "WERKZEUGNUMMER", "T-Nr.", "t nr", "Tool", "Werkzeug-Nr.", "werkzeug nr")
   heading = "{name}{each(" 2", "1", "_03", "\n10", " 99999999999999999999")}"
   for (cell, is_refused) in [("", false), (" - ", false), ("–", false), ("1", true), ("?", true)] {
     for step in ["FP4;12", "Werkbank;-", ";"] {
@@ -156,3 +156,26 @@ test "every numbered column that has a tool is named, even if there's no plain o
 }
 
 expect machines_in("FP40, DMU 50 (nicht XFP4)", two_machines()) == ["DMU50"]
+
+// These are written out from README.md, and not taken from the code.
+const of_tools: [Str] = [
+  "T", "T.", "tool", "t-nr", "WERKZEUG", "Werkzeugnummer", "Werkzeug-Nr.", "werkzeug nr",
+  "WERKZEUG_NR",
+]
+
+const of_others: [Str] = ["t", "t.", "_t", "t (mm)", "d", "l", "Tiefe", "Werkzeug-Nr. (mm)"]
+
+test "of any two columns, just the one of the tools is read, or else the file is refused" {
+  candidates = [of_tools, of_others].flat_map(some_headings => copy some_headings)
+  (first, second) = (each(candidates), each(candidates))
+  top = "machine;{first};{second}\n"
+  (sheet, list) =
+    ("{top}DMU50;1;12", "{first};{second};Typ;D;Halter;reach;L\n1;12;Bohrer;5;ER16;40;")
+  if of_tools.has(first) == of_tools.has(second) {
+    expect remap(sheet) fails Problem { .. }
+    expect tool_lists.parse("A", list) fails Problem { .. }
+  } else {
+    expect remap(sheet) == top + if of_tools.has(first) { "DMU50;12;12" } else { "DMU50;1;1" }
+    expect tool_lists.parse("A", list)[0].id.number == if of_tools.has(first) { 1 } else { 12 }
+  }
+}

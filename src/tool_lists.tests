@@ -187,3 +187,25 @@ test "whatever its encodings, a list is read with all of its columns, or is refu
     expect parse("A", list) is [tool] and tool.other_settings.is_empty()
   }
 }
+
+test "any heading may be in small letters, but a lone t, d or l is an unknown one" {
+  column = each(Column.all)
+  name = each(column.names())
+  unit = if column is :number { "" } else { each(unit_styles).replace("U", each("mm", "GRAD")) }
+  small = "{name.lower_ascii()}{each("", ".")}{unit}"
+  [as_given, in_small] = ["{name}{unit}", small].map(heading => {
+    Column.all
+      .map(other => "\"{if other == column { heading } else { other.names()[0] }}\"")
+      .join(";")
+  }) else panic("there are two")
+
+  row = "\n12;Ø8;Bohrer;8;1;60;2;10;3;VHM;22;4;ER32;SK40;50;70;35;105;5;6"
+  [tool] = parse("A", as_given + row) else panic("there's one tool")
+  if name is "T" | "D" | "L" {
+    expect parse("A", in_small + row) fails Problem { .. }
+    expect parse("A", "{as_given};\"{small}\"{row};7")
+      == [Tool { ..tool, other_settings: [Setting { heading: small, value: "7" }] }]
+  } else {
+    expect parse("A", in_small + row) == [tool]
+  }
+}
