@@ -60,7 +60,7 @@ None.
   kind is accepted.
 - A line break counts as a space, and a heading may give the unit mm, ° or Grad, as in "Breite (mm)",
   "Breite [mm]", "Breite/mm", "Breite mm" or "Breite in mm". Any other unit makes the column unknown.
-- A heading with a unit, such as "t [mm]", is never that of the tool numbers.
+- A heading with a unit, such as "T [mm]", is never that of the tool numbers.
 - Two headings that mean the same column, such as Breite and Schneidenbreite, are refused.
 - A tie for a number is settled so that as many as possible of the most-used numbers are kept, then
   of the next most used, and so on.
@@ -73,7 +73,7 @@ None.
 - A job step whose tool is blank or a dash is left alone. An unknown machine or tool stops the run.
   A dash in a job sheet is one - or –.
 - A numbered tool column is spelled as freely as any heading, as in "t-nr. 2", and "Werkzeug 1" is
-  one too. "Werkzeug (2)", "Werkzeug Nr. 2" and "Werkzeug 2 (mm)" are other headings.
+  one too. "Werkzeug (2)" and "Werkzeug 2 (mm)" are other headings.
 - T12, t 12, T-12 or T=12 in a remark isn't changed, and nor is Werkzeug 12 or tool 12, in capitals
   or not. The report points it out if it was renumbered on a machine that its row names, or, in a
   row without a tool, on any that the sheet uses. The end of a word, as in Spannwerkzeug 12, doesn't

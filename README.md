@@ -68,11 +68,14 @@ is saved, and it exits with 101, or with 141 for a closed pipe.
 Lists and job sheets are CSV with a row of headings, in UTF-8 or Windows-1252, with semicolons,
 commas or tabs. Sizes are in millimetres and degrees, with a decimal comma or point.
 
+The headings T, D and L must be capitals. A lone small t, d or l, with or without a unit, is an unknown
+heading, since it's often a depth, a shank or a cutting length. In the others, case doesn't matter.
+
 **WORKSHOP/machines/NAME.csv** is the list of the machine NAME. The columns in bold are required.
 
 | Heading | Or |
 |-|-|
-| **T** | number, tool, T-Nr, Nr, Werkzeug, Werkzeugnummer |
+| **T** | number, tool, T-Nr, Nr, Werkzeug, Werkzeugnummer, Werkzeug-Nr. |
 | description | name, Bezeichnung |
 | **kind** | type, Typ, Art |
 | **diameter** | Durchmesser, D, Ø |
@@ -97,11 +100,11 @@ A tap needs a pitch, a chamfer mill, countersink or spot drill an angle, and a b
 corner radius. A blank or a 0 there is refused.
 
 **WORKSHOP/jobs/** holds the job sheets, in any subfolders. Each has a column **machine** (or
-Maschine), a column **tool** (or T, T-Nr, Werkzeug, Werkzeugnummer), and any others.
+Maschine), a column **tool** (or T, T-Nr, Werkzeug, Werkzeugnummer, Werkzeug-Nr.), and any others.
 
 A step has one tool. A sheet is refused if it has more than a blank or a dash under a heading such
-as "Werkzeug 2", which is Werkzeug, Werkzeugnummer, T-Nr or tool and then a number. Give each tool a
-row of its own.
+as "Werkzeug 2", which is Werkzeug, Werkzeugnummer, Werkzeug-Nr., T-Nr or tool and then a number.
+Give each tool a row of its own.
 
 **WORKSHOP/programs/MACHINE/** holds that machine's NC programs, in any subfolders. programs/ is
 optional, and with it jobs/ may be missing. Files with other endings than these are skipped.

@@ -7,10 +7,10 @@ import ./tool_lists { Machine }
 import ./tools { ToolId, ToolNumber }
 
 const machine_headings: [Str] = ["machine", "Maschine"]
-const tool_headings: [Str] = ["T", "tool", "T-Nr", "Werkzeug", "Werkzeugnummer"]
+const tool_headings: [Str] = ["T", "tool", "T-Nr", "Werkzeug", "Werkzeugnummer", "Werkzeug-Nr."]
 
 // With a number, these head a further tool. T isn't among them, since t2 may be a depth.
-const further_tool_headings: [Str] = ["tool", "T-Nr", "Werkzeug", "Werkzeugnummer"]
+const further_tool_headings: [Str] = ["tool", "T-Nr", "Werkzeug", "Werkzeugnummer", "Werkzeug-Nr."]
 
 // The keys are folded names, so that a sheet may write "dmu 50" for DMU50.
 pub type Machines = Map<Text, Machine>
@@ -65,7 +65,7 @@ pub fn parse(bytes: [u8], machines: Machines) -> JobSheet {
   sheet = sheets.parse(bytes, landmark: machine_headings)
   machine_column = sheet.required_column(machine_headings)
   refuse_further_tools(sheet)
-  tool_column = sheet.required_column(tool_headings, allows_unit: false)  // t [mm] is a depth.
+  tool_column = sheet.required_column(tool_headings, allows_unit: false)  // T [mm] is a depth.
   calls_for = sheet.map_rows(row => tool_of(row, machine_column, tool_column, machines))
   JobSheet { calls_for, sheet, machine_column, tool_column }
 }

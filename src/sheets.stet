@@ -65,7 +65,17 @@ fn heading_key(heading: Str, allows_unit: Bool) -> Text {
 }
 
 fn is_one_of(heading: Str, names: [Str], allows_unit: Bool = true) -> Bool {
-  names.any(name => heading_key(name, allows_unit) == heading_key(heading, allows_unit))
+  key = heading_key(heading, allows_unit)
+  names.any(name => heading_key(name, allows_unit) == key) and not is_small_symbol(heading, key)
+}
+
+// A lone t is a depth, and a catalogue's d and l may be the shank and the cutting length.
+fn is_small_symbol(heading: Str, key: Str) -> Bool {
+  if key is not "t" | "d" | "l" { return false }
+
+  // The d of a unit, as in "D (Grad)", comes later.
+  heading.char_list().first_where(letter => terms.fold("{letter}") == key) is some(symbol)
+    and unicode.is_lower(symbol)
 }
 
 // One of these names and then a number, as in "Werkzeug 2". With a unit, it's some size.

@@ -8,7 +8,7 @@ import ./tools { Corrections, Cutter, Holder, Setting, Tool, ToolId, ToolNumber 
 // The length correction's column is required, so that a misspelled heading can't leave a machine
 // without its corrections.
 table Column        | is_required: Bool | headings: Str {
-  number            | true              | "T,number,tool,T-Nr,Nr,Werkzeug,Werkzeugnummer"
+  number            | true              | "T,number,tool,T-Nr,Nr,Werkzeug,Werkzeugnummer,Werkzeug-Nr."
   description       | false             | "description,name,Bezeichnung"
   kind              | true              | "kind,type,Typ,Art"
   diameter          | true              | "diameter,Durchmesser,D,Ø"
