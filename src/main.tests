@@ -935,3 +935,15 @@ test "a catalogue's cutting length l isn't the length correction" with scenarios
     )
   })
 }
+
+test "a machine's corrections stand under its own descriptions" with scenarios {
+  own = each("FR2", "")
+  a = "{described}\n1;FR1;Schaftfräser;10;ER32;35;101\n2;FR2;Schaftfräser;20;ER32;60;126\n"
+  b = "{described}\n1;FR1;Schaftfräser;20;ER32;60;131\n2;{own};Schaftfräser;10;ER32;35;106\n"
+  after_uniting([a, b], "A;1\nA;2\n", _ => {
+    expect rows_of("out/corrections/A.csv") == ["1;1;FR1;35;101;;", "2;2;FR2;60;126;;"]
+    expect rows_of("out/corrections/B.csv") == ["1;2;{own};35;106;;", "2;1;FR1;60;131;;"]
+    expect rows_of("out/library/assemblies.csv")
+      == [`"1";"FR1";"C1";"H1";"35";"A T1, B T2"`, `"2";"FR2";"C2";"H1";"60";"A T2, B T1"`]
+  })
+}
