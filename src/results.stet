@@ -73,8 +73,8 @@ pub proof fn same_tool_has_same_number(
   claim in_sheet.1 == in_program.1
 }
 
-// Under a tool's new number, its machine's table has what was measured for that tool, and no
-// other's.
+// Under a tool's new number, its machine's table has that tool's description and what was measured
+// for it, and no other's.
 pub proof fn new_number_has_same_corrections(
   library: Library,
   tool: Tool,
@@ -87,6 +87,7 @@ pub proof fn new_number_has_same_corrections(
   claim tables.measured_in(corrections) is some(rows)
     and rows.any(row => row.number == number)
     and rows.all(row => row.number != number or row.corrections == tool.corrections)
+    and rows.all(row => row.number != number or row.description == tool.description)
 }
 
 pub fn files(workshop: Workshop, library: Library) -> List<File> {

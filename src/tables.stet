@@ -69,16 +69,17 @@ pub fn assemblies(library: Library) -> Text {
 }
 
 // What a row of a machine's corrections says. The reach is the tool's own, since that's the one at
-// which its length was measured.
+// which its length was measured. So is the description, by which a program may call the tool.
 pub data Measured {
   number: ToolNumber,
   old_number: ToolNumber,
+  description: Text,
   reach: Measure,
   corrections: Corrections,
 }
 
 // `file` has one row for each of this machine's tools and no others. A row has the tool's number in
-// the library, and what was measured for that tool.
+// the library, its own description, and what was measured for it.
 pub spec fn has_corrections_of(file: [u8], library: Library, machine: Str) -> Bool {
   rows = measured_in(file) else return false
   (every i in 0..rows.size, j in 0..i { rows[i].number != rows[j].number })
@@ -95,6 +96,7 @@ pub spec fn has_corrections_of(file: [u8], library: Library, machine: Str) -> Bo
 spec fn Measured.is_for(self, assembly: Assembly, tool: Tool) -> Bool {
   @number == assembly.number
     and @old_number == tool.id.number
+    and @description == tool.description
     and @reach == tool.reach
     and @corrections == tool.corrections
 }
@@ -124,6 +126,7 @@ pub fn corrections(library: Library, machine: Str) -> Text {
   meant = own_tools.map(((assembly, tool)) => Measured {
     number: assembly.number,
     old_number: tool.id.number,
+    description: assembly.description(),
     reach: tool.reach,
     corrections: tool.corrections,
   })
@@ -141,6 +144,7 @@ pub fn measured_in(file: [u8]) -> List<Measured>? {
     rows.push(Measured {
       number: try tools.parse_number(try reader.get("T")),
       old_number: try tools.parse_number(try reader.get("old T")),
+      description: csv.unescape_formula(try reader.get("description")),
       reach: try measures.parse(try reader.get("measured at reach")),
       corrections: Corrections {
         length: measures.parse(try reader.get("length correction")),
