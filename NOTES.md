@@ -28,6 +28,8 @@ None.
 16. With `--highest-number N`, no assembly, job step or program gets a tool number above N.
 17. Where the lists and the library already stay within N, that option changes no number.
 18. No name in a program is changed.
+19. In a machine's table of corrections, each tool has the description and corrections that it had on
+    that machine.
 
 ## Other rules
 - "The same size" means within the tolerances. Tolerances of 0 make it exact.

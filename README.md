@@ -143,6 +143,7 @@ OUT has to be a new or empty folder.
 - **library/** has cutters.csv, holders.csv and assemblies.csv. A cutter has a description only if
   its kind is outside the eight.
 - **corrections/NAME.csv** has each machine's new and old numbers, with its measured corrections.
+  The descriptions are those of its own list, even if blank, and not the library's.
 - **jobs/** has the job sheets with their new numbers.
 - **programs/** has the programs with their new numbers. A changed number loses its leading zeros,
   and every other byte stays, including the comments.
@@ -218,13 +219,14 @@ or a Siemens D1.
 - Each job sheet that was read is in the result. Each of its steps has the new number of the tool
   that it called for, and no other cell has changed.
 - Each machine has a table of corrections, with one row for each of its tools and no others. The row
-  has the tool's new and old numbers, and its own reach and corrections, unchanged. So a program's
-  new number has the corrections that its old one had on that machine.
+  has the tool's new and old numbers, and its own description, reach and corrections, unchanged. So
+  a program's new number has the corrections that its old one had on that machine.
 
 **Checked on every run,** and it's proved that nothing is saved if a check fails:
 
 - Each job sheet and table of corrections is read back from its CSV. If it doesn't hold those cells,
-  the program stops with 101. Reading them back is only tested.
+  the program stops with 101. Reading them back is only tested. It takes off the `'` that keeps a
+  description such as `=A1` or `-` from running as a spreadsheet's formula.
 - No assembly has a number above `--highest-number`. Job steps and programs are proved to get only
   the assemblies' numbers.
 

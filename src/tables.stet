@@ -114,7 +114,7 @@ pub fn corrections(library: Library, machine: Str) -> Text {
     out.write_row([
       "{assembly.number}",
       "{tool.id.number}",
-      assembly.description(),
+      tool.description,
       cell(tool.reach),
       cell(tool.corrections.length),
       cell(tool.corrections.length_wear),
@@ -126,7 +126,7 @@ pub fn corrections(library: Library, machine: Str) -> Text {
   meant = own_tools.map(((assembly, tool)) => Measured {
     number: assembly.number,
     old_number: tool.id.number,
-    description: assembly.description(),
+    description: tool.description,
     reach: tool.reach,
     corrections: tool.corrections,
   })

@@ -79,3 +79,14 @@ test "any corrections are written as they were measured, beside any description"
     value => value.map(exact => "{exact}".without_trailing_zeros().replace(".", ",")) else ""
   )
 }
+
+// The writer puts a ' before a formula's sign, and the run stops if that can't be undone.
+test "any short description of awkward signs reads back from the corrections" {
+  signs: List<Str> = ["", "'", "=", "-", "1", "a", " ", ",", "\"", "\n"]
+  start = "{each(signs)}{each(signs)}"
+  for last in signs {
+    tool = Tool { ..end_mill("A", 1), description: start + last }
+    expect measured_in(corrections(united([tool]), "A")) is some([row])
+      and row.description == tool.description
+  }
+}

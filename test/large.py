@@ -120,7 +120,7 @@ for n in range(PROGRAMS):
 subprocess.run([os.environ["PROGRAM"], "in", "out"], check=True)
 library = read_library()
 
-# Every tool is still on its machine, with its own correction and a number of its own.
+# Every tool is still on its machine, with its own description and correction, and a number of its own.
 new_number = {}
 for machine in MACHINES:
     rows = read_csv(f"out/corrections/{machine}.csv")
@@ -129,6 +129,7 @@ for machine in MACHINES:
     for row in rows:
         tool = machine, int(row["old T"])
         assert number(row["length correction"]) == tools[tool]["length correction"], tool
+        assert row["description"] == tools[tool]["description"], tool
         new_number[tool] = int(row["T"])
 
 # Every step calls for the same kind and size, with at least the same reach.
