@@ -89,8 +89,9 @@ def are_equivalent(a, b):
 # {t} is a tool number, and {old} a number that has to stay.
 TOOL_CHANGES = {
     "h": "{old} TOOL CALL {t} Z S{old} ; T{old} fräsen\n7 * TOOL DEF {old}\n8 TOOL DEF {t}\n",
-    "nc": "N{old}T{t}M6 (T{old}; fräsen) G43H{t}\r\nIF[#1GT{old}]GOTO9\r\ng41 d {t}\r\n",
-    "mpf": 'T={t} D{old} H{old} MSG("T{old} fräsen")\nPOS_T{old}=1 T{t}\n',
+    "nc": "N{old}T{t}M6 (T{old}; fräsen) G43H{t}\r\nIF[#1GT{old}]GOTO9\r\ng41 d {t}\r\n"
+    "G10 L2 P1 X{old}.\r\nM98 <D{old}BOHR>\r\n",
+    "mpf": 'T={t} D{old} H{old} MSG("T{old} fräsen")\nPOS_T{old}=1 T{t}\nBOHR5T{old}\n',
 }
 
 
