@@ -42,6 +42,8 @@ None.
   share a number merge before others. So the library isn't always the smallest possible.
 - A library part is the longest real part of its group, with that part's sizes and spelling. An
   assembly has the longest reach of its tools, and the description that most lists give.
+- In the tables that are written, a description that a spreadsheet could run, such as `=A1` or a lone
+  `-`, gets a `'` before that sign. It isn't part of the description.
 - A blank matches only a blank. A description of only hyphens or underscores is a blank, and
   synonyms such as tap and Gewindebohrer don't make two descriptions the same.
 - The report says that only descriptions keep two tools apart by looking at that pair alone. It does
@@ -55,7 +57,7 @@ None.
 - Where a kind doesn't need a size, 0 is accepted there, and doesn't match a blank.
 - Diameter and reach have to be above 0. More than four decimal places are refused.
 - Case, spaces, hyphens, underscores and ä/ae don't matter in machine names and headings, even
-  between digits: "FP4-2" is "FP42".
+  between digits: "FP4-2" is "FP42". Only the headings T, D and L need their case.
 - In a part's words, a break isn't a comma, and a comma isn't a point: "R1_5", "R1,5" and "R1.5" all
   differ.
 - Common German and English words for a kind of cutter are synonyms (src/terms.stet), and any other
