@@ -127,9 +127,14 @@ fn joined(pieces: [Str], choices: [Choice]) -> Text {
 // T9 isn't in the list, so taking it for a tool would refuse the program.
 const name_pieces: [Str] = ["T12", "t1", "H2", "D7", "T9", "T", "5", "_", "B", "ä"]
 
-test "any Siemens name stays, and the tools around it are remapped" (choices: List<Choice>) {
+test "any Siemens name stays, and the tools around it are remapped" (
+  choices: List<Choice>,
+  left: Choice,
+  right: Choice,
+) {
   name = "{each("_", "AB", "tt", "Tä", "T_")}{joined(name_pieces, choices)}"
-  (before, after) = (each(" ", "M6", "\n%", " R1=$"), each(" ", "\n", "(1)", ":", "=5"))
+  before = joined([" ", "M6", "\n%", " R1=$"], [left])
+  after = joined([" ", "\n", "(1)", ":", "=5"], [right])
   expect remap_text(:siemens, "T12{before}{name}{after}T7") == "T3{before}{name}{after}T100"
 }
 
