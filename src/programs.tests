@@ -118,6 +118,7 @@ test "just the tool numbers of any program change" (control: Control, parts: Lis
 }
 
 expect remap_text(:siemens, "N30 BOHR5T12") == "N30 BOHR5T12"
+expect remap_text(:siemens, "T12 _T12T12 T7") == "T3 _T12T12 T100"
 expect remap_text(:fanuc, "M98 <D12BOHR>") == "M98 <D12BOHR>"
 
 fn joined(pieces: [Str], choices: [Choice]) -> Text {
