@@ -3,18 +3,57 @@ import server/scenarios {
   CommandResult, check_all_or_nothing, check_concurrent, read_file, run_command, write_file,
 }
 
-const headings = "T;Typ;D;Winkel;Schneidenlänge;Halter;Ausspannlänge;L\n"
-const list_a = headings + "12;Schaftfräser;10;;22;ER32;35;105\n3;Bohrer;8,5;118;60;ER32;80;150\n"
-const list_b = headings + "12;Drill;8.501;118.5;60.5;ER 32;81;151\n"
+// The files of a workshop, whose folder is w.
+data Folder {
+  lists: List<Text> = [],          // Those of the machines A, B, C and D.
+  sheet: Text? = none,             // This is jobs/1.csv.
+  files: List<(Text, Text)> = [],  // Any others, by their paths in w.
+}
+
+fn with_workshop(folder: Folder, scene: fn()) {
+  scenarios.run(main, autostart: false, () => {
+    for at, list in folder.lists { write_file("w/machines/{"ABCD"[at..at + 1]}.csv", list) }
+    if folder.sheet is some(sheet) { write_file("w/jobs/1.csv", sheet) }
+    for (name, contents) in folder.files { write_file("w/{name}", contents) }
+    scene()
+  })
+}
+
+const headings = "T;Bezeichnung;Typ;D;Halter;Ausspannlänge;L"
+const with_angles = "T;Typ;D;Winkel;Schneidenlänge;Halter;Ausspannlänge;L\n"
+
+// A list of drills, from each one's number and diameter.
+fn drills(rows: [(Int, Int)]) -> Text {
+  "{headings}\n"
+    + rows
+      .map(((number, size)) => "{number};Bohrer {size};Bohrer;{size};ER32;55;12{size}\n")
+      .join("")
+}
+
+// A job sheet, from rows such as A;12.
+fn steps(rows: Str) -> Text { "Maschine;Werkzeug\n{rows}" }
+
+const list_a = with_angles + "12;Schaftfräser;10;;22;ER32;35;105\n3;Bohrer;8,5;118;60;ER32;80;150\n"
+const list_b = with_angles + "12;Drill;8.501;118.5;60.5;ER 32;81;151\n"
 const job = "Schritt;Maschine;Werkzeug\nfräsen;A;T12\nschlichten;A;T12\nbohren;B;T12\n"
 
-fn with_workshop(scene: fn()) {
-  scenarios.run(
-    main,
-    autostart: false,
-    files: [("w/machines/A.csv", list_a), ("w/machines/B.CSV", list_b), ("w/jobs/anna/1.csv", job)],
-    scene,
-  )
+// A's T3 and B's T12 are one drill, though each of their sizes differs a little.
+const shared_drill = Folder {
+  files: [("machines/A.csv", list_a), ("machines/B.CSV", list_b), ("jobs/anna/1.csv", job)],
+}
+
+// A's T12 is a drill, and B's an end mill. With this sheet, B keeps its T12, and A's becomes T2.
+const two_twelves = Folder {
+  lists: [
+    "{headings}\n1;SF10;Schaftfräser;10;ER32;35;101\n12;Bo5;Bohrer;5;ER32;50;112\n",
+    "{headings}\n12;SF20;Schaftfräser;20;ER32;40;212\n",
+  ],
+  sheet: steps("B;12\nB;12\n"),
+}
+
+const four_drills = Folder {
+  lists: [drills([(1, 5), (2, 6)]), drills([(1, 7), (40, 8)])],
+  sheet: steps("A;1\nA;1\nB;1\nB;40\n"),
 }
 
 fn rows_of(file: Str) -> List<Text> {
@@ -27,7 +66,7 @@ fn refused(messages: Str) -> CommandResult {
 
 test "the lists are united, the sheets remapped, and the workshop's files left alone"
     with scenarios {
-  with_workshop(() => {
+  with_workshop(shared_drill, () => {
     expect run_command("w out").exit_code == 0
     expect read_file("out/jobs/anna/1.csv") == job.replace("B;T12", "B;T3")
     expect rows_of("out/library/assemblies.csv")
@@ -41,7 +80,7 @@ test "the lists are united, the sheets remapped, and the workshop's files left a
 }
 
 test "the report states the tolerances, and names the files that were skipped" with scenarios {
-  with_workshop(() => {
+  with_workshop(shared_drill, () => {
     write_file("w/jobs/ben.xlsx", "")
     write_file("w/jobs/.old/ben.csv", "")
     write_file("w/machines/._A.csv", "")
@@ -67,16 +106,16 @@ table Tighter | option: Str {
 
 test "any tighter tolerance keeps the drills apart" with scenarios {
   option = each(Tighter.all).option
-  with_workshop(() => {
+  with_workshop(shared_drill, () => {
     expect run_command("w out {option}").exit_code == 0
     expect rows_of("out/library/assemblies.csv").size == 3
   })
 }
 
 test "mistakes in all the lists are named, and nothing is written" with scenarios {
-  with_workshop(() => {
-    write_file("w/machines/C.csv", headings + "1;Bohrer;;;;ER32;80;150\n")
-    write_file("w/machines/D.csv", headings + "1;Bohrer\n")
+  with_workshop(shared_drill, () => {
+    write_file("w/machines/C.csv", with_angles + "1;Bohrer;;;;ER32;80;150\n")
+    write_file("w/machines/D.csv", with_angles + "1;Bohrer\n")
     write_file("w/machines/old/a.csv", list_a)
     expect run_command("w out") == refused("""
       machines/C.csv: row 2: D has to be a number above 0, but is ""
@@ -88,7 +127,7 @@ test "mistakes in all the lists are named, and nothing is written" with scenario
 }
 
 test "a list without a name, or in another format, is refused" with scenarios {
-  with_workshop(() => {
+  with_workshop(shared_drill, () => {
     write_file("w/machines/-.csv", list_a)
     write_file("w/machines/C.csv", "T\u{0};\u{0}")
     expect run_command("w out") == refused("""
@@ -99,8 +138,8 @@ test "a list without a name, or in another format, is refused" with scenarios {
 }
 
 test "the steps of all the job sheets together decide who keeps a number" with scenarios {
-  with_workshop(() => {
-    write_file("w/machines/B.CSV", headings + "12;Reibahle;10;;38;ER32;85;155\n")
+  with_workshop(shared_drill, () => {
+    write_file("w/machines/B.CSV", with_angles + "12;Reibahle;10;;38;ER32;85;155\n")
     write_file("w/jobs/ben/2.csv", "machine,tool\nB,12\n")
     write_file("w/jobs/cem.csv", "machine,tool\nB,12\nA,-\nA,\n")
     expect run_command("w out").exit_code == 0
@@ -109,7 +148,7 @@ test "the steps of all the job sheets together decide who keeps a number" with s
 }
 
 test "one step with an unknown tool stops the whole run" with scenarios {
-  with_workshop(() => {
+  with_workshop(shared_drill, () => {
     write_file("w/jobs/ben.csv", "machine,tool\nB,3\n")
     expect run_command("w out") == refused("jobs/ben.csv: row 2: T3 isn't in the list of B")
     expect read_file("out/jobs/anna/1.csv") is none
@@ -117,7 +156,7 @@ test "one step with an unknown tool stops the whole run" with scenarios {
 }
 
 test "a workshop needs a list" with scenarios {
-  with_workshop(() => {
+  with_workshop(shared_drill, () => {
     write_file("v/machines/A.xlsx", "")
     expect run_command("v out") == refused("machines: there's no .csv file in it")
   })
@@ -132,14 +171,14 @@ test "a wrong command line changes nothing" with scenarios {
     "w w/machines/new",
     "w out --reach-tolerance=-1",
   )
-  with_workshop(() => {
+  with_workshop(shared_drill, () => {
     expect run_command(arguments).exit_code == 2
     expect read_file("w/jobs/anna/1.csv") == job
   })
 }
 
 test "an earlier result isn't replaced" with scenarios {
-  with_workshop(() => {
+  with_workshop(shared_drill, () => {
     write_file("out/notes.txt", "mine")
     expect run_command("w out") == CommandResult {
       exit_code: 2,
@@ -151,24 +190,13 @@ test "an earlier result isn't replaced" with scenarios {
 }
 
 test "whatever fails, the result is whole or isn't there" with scenarios {
-  with_workshop(() => check_all_or_nothing("w out"))
+  with_workshop(shared_drill, () => check_all_or_nothing("w out"))
 }
 
 test "two runs at once don't mix their results" with scenarios {
-  with_workshop(() => check_concurrent("w out", "w out --reach-tolerance 0", busy: ["busy"]))
-}
-
-// Runs the command on one job sheet, and on the lists of the machines A, B and so on.
-fn after_running(arguments: Str, lists: [Str], sheet: Str, inspect: fn(CommandResult)) {
-  scenarios.run(main, autostart: false, () => {
-    for at, list in lists { write_file("w/machines/{"ABCD"[at..at + 1]}.csv", list) }
-    write_file("w/jobs/1.csv", sheet)
-    inspect(run_command(arguments))
-  })
-}
-
-fn after_uniting(lists: [Str], steps: Str, inspect: fn(CommandResult)) {
-  after_running("w out", lists, "Maschine;Werkzeug\n{steps}", inspect)
+  with_workshop(shared_drill, () => check_concurrent("w out", "w out --reach-tolerance 0", busy: [
+    "busy",
+  ]))
 }
 
 fn united(lists: Str, library: Str, renumbered: Str) -> CommandResult {
@@ -178,12 +206,15 @@ fn united(lists: Str, library: Str, renumbered: Str) -> CommandResult {
   }
 }
 
-const described = "T;Bezeichnung;Typ;D;Halter;Ausspannlänge;L"
-
 test "T-slot cutters of two widths are two cutters" with scenarios {
-  list = "{described};Breite\n1;T-Nut;T-Nutenfräser;20;ER32;40;"
-  after_uniting([list + "110,1;6\n", list + "110,2;8\n"], "A;1\nA;1\nB;1\n", outcome => {
-    expect outcome
+  list = "{headings};Breite\n1;T-Nut;T-Nutenfräser;20;ER32;40;"
+  folder = Folder {
+    lists: [list + "110,1;6\n", list + "110,2;8\n"],
+    sheet: steps("A;1\nA;1\nB;1\n"),
+  }
+
+  with_workshop(folder, () => {
+    expect run_command("w out")
       == united("2 lists", "2 cutters, 1 holder, 2 assemblies", "1 of 2 tools, 1 of 3 job steps")
     expect rows_of("out/library/cutters.csv")
       == ["C1;T-Nutenfräser;20;;;;;;;;6;T-Nut", "C2;T-Nutenfräser;20;;;;;;;;8;T-Nut"]
@@ -193,15 +224,15 @@ test "T-slot cutters of two widths are two cutters" with scenarios {
 
 test "widths merge within the diameter's tolerance, and never with a blank" with scenarios {
   row = "1;Scheibe;Scheibenfräser;80;Dorn 27;40;110"
-  lists: List<Str> = [
-    "{described};Breite\n{row};6\n",
-    "{described};width\n{row};6.005\n",
-    "{described};Schneidenbreite\n{row};6,0101\n",
-    "{described};Breite\n{row};\n",
+  lists: List<Text> = [
+    "{headings};Breite\n{row};6\n",
+    "{headings};width\n{row};6.005\n",
+    "{headings};Schneidenbreite\n{row};6,0101\n",
+    "{headings};Breite\n{row};\n",
   ]
 
-  after_uniting(lists, "A;1\nB;1\nC;1\n", outcome => {
-    expect outcome
+  with_workshop(Folder { lists, sheet: steps("A;1\nB;1\nC;1\n") }, () => {
+    expect run_command("w out")
       == united("4 lists", "3 cutters, 1 holder, 3 assemblies", "2 of 4 tools, 1 of 3 job steps")
     report = read_file("out/report.txt") else panic("it's missing")
     expect report.contains("\nB T1 (now T1): width 6,005, library 6\n")
@@ -210,26 +241,23 @@ test "widths merge within the diameter's tolerance, and never with a blank" with
 }
 
 test "a bad width is refused" with scenarios {
-  after_uniting(
-    ["{described};Breite\n1;T-Nut;T-Nutenfräser;20;ER32;40;110;-6\n"],
-    "A;1\n",
-    outcome => {
-      expect outcome == refused(
-        `machines/A.csv: row 2: Breite has to be a number that isn't negative, but is "-6"`
-      )
-    },
-  )
+  list = "{headings};Breite\n1;T-Nut;T-Nutenfräser;20;ER32;40;110;-6\n"
+  with_workshop(Folder { lists: [list], sheet: steps("A;1\n") }, () => {
+    expect run_command("w out") == refused(
+      `machines/A.csv: row 2: Breite has to be a number that isn't negative, but is "-6"`
+    )
+  })
 }
 
 test "taps with a pitch of 0 are refused, as they are with none" with scenarios {
   pitch = each("0", "")
-  lists: List<Str> = [
-    "{described};Steigung\n1;M8;Gewindebohrer;8;ER32;55;125;{pitch}\n",
-    "{described};Steigung\n1;M8x1;Gewindebohrer;8;ER32;55;126;{pitch}\n",
+  lists: List<Text> = [
+    "{headings};Steigung\n1;M8;Gewindebohrer;8;ER32;55;125;{pitch}\n",
+    "{headings};Steigung\n1;M8x1;Gewindebohrer;8;ER32;55;126;{pitch}\n",
   ]
 
-  after_uniting(lists, "A;1\nB;1\n", outcome => {
-    expect outcome == refused("""
+  with_workshop(Folder { lists, sheet: steps("A;1\nB;1\n") }, () => {
+    expect run_command("w out") == refused("""
       machines/A.csv: row 2: this Gewindebohrer needs its pitch
       machines/B.csv: row 2: this Gewindebohrer needs its pitch
       """)
@@ -237,43 +265,44 @@ test "taps with a pitch of 0 are refused, as they are with none" with scenarios 
 }
 
 test "a chamfer mill with an angle of 0 is refused" with scenarios {
-  list = "{described};Winkel\n1;Fase;Fasenfräser;10;ER32;35;105;0,000\n"
-  after_uniting([list], "A;1\n", outcome => {
-    expect outcome == refused("machines/A.csv: row 2: this Fasenfräser needs its angle")
+  list = "{headings};Winkel\n1;Fase;Fasenfräser;10;ER32;35;105;0,000\n"
+  with_workshop(Folder { lists: [list], sheet: steps("A;1\n") }, () => {
+    expect run_command("w out")
+      == refused("machines/A.csv: row 2: this Fasenfräser needs its angle")
   })
 }
 
 test "end mills merge, whatever their descriptions, with 0 for sizes that they don't need"
     with scenarios {
-  lists: List<Str> = [
-    "{described};Steigung;Winkel;R2;Platz\n1;SF 10;Schaftfräser;10;ER32;35;105;0;0;0;3\n",
-    "{described};Steigung;Winkel;R2;Platz\n2;Schlichter;end mill;10;ER32;36;106;0;0;0;7\n",
+  lists: List<Text> = [
+    "{headings};Steigung;Winkel;R2;Platz\n1;SF 10;Schaftfräser;10;ER32;35;105;0;0;0;3\n",
+    "{headings};Steigung;Winkel;R2;Platz\n2;Schlichter;end mill;10;ER32;36;106;0;0;0;7\n",
   ]
 
-  after_uniting(lists, "A;1\nA;1\nB;2\n", outcome => {
-    expect outcome
+  with_workshop(Folder { lists, sheet: steps("A;1\nA;1\nB;2\n") }, () => {
+    expect run_command("w out")
       == united("2 lists", "1 cutter, 1 holder, 1 assembly", "1 of 2 tools, 1 of 3 job steps")
   })
 }
 
 test "cutters of other kinds stay apart if their descriptions differ" with scenarios {
-  lists: List<Str> = [
+  lists: List<Text> = [
     """
-      {described}
+      {headings}
       1;M8;Gewindefräser;6;ER32;40;110
       2;R3;Radienfräser;10;ER32;40;111
       3;Fase 60;Senker;10;ER32;40;112
       """,
     """
-      {described}
+      {headings}
       1;M8x1;Gewindefräser;6;ER32;40;113
       2;R5;Radienfräser;10;ER32;40;114
       3;Fase 90;Senker;10;ER32;40;115
       """,
   ]
 
-  after_uniting(lists, "A;1\nA;2\nA;3\n", outcome => {
-    expect outcome
+  with_workshop(Folder { lists, sheet: steps("A;1\nA;2\nA;3\n") }, () => {
+    expect run_command("w out")
       == united("2 lists", "6 cutters, 1 holder, 6 assemblies", "3 of 6 tools, 0 of 3 job steps")
     report = read_file("out/report.txt") else panic("it's missing")
     expect report.contains("""
@@ -288,47 +317,49 @@ test "cutters of other kinds stay apart if their descriptions differ" with scena
 }
 
 test "a description's spelling doesn't keep cutters apart, but a blank one does" with scenarios {
-  lists: List<Str> = [
-    "{described}\n1;Radienfräser R3;Radienfräser;10;ER32;40;110\n",
-    "{described}\n2;RADIENFRAESER R 3;Radienfraeser;10;ER32;41;111\n",
-    "{described}\n3;;Radienfräser;10;ER32;40;112\n",
+  lists: List<Text> = [
+    "{headings}\n1;Radienfräser R3;Radienfräser;10;ER32;40;110\n",
+    "{headings}\n2;RADIENFRAESER R 3;Radienfraeser;10;ER32;41;111\n",
+    "{headings}\n3;;Radienfräser;10;ER32;40;112\n",
   ]
 
-  after_uniting(lists, "A;1\nA;1\nB;2\nC;3\n", outcome => {
-    expect outcome
+  with_workshop(Folder { lists, sheet: steps("A;1\nA;1\nB;2\nC;3\n") }, () => {
+    expect run_command("w out")
       == united("3 lists", "2 cutters, 1 holder, 2 assemblies", "1 of 3 tools, 1 of 4 job steps")
   })
 }
 
 test "widths are compared under a heading that has a unit or a line break" with scenarios {
   heading = each("Breite in mm", "\"Breite\n(mm)\"", "\"Schneiden-\nbreite\"")
-  list = "{described};{heading}\n1;T-Nut;T-Nutenfräser;20;ER32;40;110;"
-  after_uniting([list + "6\n", list + "8\n"], "A;1\nA;1\nB;1\n", outcome => {
-    expect outcome
+  list = "{headings};{heading}\n1;T-Nut;T-Nutenfräser;20;ER32;40;110;"
+  folder = Folder { lists: [list + "6\n", list + "8\n"], sheet: steps("A;1\nA;1\nB;1\n") }
+  with_workshop(folder, () => {
+    expect run_command("w out")
       == united("2 lists", "2 cutters, 1 holder, 2 assemblies", "1 of 2 tools, 1 of 3 job steps")
   })
 }
 
 test "a tie for one number doesn't cost another that could be kept" with scenarios {
-  lists: List<Str> = [
-    "{described}\n12;;Bohrer;5;ER32;40;110\n",
-    "{described}\n12;;Schaftfräser;10;ER32;40;111\n5;;Bohrer;5;ER32;40;112\n",
+  lists: List<Text> = [
+    "{headings}\n12;;Bohrer;5;ER32;40;110\n",
+    "{headings}\n12;;Schaftfräser;10;ER32;40;111\n5;;Bohrer;5;ER32;40;112\n",
   ]
 
-  after_uniting(lists, "A;12\nA;12\nB;12\nB;12\nB;5\n", _ => {
+  with_workshop(Folder { lists, sheet: steps("A;12\nA;12\nB;12\nB;12\nB;5\n") }, () => {
+    expect run_command("w out").exit_code == 0
     expect rows_of("out/jobs/1.csv") == ["A;5", "A;5", "B;12", "B;12", "B;5"]
   })
 }
 
 test "a left-hand tap isn't the right-hand one" with scenarios {
-  lists: List<Str> = [
-    "{described};Steigung\n1;M8;Gewindebohrer;8;ER32;55;125;1,25\n",
-    "{described};Steigung\n1;M8 LH;Gewindebohrer;8;ER32;55;126;1,25\n",
-    "{described};Steigung\n1;m 8;tap;8;ER32;56;127;1,25\n",
+  lists: List<Text> = [
+    "{headings};Steigung\n1;M8;Gewindebohrer;8;ER32;55;125;1,25\n",
+    "{headings};Steigung\n1;M8 LH;Gewindebohrer;8;ER32;55;126;1,25\n",
+    "{headings};Steigung\n1;m 8;tap;8;ER32;56;127;1,25\n",
   ]
 
-  after_uniting(lists, "A;1\nA;1\nB;1\n", outcome => {
-    expect outcome
+  with_workshop(Folder { lists, sheet: steps("A;1\nA;1\nB;1\n") }, () => {
+    expect run_command("w out")
       == united("3 lists", "2 cutters, 1 holder, 2 assemblies", "1 of 3 tools, 1 of 3 job steps")
     expect rows_of("out/jobs/1.csv") == ["A;1", "A;1", "B;2"]
     report = read_file("out/report.txt") else panic("it's missing")
@@ -337,14 +368,14 @@ test "a left-hand tap isn't the right-hand one" with scenarios {
 }
 
 test "reamers of two fits are two cutters, each with its description" with scenarios {
-  lists: List<Str> = [
-    "{described}\n2;Reibahle 10H7;Reibahle;10;ER32;85;155\n",
-    "{described}\n2;Reibahle 10F8;Reibahle;10;Weldon 10;85;156\n",
-    "{described}\n5;REIBAHLE 10 H7;reamer;10;ER 32;85;157\n",
+  lists: List<Text> = [
+    "{headings}\n2;Reibahle 10H7;Reibahle;10;ER32;85;155\n",
+    "{headings}\n2;Reibahle 10F8;Reibahle;10;Weldon 10;85;156\n",
+    "{headings}\n5;REIBAHLE 10 H7;reamer;10;ER 32;85;157\n",
   ]
 
-  after_uniting(lists, "A;2\nA;2\nB;2\nC;5\n", outcome => {
-    expect outcome
+  with_workshop(Folder { lists, sheet: steps("A;2\nA;2\nB;2\nC;5\n") }, () => {
+    expect run_command("w out")
       == united("3 lists", "2 cutters, 2 holders, 2 assemblies", "2 of 3 tools, 2 of 4 job steps")
     expect rows_of("out/library/cutters.csv")
       == ["C1;Reibahle;10;;;;;;;;;Reibahle 10H7", "C2;Reibahle;10;;;;;;;;;Reibahle 10F8"]
@@ -352,40 +383,39 @@ test "reamers of two fits are two cutters, each with its description" with scena
 }
 
 test "a radius of 1_5 isn't one of 15" with scenarios {
-  lists: List<Str> = [
-    "{described}\n3;R1_5;Radienfräser;10;ER32;40;110\n",
-    "{described}\n3;R15;Radienfräser;10;ER32;40;111\n",
-    "{described}\n3;r 1 - 5;Radienfräser;10;ER 32;40;112\n",
+  lists: List<Text> = [
+    "{headings}\n3;R1_5;Radienfräser;10;ER32;40;110\n",
+    "{headings}\n3;R15;Radienfräser;10;ER32;40;111\n",
+    "{headings}\n3;r 1 - 5;Radienfräser;10;ER 32;40;112\n",
   ]
 
-  after_uniting(lists, "A;3\nB;3\nC;3\n", outcome => {
-    expect outcome
+  with_workshop(Folder { lists, sheet: steps("A;3\nB;3\nC;3\n") }, () => {
+    expect run_command("w out")
       == united("3 lists", "2 cutters, 1 holder, 2 assemblies", "1 of 3 tools, 1 of 3 job steps")
     expect rows_of("out/jobs/1.csv") == ["A;3", "B;1", "C;3"]
   })
 }
 
 test "a break between digits counts in a holder, but not in a machine's name" with scenarios {
-  list = "{described}\n1;Bohrer 3;Bohrer;3;Schrumpf "
-  scenarios.run(main, autostart: false, () => {
-    write_file("w/machines/FP4-2.csv", list + "3_5;40;110\n")
-    write_file("w/machines/B.csv", list + "35;40;111\n")
-    write_file("w/jobs/1.csv", "Maschine;Werkzeug\nFP42;1\nfp 4 2;1\nB;1\n")
+  list = "{headings}\n1;Bohrer 3;Bohrer;3;Schrumpf "
+  folder = Folder {
+    sheet: steps("FP42;1\nfp 4 2;1\nB;1\n"),
+    files: [
+      ("machines/FP4-2.csv", list + "3_5;40;110\n"),
+      ("machines/B.csv", list + "35;40;111\n"),
+    ],
+  }
+
+  with_workshop(folder, () => {
     expect run_command("w out")
       == united("2 lists", "1 cutter, 2 holders, 2 assemblies", "1 of 2 tools, 1 of 3 job steps")
   })
 }
 
-// A's T12 is a drill, and B's an end mill.
-const two_twelves: [Str] = [
-  "{described}\n1;a;Bohrer;5;ER32;55;125\n12;b;Bohrer;6;ER32;85;155\n",
-  "{described}\n12;c;Schaftfräser;20;ER32;55;125\n",
-]
-
 test "a step with a second tool is refused" with scenarios {
   sheet = "Maschine;Werkzeug;Werkzeug 2\nA;1;12\nB;12;\nB;12;\n"
-  after_running("w out", two_twelves, sheet, outcome => {
-    expect outcome == refused(
+  with_workshop(Folder { ..two_twelves, sheet }, () => {
+    expect run_command("w out") == refused(
       `jobs/1.csv: a step has one tool, so leave "Werkzeug 2" blank and give each tool a row of its own`
     )
     expect read_file("out/jobs/1.csv") is none
@@ -402,8 +432,8 @@ test "an empty second tool column is accepted, and Werkzeug 12 in a remark is po
     B;12;;;20;
     """
 
-  after_running("w out", two_twelves, sheet, outcome => {
-    expect outcome
+  with_workshop(Folder { ..two_twelves, sheet }, () => {
+    expect run_command("w out")
       == united("2 lists", "3 cutters, 1 holder, 3 assemblies", "1 of 3 tools, 1 of 4 job steps")
     expect read_file("out/jobs/1.csv") == sheet.replace("A;12", "A;2")
     report = read_file("out/report.txt") else panic("it's missing")
@@ -412,13 +442,13 @@ test "an empty second tool column is accepted, and Werkzeug 12 in a remark is po
 }
 
 test "drills may share a cutter under two descriptions, and the report gives both" with scenarios {
-  lists: List<Str> = [
-    "{described}\n1;Bohrer 5;Bohrer;5;ER32;60;130\n",
-    "{described}\n2;Linksbohrer 5;Bohrer;5;Bohrfutter;60;131\n",
+  lists: List<Text> = [
+    "{headings}\n1;Bohrer 5;Bohrer;5;ER32;60;130\n",
+    "{headings}\n2;Linksbohrer 5;Bohrer;5;Bohrfutter;60;131\n",
   ]
 
-  after_uniting(lists, "A;1\nB;2\n", outcome => {
-    expect outcome
+  with_workshop(Folder { lists, sheet: steps("A;1\nB;2\n") }, () => {
+    expect run_command("w out")
       == united("2 lists", "1 cutter, 2 holders, 2 assemblies", "0 of 2 tools, 0 of 2 job steps")
     report = read_file("out/report.txt") else panic("it's missing")
     expect report.contains("""
@@ -432,11 +462,11 @@ test "drills may share a cutter under two descriptions, and the report gives bot
 }
 
 test "a tolerance may have a decimal comma" with scenarios {
-  list = "{described}\n1;SF 10;Schaftfräser;10;ER32;"
-  lists: List<Str> = [list + "35;105\n", list + "35,5;106\n", list + "36,1;107\n"]
-  sheet = "Maschine;Werkzeug\nA;1\nB;1\nC;1\n"
-  after_running("w out --reach-tolerance 0,5", lists, sheet, outcome => {
-    expect outcome
+  list = "{headings}\n1;SF 10;Schaftfräser;10;ER32;"
+  lists: List<Text> = [list + "35;105\n", list + "35,5;106\n", list + "36,1;107\n"]
+  sheet = steps("A;1\nB;1\nC;1\n")
+  with_workshop(Folder { lists, sheet }, () => {
+    expect run_command("w out --reach-tolerance 0,5")
       == united("3 lists", "1 cutter, 1 holder, 2 assemblies", "1 of 3 tools, 1 of 3 job steps")
   })
 }
@@ -450,7 +480,7 @@ test "each tolerance is taken as the report prints it, and with a point" with sc
   )
 
   (printed, mark) = (each("0,0001", "12,75"), each(",", "."))
-  with_workshop(() => {
+  with_workshop(shared_drill, () => {
     expect run_command("w out {option} {printed.replace(",", mark)}").exit_code == 0
     expect (read_file("out/report.txt") else panic("it's missing")).contains("{line}{printed}")
   })
@@ -459,7 +489,7 @@ test "each tolerance is taken as the report prints it, and with a point" with sc
 test "a tolerance that's negative, too fine or not one number is refused" with scenarios {
   value = each("-0,5", "0,00001", "1.000,5", ",")
   complaint = "has to be a number with at most 4 decimal places, and must be at least 0"
-  with_workshop(() => {
+  with_workshop(shared_drill, () => {
     expect run_command("w out --reach-tolerance={value}") == CommandResult {
       exit_code: 2,
       stderr: "unite-tools: --reach-tolerance {complaint} (see --help)\n",
@@ -467,27 +497,14 @@ test "a tolerance that's negative, too fine or not one number is refused" with s
   })
 }
 
-// Runs the command on the lists of A and B, and on these other files of the workshop.
-fn after_remapping(files: [(Str, Str)], inspect: fn(CommandResult)) {
-  scenarios.run(main, autostart: false, () => {
-    write_file("w/machines/A.csv", two_twelves[0])
-    write_file("w/machines/B.csv", two_twelves[1])
-    for (name, contents) in files { write_file("w/{name}", contents) }
-    inspect(run_command("w out"))
-  })
-}
-
-// With this sheet, B keeps its T12, and A's becomes T2.
-const twice_b12: (Str, Str) = ("jobs/1.csv", "Maschine;Werkzeug\nB;12\nB;12\n")
-
 fn remapped(
   counts: Str,
-  steps: Str = "0 of 2 job steps",
+  job_steps: Str = "0 of 2 job steps",
   skipped: Str = "0 files",
 ) -> CommandResult {
   CommandResult {
     stdout: "Read:       2 lists, 1 job sheet\nLibrary:    3 cutters, 1 holder, 3 assemblies\n"
-      + "Renumbered: 1 of 3 tools, {steps}\nRemapped:   {counts}\nSkipped:    {skipped}\n",
+      + "Renumbered: 1 of 3 tools, {job_steps}\nRemapped:   {counts}\nSkipped:    {skipped}\n",
   }
 }
 
@@ -506,9 +523,12 @@ const flansch = """
 
 test "each Heidenhain program gets the new numbers of its own machine" with scenarios {
   platte = "0 BEGIN PGM PLATTE MM\n1 TOOL CALL 12 Z S2000\n2 END PGM PLATTE MM\n"
-  files = [twice_b12, ("programs/A/anna/FLANSCH.H", flansch), ("programs/B/platte.h", platte)]
-  after_remapping(files, outcome => {
-    expect outcome == remapped("1 of 2 programs, 2 of 4 tool numbers")
+  files: List<(Text, Text)> = [
+    ("programs/A/anna/FLANSCH.H", flansch),
+    ("programs/B/platte.h", platte),
+  ]
+  with_workshop(Folder { ..two_twelves, files }, () => {
+    expect run_command("w out") == remapped("1 of 2 programs, 2 of 4 tool numbers")
     expect read_file("out/programs/A/anna/FLANSCH.H") == flansch.replace(" 12", " 2")
     expect read_file("out/programs/B/platte.h") == platte
     expect read_file("w/programs/A/anna/FLANSCH.H") == flansch
@@ -518,8 +538,8 @@ test "each Heidenhain program gets the new numbers of its own machine" with scen
 test "a Fanuc program's T, H and D are remapped" with scenarios {
   program = "%\r\nO100 (T99 ALT)\r\nN10T12M6\r\nN20 G43 H12 Z50. (VORWAHL; BOHRER) T01\r\n"
     + "N30 g41 d 12 X10.\r\nN40 IF[#1GT12]GOTO60\r\nN50 G49 H0 ; T98\r\nN60 M30\r\n%\r\n"
-  after_remapping([twice_b12, ("programs/a/o100.nc", program)], outcome => {
-    expect outcome == remapped("1 of 1 program, 3 of 4 tool numbers")
+  with_workshop(Folder { ..two_twelves, files: [("programs/a/o100.nc", program)] }, () => {
+    expect run_command("w out") == remapped("1 of 1 program, 3 of 4 tool numbers")
     expect read_file("out/programs/a/o100.nc")
       == program.replace("T12M6", "T2M6").replace("H12", "H2").replace("d 12", "d 2")
   })
@@ -537,16 +557,16 @@ const welle = """
   """
 
 test "Siemens programs are remapped, and other files aren't written" with scenarios {
-  files = [
-    twice_b12,
+  files: List<(Text, Text)> = [
     ("programs/A/welle.mpf", welle),
     ("programs/A/unter.spf", "T1 D1 M6\nM17\n"),
     ("programs/A/notiz.txt", "T99\n"),
     ("programs/A/.alt.mpf", "T99\n"),
   ]
 
-  after_remapping(files, outcome => {
-    expect outcome == remapped("1 of 2 programs, 2 of 3 tool numbers", skipped: "1 file")
+  with_workshop(Folder { ..two_twelves, files }, () => {
+    expect run_command("w out")
+      == remapped("1 of 2 programs, 2 of 3 tool numbers", skipped: "1 file")
     expect read_file("out/programs/A/welle.mpf")
       == welle.replace("T=12", "T=2").replace(" T12", " T2")
     expect read_file("out/programs/A/unter.spf") == "T1 D1 M6\nM17\n"
@@ -558,12 +578,17 @@ test "Siemens programs are remapped, and other files aren't written" with scenar
 test "two numbers can swap, in a workshop that has no jobs/" with scenarios {
   calls = "1 TOOL CALL 1 Z S1200\n2 TOOL CALL 2 Z S1000\n"
   (five, six) = ("Bohrer 5;Bohrer;5;ER32;55", "Bohrer 6;Bohrer;6;ER32;85")
-  scenarios.run(main, autostart: false, () => {
-    write_file("w/machines/A.csv", "{described}\n1;{five};125\n2;{six};155\n")
-    write_file("w/machines/FP4-2.csv", "{described}\n1;{six};156\n2;{five};126\n")
-    write_file("w/programs/A/1.h", calls)
-    write_file("w/programs/A/2.h", calls)
-    write_file("w/programs/fp42/o1.nc", "T1 M6\nG43 H1 Z50.\nT2 M6\nG43 H2 Z50.\n")
+  folder = Folder {
+    lists: ["{headings}\n1;{five};125\n2;{six};155\n"],
+    files: [
+      ("machines/FP4-2.csv", "{headings}\n1;{six};156\n2;{five};126\n"),
+      ("programs/A/1.h", calls),
+      ("programs/A/2.h", calls),
+      ("programs/fp42/o1.nc", "T1 M6\nG43 H1 Z50.\nT2 M6\nG43 H2 Z50.\n"),
+    ],
+  }
+
+  with_workshop(folder, () => {
     expect run_command("w out").stdout.lines() == [
       "Read:       2 lists, 0 job sheets",
       "Library:    2 cutters, 1 holder, 2 assemblies",
@@ -579,14 +604,15 @@ test "two numbers can swap, in a workshop that has no jobs/" with scenarios {
 }
 
 test "without the folder programs/, jobs/ is still needed" with scenarios {
-  after_remapping([(each("notes", "programs"), "")], outcome => {
+  folder = Folder { lists: two_twelves.lists, files: [(each("notes", "programs"), "")] }
+  with_workshop(folder, () => {
+    outcome = run_command("w out")
     expect outcome.exit_code == 2 and outcome.stderr.contains("w/jobs")
   })
 }
 
 test "the mistakes of all the job sheets and programs are listed together" with scenarios {
-  files: List<(Str, Str)> = [
-    ("jobs/1.csv", "Maschine;Werkzeug\nB;1\n"),
+  files: List<(Text, Text)> = [
     ("programs/A.h", ""),
     ("programs/A/a.h", "1 TOOL CALL Q5 Z S1000\n"),
     ("programs/A/summe.mpf", "T=12+1\n"),
@@ -595,8 +621,8 @@ test "the mistakes of all the job sheets and programs are listed together" with 
     ("programs/Maho/platte.h", "1 TOOL CALL 12 Z S1000\n"),
   ]
 
-  after_remapping(files, outcome => {
-    expect outcome == refused("""
+  with_workshop(Folder { ..two_twelves, sheet: steps("B;1\n"), files }, () => {
+    expect run_command("w out") == refused("""
       jobs/1.csv: row 2: T1 isn't in the list of B
       programs/A.h: a program has to be in its machine's folder, programs/MACHINE/
       programs/A/a.h: line 1: the tool after TOOL CALL isn't a plain whole number or a quoted name
@@ -610,7 +636,7 @@ test "the mistakes of all the job sheets and programs are listed together" with 
 }
 
 test "OUT can't be inside programs/" with scenarios {
-  with_workshop(() => {
+  with_workshop(shared_drill, () => {
     write_file("w/programs/A/1.h", "")
     expect run_command("w w/programs/A/new")
       == CommandResult { exit_code: 2, stderr: "unite-tools: OUT can't be inside programs/\n" }
@@ -619,16 +645,16 @@ test "OUT can't be inside programs/" with scenarios {
 
 test "a program counts as one step for each tool, however often it has its number" with scenarios {
   call = "1 TOOL CALL 12 Z S1000\n"
-  files: List<(Str, Str)> = [
-    ("jobs/1.csv", "Maschine;Werkzeug\nB;12\n"),
+  files: List<(Text, Text)> = [
     ("programs/A/1.h", call),
     ("programs/A/2.h", call),
     ("programs/A/3.h", call),
     ("programs/B/o1.nc", "T12 M6\nG43 H12 Z50.\nG41 D12 X0.\nG42 D12 X9.\n"),
   ]
 
-  after_remapping(files, outcome => {
-    expect outcome == remapped("1 of 4 programs, 4 of 7 tool numbers", steps: "1 of 1 job step")
+  with_workshop(Folder { ..two_twelves, sheet: steps("B;12\n"), files }, () => {
+    expect run_command("w out")
+      == remapped("1 of 4 programs, 4 of 7 tool numbers", job_steps: "1 of 1 job step")
     expect rows_of("out/jobs/1.csv") == ["B;2"]
     expect read_file("out/programs/B/o1.nc") == "T2 M6\nG43 H2 Z50.\nG41 D2 X0.\nG42 D2 X9.\n"
   })
@@ -637,8 +663,11 @@ test "a program counts as one step for each tool, however often it has its numbe
 test "comments and names don't count towards keeping a number" with scenarios {
   (used, mentioned) = each(("A", "B"), ("B", "A"))
   names = ["programs/{used}/1.nc", "programs/{mentioned}/2.nc", "programs/{mentioned}/3.mpf"]
-  files: List<(Str, Str)> = [(names[0], "H12"), (names[1], "(T12)"), (names[2], `T="12" ; T12`)]
-  after_remapping(files, _ => { expect read_file("out/{names[0]}") == "H12" })
+  files: List<(Text, Text)> = [(names[0], "H12"), (names[1], "(T12)"), (names[2], `T="12" ; T12`)]
+  with_workshop(Folder { lists: two_twelves.lists, files }, () => {
+    expect run_command("w out").exit_code == 0
+    expect read_file("out/{names[0]}") == "H12"
+  })
 }
 
 test "the summary has its line for programs whenever there's a folder programs/" with scenarios {
@@ -647,13 +676,14 @@ test "the summary has its line for programs whenever there's a folder programs/"
     ("programs/A/1.nc", "0 of 1 program, 0 of 1 tool number"),
   )
 
-  after_remapping([twice_b12, (name, "T01 H0")], outcome => { expect outcome == remapped(counts) })
+  with_workshop(Folder { ..two_twelves, files: [(name, "T01 H0")] }, () => {
+    expect run_command("w out") == remapped(counts)
+  })
 }
 
 test "the report gives the names, comments and files in programs/ that weren't changed"
     with scenarios {
-  files = [
-    twice_b12,
+  files: List<(Text, Text)> = [
     ("jobs/2.xlsx", ""),
     ("programs/A/anna/FLANSCH.H", flansch),
     ("programs/A/welle.mpf", "; T1 T99\nT=\"FRÄSER\"\nMSG(\"Werkzeug 12\")"),
@@ -662,8 +692,8 @@ test "the report gives the names, comments and files in programs/ that weren't c
     ("programs/liste.csv", "T12"),
   ]
 
-  after_remapping(files, outcome => {
-    expect outcome.stdout.ends_with("Skipped:    3 files\n")
+  with_workshop(Folder { ..two_twelves, files }, () => {
+    expect run_command("w out").stdout.ends_with("Skipped:    3 files\n")
     report = read_file("out/report.txt") else panic("it's missing")
     expect report.cut_text("\njobs/2.xlsx\n\n").1 == """
       Tools that programs call by name, which stay as they are
@@ -686,28 +716,21 @@ test "the report gives the names, comments and files in programs/ that weren't c
 }
 
 test "without programs/, the report says nothing of programs" with scenarios {
-  after_remapping([twice_b12], _ => {
+  with_workshop(two_twelves, () => {
+    expect run_command("w out").exit_code == 0
     report = read_file("out/report.txt") else panic("it's missing")
     expect not report.contains("program") and not report.contains("Comments")
   })
 }
 
-// A list of drills, from each one's number and diameter.
-fn drills(rows: [(Int, Int)]) -> Text {
-  "{described}\n"
-    + rows
-      .map(((number, size)) => "{number};Bohrer {size};Bohrer;{size};ER32;55;12{size}\n")
-      .join("")
-}
-
-fn after_fitting(highest: Str, lists: [Text], steps: Str, inspect: fn(CommandResult)) {
-  sheet = "Maschine;Werkzeug\n{steps}"
-  after_running("w out --highest-number {highest}", lists.map(list => list[..]), sheet, inspect)
-}
-
 test "a tool above the highest number moves, with its steps and corrections" with scenarios {
-  after_fitting("32", [drills([(1, 5), (32, 6), (33, 7)])], "A;33\nA;33\nA;32\n", outcome => {
-    expect outcome
+  folder = Folder {
+    lists: [drills([(1, 5), (32, 6), (33, 7)])],
+    sheet: steps("A;33\nA;33\nA;32\n"),
+  }
+
+  with_workshop(folder, () => {
+    expect run_command("w out --highest-number 32")
       == united("1 list", "3 cutters, 1 holder, 3 assemblies", "1 of 3 tools, 2 of 3 job steps")
     expect rows_of("out/jobs/1.csv") == ["A;2", "A;2", "A;32"]
     expect rows_of("out/corrections/A.csv")
@@ -716,9 +739,9 @@ test "a tool above the highest number moves, with its steps and corrections" wit
 }
 
 test "an assembly keeps a little-used number if its other one is too high" with scenarios {
-  steps = "A;101\n".repeat(3) + "B;5\n"
-  after_fitting("32", [drills([(101, 5)]), drills([(5, 5)])], steps, outcome => {
-    expect outcome
+  lists: List<Text> = [drills([(101, 5)]), drills([(5, 5)])]
+  with_workshop(Folder { lists, sheet: steps("A;101\n".repeat(3) + "B;5\n") }, () => {
+    expect run_command("w out --highest-number 32")
       == united("2 lists", "1 cutter, 1 holder, 1 assembly", "1 of 2 tools, 3 of 4 job steps")
     expect rows_of("out/jobs/1.csv") == ["A;5", "A;5", "A;5", "B;5"]
   })
@@ -730,9 +753,9 @@ test "the use of a number that's too high doesn't help to win another" with scen
     ("B;5\nA;5\nA;5\nA;5\n", "5 of 8", "A;1 A;1 A;1 A;1 B;1 A;5 A;5 A;5"),
   )
 
-  lists = [drills([(5, 6), (101, 5)]), drills([(5, 5)])]
-  after_fitting("32", lists, "A;101\n".repeat(4) + fives, outcome => {
-    expect outcome
+  lists: List<Text> = [drills([(5, 6), (101, 5)]), drills([(5, 5)])]
+  with_workshop(Folder { lists, sheet: steps("A;101\n".repeat(4) + fives) }, () => {
+    expect run_command("w out --highest-number 32")
       == united("2 lists", "2 cutters, 1 holder, 2 assemblies", "2 of 3 tools, {counts} job steps")
     expect rows_of("out/jobs/1.csv").join(" ") == rows
   })
@@ -740,10 +763,15 @@ test "the use of a number that's too high doesn't help to win another" with scen
 
 test "programs follow a tool that was above the highest number" with scenarios {
   program = "%\nO100\nT101 M6\nG43 H101 Z50.\nT1 M6\nM30\n%\n"
-  scenarios.run(main, autostart: false, () => {
-    write_file("w/machines/A.csv", drills([(1, 5), (101, 6)]))
-    write_file("w/programs/A/a.nc", program)
-    write_file("w/programs/A/b.h", "0 BEGIN PGM B MM\n1 TOOL CALL 1 Z S1000\n2 END PGM B MM\n")
+  folder = Folder {
+    lists: [drills([(1, 5), (101, 6)])],
+    files: [
+      ("programs/A/a.nc", program),
+      ("programs/A/b.h", "0 BEGIN PGM B MM\n1 TOOL CALL 1 Z S1000\n2 END PGM B MM\n"),
+    ],
+  }
+
+  with_workshop(folder, () => {
     expect run_command("w out --highest-number 99").stdout.lines() == [
       "Read:       1 list, 0 job sheets",
       "Library:    2 cutters, 1 holder, 2 assemblies",
@@ -756,14 +784,9 @@ test "programs follow a tool that was above the highest number" with scenarios {
   })
 }
 
-fn after_fitting_four(highest: Str, inspect: fn(CommandResult)) {
-  lists = [drills([(1, 5), (2, 6)]), drills([(1, 7), (40, 8)])]
-  after_fitting(highest, lists, "A;1\nA;1\nB;1\nB;40\n", inspect)
-}
-
 test "a library may fill the whole table" with scenarios {
-  after_fitting_four("4", outcome => {
-    expect outcome
+  with_workshop(four_drills, () => {
+    expect run_command("w out --highest-number 4")
       == united("2 lists", "4 cutters, 1 holder, 4 assemblies", "2 of 4 tools, 2 of 4 job steps")
     expect rows_of("out/jobs/1.csv") == ["A;1", "A;1", "B;3", "B;4"]
   })
@@ -774,16 +797,18 @@ fn too_few(message: Str) -> CommandResult {
 }
 
 test "a library that's too large for the table is refused" with scenarios {
-  after_fitting_four("3", outcome => {
-    expect outcome == too_few("the library's 4 assemblies don't fit within --highest-number 3")
+  with_workshop(four_drills, () => {
+    expect run_command("w out --highest-number 3")
+      == too_few("the library's 4 assemblies don't fit within --highest-number 3")
     expect read_file("out/report.txt") is none
   })
 }
 
 test "a library is refused if only another tool's old number is left for an assembly"
     with scenarios {
-  after_fitting("2", [drills([(1, 5), (101, 6)]), drills([(2, 5)])], "A;1\n", outcome => {
-    expect outcome == too_few(
+  folder = Folder { lists: [drills([(1, 5), (101, 6)]), drills([(2, 5)])], sheet: steps("A;1\n") }
+  with_workshop(folder, () => {
+    expect run_command("w out --highest-number 2") == too_few(
       "the library's 2 assemblies don't fit within --highest-number 2, "
         + "where 1 old number that no assembly keeps can't go to another tool"
     )
@@ -791,13 +816,16 @@ test "a library is refused if only another tool's old number is left for an asse
 }
 
 test "mistakes in the files come before a table that's too short" with scenarios {
-  after_fitting("1", [drills([(1, 5), (2, 6)])], "A;3\n", outcome => {
-    expect outcome == refused("jobs/1.csv: row 2: T3 isn't in the list of A")
+  with_workshop(Folder { lists: [drills([(1, 5), (2, 6)])], sheet: steps("A;3\n") }, () => {
+    expect run_command("w out --highest-number 1")
+      == refused("jobs/1.csv: row 2: T3 isn't in the list of A")
   })
 }
 
 test "the highest number has to be a whole number of at least 1" with scenarios {
-  after_fitting_four(each("0", "-4", "4.0", "4,5", "T32", "1e3", "0x20", ""), outcome => {
+  highest = each("0", "-4", "4.0", "4,5", "T32", "1e3", "0x20", "")
+  with_workshop(four_drills, () => {
+    outcome = run_command("w out --highest-number {highest}")
     expect outcome.exit_code == 2 and outcome.stdout.is_empty()
     expect outcome.stderr.contains("--highest-number") and read_file("out/report.txt") is none
   })
@@ -805,7 +833,8 @@ test "the highest number has to be a whole number of at least 1" with scenarios 
 
 test "the report gives the highest number, and lists a tool that moved as renumbered"
     with scenarios {
-  after_fitting_four("32", _ => {
+  with_workshop(four_drills, () => {
+    expect run_command("w out --highest-number 32").exit_code == 0
     expect (read_file("out/report.txt") else panic("it's missing")).contains("""
       Highest tool number
       -------------------
@@ -820,7 +849,7 @@ test "the report gives the highest number, and lists a tool that moved as renumb
 }
 
 test "a highest number that's kept anyway only adds its section to the report" with scenarios {
-  with_workshop(() => {
+  with_workshop(shared_drill, () => {
     expect run_command("w out --highest-number 12") == run_command("w plain")
     expect read_file("out/jobs/anna/1.csv") == read_file("plain/jobs/anna/1.csv")
     report = read_file("out/report.txt") else panic("it's missing")
@@ -829,33 +858,19 @@ test "a highest number that's kept anyway only adds its section to the report" w
   })
 }
 
-// A's drill T12 becomes T2, and T12 comes to mean B's end mill. `files` may replace a list.
-fn after_moving_drill(files: [(Str, Str)], inspect: fn(CommandResult)) {
-  a = "{described}\n1;SF10;Schaftfräser;10;ER32;35;101\n12;Bo5;Bohrer;5;ER32;50;112\n"
-  b = "{described}\n12;SF20;Schaftfräser;20;ER32;40;212\n"
-  var workshop: List<(Str, Str)> = [
-    ("machines/A.csv", a),
-    ("machines/B.csv", b),
-    ("jobs/b.csv", "Maschine;Werkzeug\nB;12\nB;12\nB;12\n"),
-  ]
-
-  workshop.extend(files)
-  after_remapping(workshop, inspect)
-}
-
 test "the names in a program stay as they are" with scenarios {
   siemens = "%_N_AUFGABE3T1_MPF\nN10T12M6\nN20 R1=$TC_DP6[$P_TOOLNO,1]\nN30 BOHR5T12\n"
     + "N40BOHR5T20\nN50 M30 ; TOOL CALL 12, $TC_DP3[12,1]\n"
   fanuc = "<FLANSCH-D12>\nG10 L2 P1 X0.\nG10L20P1X0.\nT1 M6 (G10 L10 P1)\nG43 H1 Z5.\n"
     + "G10.6 Z50.\nM98 <D12BOHR>\n"
   heidenhain = "1 TOOL CALL 1 Z S1000\n2 CYCL DEF 32.1 T0.05\n"
-  files: List<(Str, Str)> = [
+  files: List<(Text, Text)> = [
     ("programs/A/p.mpf", siemens),
     ("programs/A/p.nc", fanuc),
     ("programs/A/p.h", heidenhain),
   ]
-  after_moving_drill(files, outcome => {
-    expect outcome == remapped("1 of 3 programs, 1 of 4 tool numbers", steps: "0 of 3 job steps")
+  with_workshop(Folder { ..two_twelves, files }, () => {
+    expect run_command("w out") == remapped("1 of 3 programs, 1 of 4 tool numbers")
     expect read_file("out/programs/A/p.mpf") == siemens.replace("N10T12M6", "N10T2M6")
     expect read_file("out/programs/A/p.nc") == fanuc
     expect read_file("out/programs/A/p.h") == heidenhain
@@ -876,20 +891,20 @@ test "a program with another control's ending is refused" with scenarios {
     ),
   )
 
-  after_moving_drill([(file, program)], outcome => {
-    expect outcome == refused("{file}: line 2: {message}")
+  with_workshop(Folder { ..two_twelves, files: [(file, program)] }, () => {
+    expect run_command("w out") == refused("{file}: line 2: {message}")
     expect read_file("out/{file}") is none
   })
 }
 
 test "a program that sets a correction by its tool's number is refused" with scenarios {
-  files: List<(Str, Str)> = [
+  files: List<(Text, Text)> = [
     ("programs/A/laenge.nc", "G10 L10 P12 R112.\nT12 M6\nG43 H12 Z5.\n"),
     ("programs/A/laenge.mpf", "$TC_DP3[12,1]=112\nT12 D1 M6\n"),
   ]
 
-  after_moving_drill(files, outcome => {
-    expect outcome == refused("""
+  with_workshop(Folder { ..two_twelves, files }, () => {
+    expect run_command("w out") == refused("""
       programs/A/laenge.mpf: line 1: the tool number in a $TC_DP variable isn't remapped
       programs/A/laenge.nc: line 1: G10 without L2 or L20 may set a correction by an old tool number
       """)
@@ -899,8 +914,14 @@ test "a program that sets a correction by its tool's number is refused" with sce
 
 test "a sheet's tools are under Werkzeug-Nr., and its depth t stays" with scenarios {
   sheet = "Maschine;Werkzeug-Nr.;t\nA;1;12\nA;12;1\nA;12;1\n"
-  after_moving_drill([("jobs/a.csv", sheet)], outcome => {
-    expect outcome == CommandResult {
+  folder = Folder {
+    ..two_twelves,
+    sheet: steps("B;12\n".repeat(3)),
+    files: [("jobs/a.csv", sheet)],
+  }
+
+  with_workshop(folder, () => {
+    expect run_command("w out") == CommandResult {
       stdout: "Read:       2 lists, 2 job sheets\nLibrary:    3 cutters, 1 holder, 3 assemblies\n"
         + "Renumbered: 1 of 3 tools, 2 of 6 job steps\nSkipped:    0 files\n",
     }
@@ -912,16 +933,17 @@ test "a sheet's tools are under Werkzeug-Nr., and its depth t stays" with scenar
 test "a list isn't read by its running numbers" with scenarios {
   list = "Nr.;Werkzeug-Nr.;Typ;D;Halter;Ausspannlänge;L\n1;2;Bohrer;5;ER32;50;102\n"
     + "2;1;Schaftfräser;10;ER32;35;101\n"
-  after_moving_drill([("machines/A.csv", list)], outcome => {
-    expect outcome == refused(`machines/A.csv: the headings "Nr." and "Werkzeug-Nr." mean the same`)
+  with_workshop(Folder { ..two_twelves, lists: [list, two_twelves.lists[1]] }, () => {
+    expect run_command("w out")
+      == refused(`machines/A.csv: the headings "Nr." and "Werkzeug-Nr." mean the same`)
   })
 }
 
 test "a catalogue's shank d isn't the diameter" with scenarios {
   list = "T;Typ;DC;d;Halter;Ausspannlänge;L\n1;Schaftfräser;3;6;ER32;35;103\n"
     + "2;Schaftfräser;5;6;ER32;35;105\n"
-  after_moving_drill([("machines/A.csv", list)], outcome => {
-    expect outcome == refused(
+  with_workshop(Folder { ..two_twelves, lists: [list, two_twelves.lists[1]] }, () => {
+    expect run_command("w out") == refused(
       `machines/A.csv: no column has the heading "diameter" or "Durchmesser" or "D" or "Ø"`
     )
   })
@@ -929,8 +951,8 @@ test "a catalogue's shank d isn't the diameter" with scenarios {
 
 test "a catalogue's cutting length l isn't the length correction" with scenarios {
   list = "T;Typ;D;l;Halter;Ausspannlänge;Längenkorr.\n1;Bohrer;5;52;ER32;60;130,2\n"
-  after_moving_drill([("machines/A.csv", list)], outcome => {
-    expect outcome == refused(
+  with_workshop(Folder { ..two_twelves, lists: [list, two_twelves.lists[1]] }, () => {
+    expect run_command("w out") == refused(
       `machines/A.csv: no column has the heading "length correction" or "Längenkorrektur" or "L"`
     )
   })
@@ -938,9 +960,10 @@ test "a catalogue's cutting length l isn't the length correction" with scenarios
 
 test "a machine's corrections stand under its own descriptions" with scenarios {
   own = each("FR2", "")
-  a = "{described}\n1;FR1;Schaftfräser;10;ER32;35;101\n2;FR2;Schaftfräser;20;ER32;60;126\n"
-  b = "{described}\n1;FR1;Schaftfräser;20;ER32;60;131\n2;{own};Schaftfräser;10;ER32;35;106\n"
-  after_uniting([a, b], "A;1\nA;2\n", _ => {
+  a = "{headings}\n1;FR1;Schaftfräser;10;ER32;35;101\n2;FR2;Schaftfräser;20;ER32;60;126\n"
+  b = "{headings}\n1;FR1;Schaftfräser;20;ER32;60;131\n2;{own};Schaftfräser;10;ER32;35;106\n"
+  with_workshop(Folder { lists: [a, b], sheet: steps("A;1\nA;2\n") }, () => {
+    expect run_command("w out").exit_code == 0
     expect rows_of("out/corrections/A.csv") == ["1;1;FR1;35;101;;", "2;2;FR2;60;126;;"]
     expect rows_of("out/corrections/B.csv") == ["1;2;{own};35;106;;", "2;1;FR1;60;131;;"]
     expect rows_of("out/library/assemblies.csv")
