@@ -56,9 +56,33 @@ const four_drills = Folder {
   sheet: steps("A;1\nA;1\nB;1\nB;40\n"),
 }
 
-fn rows_of(file: Str) -> List<Text> {
-  (read_file(file) else panic("it's missing")).lines()[1..].map(line => copy line)
+// The lines that a run prints, each without its label.
+data Summary {
+  read: Text,
+  library: Text,
+  renumbered: Text,
+  remapped: Text? = none,
+  skipped: Text = "0 files",
 }
+
+fn Summary.printed(self) -> CommandResult {
+  programs = @remapped.map(counts => "Remapped:   {counts}\n") else ""
+  CommandResult {
+    stdout: "Read:       {@read}\nLibrary:    {@library}\nRenumbered: {@renumbered}\n"
+      + "{programs}Skipped:    {@skipped}\n",
+  }
+}
+
+// The summary of `two_twelves` as it stands.
+const drill_moved = Summary {
+  read: "2 lists, 1 job sheet",
+  library: "3 cutters, 1 holder, 3 assemblies",
+  renumbered: "1 of 3 tools, 0 of 2 job steps",
+}
+
+fn text_of(file: Str) -> Text { read_file(file) else panic("it's missing") }
+fn rows_of(file: Str) -> List<Text> { text_of(file).lines()[1..].map(line => copy line) }
+fn report() -> Text { text_of("out/report.txt") }
 
 fn refused(messages: Str) -> CommandResult {
   CommandResult { exit_code: 1, stderr: "{messages}\nunite-tools: nothing was written\n" }
@@ -84,16 +108,17 @@ test "the report states the tolerances, and names the files that were skipped" w
     write_file("w/jobs/ben.xlsx", "")
     write_file("w/jobs/.old/ben.csv", "")
     write_file("w/machines/._A.csv", "")
-    expect run_command("w out --angle-tolerance 1").stdout.lines() == [
-      "Read:       2 lists, 1 job sheet",
-      "Library:    2 cutters, 1 holder, 2 assemblies",
-      "Renumbered: 1 of 3 tools, 1 of 3 job steps",
-      "Skipped:    1 file",
-    ]
+    expect run_command("w out --angle-tolerance 1")
+      == Summary {
+        read: "2 lists, 1 job sheet",
+        library: "2 cutters, 1 holder, 2 assemblies",
+        renumbered: "1 of 3 tools, 1 of 3 job steps",
+        skipped: "1 file",
+      }.printed()
 
-    report = read_file("out/report.txt") else panic("it's missing")
-    expect report.contains("\njobs/ben.xlsx\n")
-    expect report.contains("0,005 mm\nCutting and holder lengths: 0,5 mm\nReach: 2 mm\nAngles: 1°")
+    expect report().contains("\njobs/ben.xlsx\n")
+    expect report()
+      .contains("0,005 mm\nCutting and holder lengths: 0,5 mm\nReach: 2 mm\nAngles: 1°")
   })
 }
 
@@ -194,16 +219,9 @@ test "whatever fails, the result is whole or isn't there" with scenarios {
 }
 
 test "two runs at once don't mix their results" with scenarios {
-  with_workshop(shared_drill, () => check_concurrent("w out", "w out --reach-tolerance 0", busy: [
-    "busy",
-  ]))
-}
-
-fn united(lists: Str, library: Str, renumbered: Str) -> CommandResult {
-  CommandResult {
-    stdout: "Read:       {lists}, 1 job sheet\nLibrary:    {library}\n"
-      + "Renumbered: {renumbered}\nSkipped:    0 files\n",
-  }
+  with_workshop(shared_drill, () => {
+    check_concurrent("w out", "w out --reach-tolerance 0", busy: ["busy"])
+  })
 }
 
 test "T-slot cutters of two widths are two cutters" with scenarios {
@@ -215,7 +233,12 @@ test "T-slot cutters of two widths are two cutters" with scenarios {
 
   with_workshop(folder, () => {
     expect run_command("w out")
-      == united("2 lists", "2 cutters, 1 holder, 2 assemblies", "1 of 2 tools, 1 of 3 job steps")
+      == Summary {
+        read: "2 lists, 1 job sheet",
+        library: "2 cutters, 1 holder, 2 assemblies",
+        renumbered: "1 of 2 tools, 1 of 3 job steps",
+      }.printed()
+
     expect rows_of("out/library/cutters.csv")
       == ["C1;T-Nutenfräser;20;;;;;;;;6;T-Nut", "C2;T-Nutenfräser;20;;;;;;;;8;T-Nut"]
     expect rows_of("out/jobs/1.csv") == ["A;1", "A;1", "B;2"]
@@ -233,10 +256,14 @@ test "widths merge within the diameter's tolerance, and never with a blank" with
 
   with_workshop(Folder { lists, sheet: steps("A;1\nB;1\nC;1\n") }, () => {
     expect run_command("w out")
-      == united("4 lists", "3 cutters, 1 holder, 3 assemblies", "2 of 4 tools, 1 of 3 job steps")
-    report = read_file("out/report.txt") else panic("it's missing")
-    expect report.contains("\nB T1 (now T1): width 6,005, library 6\n")
-    expect not report.contains(" = ")  // No width is a setting that had no place.
+      == Summary {
+        read: "4 lists, 1 job sheet",
+        library: "3 cutters, 1 holder, 3 assemblies",
+        renumbered: "2 of 4 tools, 1 of 3 job steps",
+      }.printed()
+
+    expect report().contains("\nB T1 (now T1): width 6,005, library 6\n")
+    expect not report().contains(" = ")  // No width is a setting that had no place.
   })
 }
 
@@ -281,7 +308,11 @@ test "end mills merge, whatever their descriptions, with 0 for sizes that they d
 
   with_workshop(Folder { lists, sheet: steps("A;1\nA;1\nB;2\n") }, () => {
     expect run_command("w out")
-      == united("2 lists", "1 cutter, 1 holder, 1 assembly", "1 of 2 tools, 1 of 3 job steps")
+      == Summary {
+        read: "2 lists, 1 job sheet",
+        library: "1 cutter, 1 holder, 1 assembly",
+        renumbered: "1 of 2 tools, 1 of 3 job steps",
+      }.printed()
   })
 }
 
@@ -303,9 +334,13 @@ test "cutters of other kinds stay apart if their descriptions differ" with scena
 
   with_workshop(Folder { lists, sheet: steps("A;1\nA;2\nA;3\n") }, () => {
     expect run_command("w out")
-      == united("2 lists", "6 cutters, 1 holder, 6 assemblies", "3 of 6 tools, 0 of 3 job steps")
-    report = read_file("out/report.txt") else panic("it's missing")
-    expect report.contains("""
+      == Summary {
+        read: "2 lists, 1 job sheet",
+        library: "6 cutters, 1 holder, 6 assemblies",
+        renumbered: "3 of 6 tools, 0 of 3 job steps",
+      }.printed()
+
+    expect report().contains("""
       Tools that only their descriptions keep apart
       ---------------------------------------------
       A T1 "M8" (now T1) and B T1 "M8x1" (now T4)
@@ -325,7 +360,11 @@ test "a description's spelling doesn't keep cutters apart, but a blank one does"
 
   with_workshop(Folder { lists, sheet: steps("A;1\nA;1\nB;2\nC;3\n") }, () => {
     expect run_command("w out")
-      == united("3 lists", "2 cutters, 1 holder, 2 assemblies", "1 of 3 tools, 1 of 4 job steps")
+      == Summary {
+        read: "3 lists, 1 job sheet",
+        library: "2 cutters, 1 holder, 2 assemblies",
+        renumbered: "1 of 3 tools, 1 of 4 job steps",
+      }.printed()
   })
 }
 
@@ -335,7 +374,11 @@ test "widths are compared under a heading that has a unit or a line break" with 
   folder = Folder { lists: [list + "6\n", list + "8\n"], sheet: steps("A;1\nA;1\nB;1\n") }
   with_workshop(folder, () => {
     expect run_command("w out")
-      == united("2 lists", "2 cutters, 1 holder, 2 assemblies", "1 of 2 tools, 1 of 3 job steps")
+      == Summary {
+        read: "2 lists, 1 job sheet",
+        library: "2 cutters, 1 holder, 2 assemblies",
+        renumbered: "1 of 2 tools, 1 of 3 job steps",
+      }.printed()
   })
 }
 
@@ -360,10 +403,14 @@ test "a left-hand tap isn't the right-hand one" with scenarios {
 
   with_workshop(Folder { lists, sheet: steps("A;1\nA;1\nB;1\n") }, () => {
     expect run_command("w out")
-      == united("3 lists", "2 cutters, 1 holder, 2 assemblies", "1 of 3 tools, 1 of 3 job steps")
+      == Summary {
+        read: "3 lists, 1 job sheet",
+        library: "2 cutters, 1 holder, 2 assemblies",
+        renumbered: "1 of 3 tools, 1 of 3 job steps",
+      }.printed()
+
     expect rows_of("out/jobs/1.csv") == ["A;1", "A;1", "B;2"]
-    report = read_file("out/report.txt") else panic("it's missing")
-    expect report.contains("\nA T1 \"M8\" (now T1) and B T1 \"M8 LH\" (now T2)\n")
+    expect report().contains("\nA T1 \"M8\" (now T1) and B T1 \"M8 LH\" (now T2)\n")
   })
 }
 
@@ -376,7 +423,12 @@ test "reamers of two fits are two cutters, each with its description" with scena
 
   with_workshop(Folder { lists, sheet: steps("A;2\nA;2\nB;2\nC;5\n") }, () => {
     expect run_command("w out")
-      == united("3 lists", "2 cutters, 2 holders, 2 assemblies", "2 of 3 tools, 2 of 4 job steps")
+      == Summary {
+        read: "3 lists, 1 job sheet",
+        library: "2 cutters, 2 holders, 2 assemblies",
+        renumbered: "2 of 3 tools, 2 of 4 job steps",
+      }.printed()
+
     expect rows_of("out/library/cutters.csv")
       == ["C1;Reibahle;10;;;;;;;;;Reibahle 10H7", "C2;Reibahle;10;;;;;;;;;Reibahle 10F8"]
   })
@@ -391,7 +443,12 @@ test "a radius of 1_5 isn't one of 15" with scenarios {
 
   with_workshop(Folder { lists, sheet: steps("A;3\nB;3\nC;3\n") }, () => {
     expect run_command("w out")
-      == united("3 lists", "2 cutters, 1 holder, 2 assemblies", "1 of 3 tools, 1 of 3 job steps")
+      == Summary {
+        read: "3 lists, 1 job sheet",
+        library: "2 cutters, 1 holder, 2 assemblies",
+        renumbered: "1 of 3 tools, 1 of 3 job steps",
+      }.printed()
+
     expect rows_of("out/jobs/1.csv") == ["A;3", "B;1", "C;3"]
   })
 }
@@ -408,7 +465,11 @@ test "a break between digits counts in a holder, but not in a machine's name" wi
 
   with_workshop(folder, () => {
     expect run_command("w out")
-      == united("2 lists", "1 cutter, 2 holders, 2 assemblies", "1 of 2 tools, 1 of 3 job steps")
+      == Summary {
+        read: "2 lists, 1 job sheet",
+        library: "1 cutter, 2 holders, 2 assemblies",
+        renumbered: "1 of 2 tools, 1 of 3 job steps",
+      }.printed()
   })
 }
 
@@ -434,10 +495,14 @@ test "an empty second tool column is accepted, and Werkzeug 12 in a remark is po
 
   with_workshop(Folder { ..two_twelves, sheet }, () => {
     expect run_command("w out")
-      == united("2 lists", "3 cutters, 1 holder, 3 assemblies", "1 of 3 tools, 1 of 4 job steps")
+      == Summary {
+        read: "2 lists, 1 job sheet",
+        library: "3 cutters, 1 holder, 3 assemblies",
+        renumbered: "1 of 3 tools, 1 of 4 job steps",
+      }.printed()
+
     expect read_file("out/jobs/1.csv") == sheet.replace("A;12", "A;2")
-    report = read_file("out/report.txt") else panic("it's missing")
-    expect report.contains("-\njobs/1.csv, row 2: A T12 is now T2\n\n")
+    expect report().contains("-\njobs/1.csv, row 2: A T12 is now T2\n\n")
   })
 }
 
@@ -449,9 +514,13 @@ test "drills may share a cutter under two descriptions, and the report gives bot
 
   with_workshop(Folder { lists, sheet: steps("A;1\nB;2\n") }, () => {
     expect run_command("w out")
-      == united("2 lists", "1 cutter, 2 holders, 2 assemblies", "0 of 2 tools, 0 of 2 job steps")
-    report = read_file("out/report.txt") else panic("it's missing")
-    expect report.contains("""
+      == Summary {
+        read: "2 lists, 1 job sheet",
+        library: "1 cutter, 2 holders, 2 assemblies",
+        renumbered: "0 of 2 tools, 0 of 2 job steps",
+      }.printed()
+
+    expect report().contains("""
       Conflicts: different descriptions for one cutter
       ------------------------------------------------
       C1 (Bohrer Ø5) is shared by T1, T2:
@@ -467,7 +536,11 @@ test "a tolerance may have a decimal comma" with scenarios {
   sheet = steps("A;1\nB;1\nC;1\n")
   with_workshop(Folder { lists, sheet }, () => {
     expect run_command("w out --reach-tolerance 0,5")
-      == united("3 lists", "1 cutter, 1 holder, 2 assemblies", "1 of 3 tools, 1 of 3 job steps")
+      == Summary {
+        read: "3 lists, 1 job sheet",
+        library: "1 cutter, 1 holder, 2 assemblies",
+        renumbered: "1 of 3 tools, 1 of 3 job steps",
+      }.printed()
   })
 }
 
@@ -482,7 +555,7 @@ test "each tolerance is taken as the report prints it, and with a point" with sc
   (printed, mark) = (each("0,0001", "12,75"), each(",", "."))
   with_workshop(shared_drill, () => {
     expect run_command("w out {option} {printed.replace(",", mark)}").exit_code == 0
-    expect (read_file("out/report.txt") else panic("it's missing")).contains("{line}{printed}")
+    expect report().contains("{line}{printed}")
   })
 }
 
@@ -495,17 +568,6 @@ test "a tolerance that's negative, too fine or not one number is refused" with s
       stderr: "unite-tools: --reach-tolerance {complaint} (see --help)\n",
     }
   })
-}
-
-fn remapped(
-  counts: Str,
-  job_steps: Str = "0 of 2 job steps",
-  skipped: Str = "0 files",
-) -> CommandResult {
-  CommandResult {
-    stdout: "Read:       2 lists, 1 job sheet\nLibrary:    3 cutters, 1 holder, 3 assemblies\n"
-      + "Renumbered: 1 of 3 tools, {job_steps}\nRemapped:   {counts}\nSkipped:    {skipped}\n",
-  }
 }
 
 const flansch = """
@@ -528,7 +590,8 @@ test "each Heidenhain program gets the new numbers of its own machine" with scen
     ("programs/B/platte.h", platte),
   ]
   with_workshop(Folder { ..two_twelves, files }, () => {
-    expect run_command("w out") == remapped("1 of 2 programs, 2 of 4 tool numbers")
+    expect run_command("w out")
+      == Summary { ..drill_moved, remapped: "1 of 2 programs, 2 of 4 tool numbers" }.printed()
     expect read_file("out/programs/A/anna/FLANSCH.H") == flansch.replace(" 12", " 2")
     expect read_file("out/programs/B/platte.h") == platte
     expect read_file("w/programs/A/anna/FLANSCH.H") == flansch
@@ -539,7 +602,8 @@ test "a Fanuc program's T, H and D are remapped" with scenarios {
   program = "%\r\nO100 (T99 ALT)\r\nN10T12M6\r\nN20 G43 H12 Z50. (VORWAHL; BOHRER) T01\r\n"
     + "N30 g41 d 12 X10.\r\nN40 IF[#1GT12]GOTO60\r\nN50 G49 H0 ; T98\r\nN60 M30\r\n%\r\n"
   with_workshop(Folder { ..two_twelves, files: [("programs/a/o100.nc", program)] }, () => {
-    expect run_command("w out") == remapped("1 of 1 program, 3 of 4 tool numbers")
+    expect run_command("w out")
+      == Summary { ..drill_moved, remapped: "1 of 1 program, 3 of 4 tool numbers" }.printed()
     expect read_file("out/programs/a/o100.nc")
       == program.replace("T12M6", "T2M6").replace("H12", "H2").replace("d 12", "d 2")
   })
@@ -566,7 +630,12 @@ test "Siemens programs are remapped, and other files aren't written" with scenar
 
   with_workshop(Folder { ..two_twelves, files }, () => {
     expect run_command("w out")
-      == remapped("1 of 2 programs, 2 of 3 tool numbers", skipped: "1 file")
+      == Summary {
+        ..drill_moved,
+        remapped: "1 of 2 programs, 2 of 3 tool numbers",
+        skipped: "1 file",
+      }.printed()
+
     expect read_file("out/programs/A/welle.mpf")
       == welle.replace("T=12", "T=2").replace(" T12", " T2")
     expect read_file("out/programs/A/unter.spf") == "T1 D1 M6\nM17\n"
@@ -589,13 +658,13 @@ test "two numbers can swap, in a workshop that has no jobs/" with scenarios {
   }
 
   with_workshop(folder, () => {
-    expect run_command("w out").stdout.lines() == [
-      "Read:       2 lists, 0 job sheets",
-      "Library:    2 cutters, 1 holder, 2 assemblies",
-      "Renumbered: 2 of 4 tools, 0 of 0 job steps",
-      "Remapped:   1 of 3 programs, 4 of 8 tool numbers",
-      "Skipped:    0 files",
-    ]
+    expect run_command("w out")
+      == Summary {
+        read: "2 lists, 0 job sheets",
+        library: "2 cutters, 1 holder, 2 assemblies",
+        renumbered: "2 of 4 tools, 0 of 0 job steps",
+        remapped: "1 of 3 programs, 4 of 8 tool numbers",
+      }.printed()
 
     expect read_file("out/programs/fp42/o1.nc") == "T2 M6\nG43 H2 Z50.\nT1 M6\nG43 H1 Z50.\n"
     expect rows_of("out/corrections/FP4-2.csv")
@@ -654,7 +723,12 @@ test "a program counts as one step for each tool, however often it has its numbe
 
   with_workshop(Folder { ..two_twelves, sheet: steps("B;12\n"), files }, () => {
     expect run_command("w out")
-      == remapped("1 of 4 programs, 4 of 7 tool numbers", job_steps: "1 of 1 job step")
+      == Summary {
+        ..drill_moved,
+        renumbered: "1 of 3 tools, 1 of 1 job step",
+        remapped: "1 of 4 programs, 4 of 7 tool numbers",
+      }.printed()
+
     expect rows_of("out/jobs/1.csv") == ["B;2"]
     expect read_file("out/programs/B/o1.nc") == "T2 M6\nG43 H2 Z50.\nG41 D2 X0.\nG42 D2 X9.\n"
   })
@@ -677,7 +751,7 @@ test "the summary has its line for programs whenever there's a folder programs/"
   )
 
   with_workshop(Folder { ..two_twelves, files: [(name, "T01 H0")] }, () => {
-    expect run_command("w out") == remapped(counts)
+    expect run_command("w out") == Summary { ..drill_moved, remapped: counts }.printed()
   })
 }
 
@@ -694,8 +768,7 @@ test "the report gives the names, comments and files in programs/ that weren't c
 
   with_workshop(Folder { ..two_twelves, files }, () => {
     expect run_command("w out").stdout.ends_with("Skipped:    3 files\n")
-    report = read_file("out/report.txt") else panic("it's missing")
-    expect report.cut_text("\njobs/2.xlsx\n\n").1 == """
+    expect report().cut_text("\njobs/2.xlsx\n\n").1 == """
       Tools that programs call by name, which stay as they are
       --------------------------------------------------------
       programs/A/anna/FLANSCH.H, line 7: "TASTER"
@@ -718,8 +791,7 @@ test "the report gives the names, comments and files in programs/ that weren't c
 test "without programs/, the report says nothing of programs" with scenarios {
   with_workshop(two_twelves, () => {
     expect run_command("w out").exit_code == 0
-    report = read_file("out/report.txt") else panic("it's missing")
-    expect not report.contains("program") and not report.contains("Comments")
+    expect not report().contains("program") and not report().contains("Comments")
   })
 }
 
@@ -731,7 +803,12 @@ test "a tool above the highest number moves, with its steps and corrections" wit
 
   with_workshop(folder, () => {
     expect run_command("w out --highest-number 32")
-      == united("1 list", "3 cutters, 1 holder, 3 assemblies", "1 of 3 tools, 2 of 3 job steps")
+      == Summary {
+        read: "1 list, 1 job sheet",
+        library: "3 cutters, 1 holder, 3 assemblies",
+        renumbered: "1 of 3 tools, 2 of 3 job steps",
+      }.printed()
+
     expect rows_of("out/jobs/1.csv") == ["A;2", "A;2", "A;32"]
     expect rows_of("out/corrections/A.csv")
       == ["1;1;Bohrer 5;55;125;;", "2;33;Bohrer 7;55;127;;", "32;32;Bohrer 6;55;126;;"]
@@ -742,7 +819,12 @@ test "an assembly keeps a little-used number if its other one is too high" with 
   lists: List<Text> = [drills([(101, 5)]), drills([(5, 5)])]
   with_workshop(Folder { lists, sheet: steps("A;101\n".repeat(3) + "B;5\n") }, () => {
     expect run_command("w out --highest-number 32")
-      == united("2 lists", "1 cutter, 1 holder, 1 assembly", "1 of 2 tools, 3 of 4 job steps")
+      == Summary {
+        read: "2 lists, 1 job sheet",
+        library: "1 cutter, 1 holder, 1 assembly",
+        renumbered: "1 of 2 tools, 3 of 4 job steps",
+      }.printed()
+
     expect rows_of("out/jobs/1.csv") == ["A;5", "A;5", "A;5", "B;5"]
   })
 }
@@ -756,7 +838,12 @@ test "the use of a number that's too high doesn't help to win another" with scen
   lists: List<Text> = [drills([(5, 6), (101, 5)]), drills([(5, 5)])]
   with_workshop(Folder { lists, sheet: steps("A;101\n".repeat(4) + fives) }, () => {
     expect run_command("w out --highest-number 32")
-      == united("2 lists", "2 cutters, 1 holder, 2 assemblies", "2 of 3 tools, {counts} job steps")
+      == Summary {
+        read: "2 lists, 1 job sheet",
+        library: "2 cutters, 1 holder, 2 assemblies",
+        renumbered: "2 of 3 tools, {counts} job steps",
+      }.printed()
+
     expect rows_of("out/jobs/1.csv").join(" ") == rows
   })
 }
@@ -772,13 +859,13 @@ test "programs follow a tool that was above the highest number" with scenarios {
   }
 
   with_workshop(folder, () => {
-    expect run_command("w out --highest-number 99").stdout.lines() == [
-      "Read:       1 list, 0 job sheets",
-      "Library:    2 cutters, 1 holder, 2 assemblies",
-      "Renumbered: 1 of 2 tools, 0 of 0 job steps",
-      "Remapped:   1 of 2 programs, 2 of 4 tool numbers",
-      "Skipped:    0 files",
-    ]
+    expect run_command("w out --highest-number 99")
+      == Summary {
+        read: "1 list, 0 job sheets",
+        library: "2 cutters, 1 holder, 2 assemblies",
+        renumbered: "1 of 2 tools, 0 of 0 job steps",
+        remapped: "1 of 2 programs, 2 of 4 tool numbers",
+      }.printed()
 
     expect read_file("out/programs/A/a.nc") == program.replace("101", "2")
   })
@@ -787,7 +874,12 @@ test "programs follow a tool that was above the highest number" with scenarios {
 test "a library may fill the whole table" with scenarios {
   with_workshop(four_drills, () => {
     expect run_command("w out --highest-number 4")
-      == united("2 lists", "4 cutters, 1 holder, 4 assemblies", "2 of 4 tools, 2 of 4 job steps")
+      == Summary {
+        read: "2 lists, 1 job sheet",
+        library: "4 cutters, 1 holder, 4 assemblies",
+        renumbered: "2 of 4 tools, 2 of 4 job steps",
+      }.printed()
+
     expect rows_of("out/jobs/1.csv") == ["A;1", "A;1", "B;3", "B;4"]
   })
 }
@@ -835,7 +927,7 @@ test "the report gives the highest number, and lists a tool that moved as renumb
     with scenarios {
   with_workshop(four_drills, () => {
     expect run_command("w out --highest-number 32").exit_code == 0
-    expect (read_file("out/report.txt") else panic("it's missing")).contains("""
+    expect report().contains("""
       Highest tool number
       -------------------
       T32
@@ -852,8 +944,7 @@ test "a highest number that's kept anyway only adds its section to the report" w
   with_workshop(shared_drill, () => {
     expect run_command("w out --highest-number 12") == run_command("w plain")
     expect read_file("out/jobs/anna/1.csv") == read_file("plain/jobs/anna/1.csv")
-    report = read_file("out/report.txt") else panic("it's missing")
-    expect report.replace("Highest tool number\n-------------------\nT12\n\n", "")
+    expect report().replace("Highest tool number\n-------------------\nT12\n\n", "")
       == read_file("plain/report.txt")
   })
 }
@@ -870,7 +961,8 @@ test "the names in a program stay as they are" with scenarios {
     ("programs/A/p.h", heidenhain),
   ]
   with_workshop(Folder { ..two_twelves, files }, () => {
-    expect run_command("w out") == remapped("1 of 3 programs, 1 of 4 tool numbers")
+    expect run_command("w out")
+      == Summary { ..drill_moved, remapped: "1 of 3 programs, 1 of 4 tool numbers" }.printed()
     expect read_file("out/programs/A/p.mpf") == siemens.replace("N10T12M6", "N10T2M6")
     expect read_file("out/programs/A/p.nc") == fanuc
     expect read_file("out/programs/A/p.h") == heidenhain
@@ -921,10 +1013,12 @@ test "a sheet's tools are under Werkzeug-Nr., and its depth t stays" with scenar
   }
 
   with_workshop(folder, () => {
-    expect run_command("w out") == CommandResult {
-      stdout: "Read:       2 lists, 2 job sheets\nLibrary:    3 cutters, 1 holder, 3 assemblies\n"
-        + "Renumbered: 1 of 3 tools, 2 of 6 job steps\nSkipped:    0 files\n",
-    }
+    expect run_command("w out")
+      == Summary {
+        ..drill_moved,
+        read: "2 lists, 2 job sheets",
+        renumbered: "1 of 3 tools, 2 of 6 job steps",
+      }.printed()
 
     expect rows_of("out/jobs/a.csv") == ["A;1;12", "A;2;1", "A;2;1"]
   })
