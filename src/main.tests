@@ -1,16 +1,14 @@
-// These tests run the real main on a simulated machine.
-import server/scenarios {
-  CommandResult, check_all_or_nothing, check_concurrent, read_file, run_command, write_file,
-}
+// What the tests in end_to_end/ share. They run the real main on a simulated machine.
+import server/scenarios { CommandResult, read_file, run_command, write_file }
 
 // The files of a workshop, whose folder is w.
-data Folder {
+pub data Folder {
   lists: List<Text> = [],          // Those of the machines A, B, C and D.
   sheet: Text? = none,             // This is jobs/1.csv.
   files: List<(Text, Text)> = [],  // Any others, by their paths in w.
 }
 
-fn with_workshop(folder: Folder, scene: fn()) {
+pub fn with_workshop(folder: Folder, scene: fn()) {
   scenarios.run(main, autostart: false, () => {
     for at, list in folder.lists { write_file("w/machines/{"ABCD"[at..at + 1]}.csv", list) }
     if folder.sheet is some(sheet) { write_file("w/jobs/1.csv", sheet) }
@@ -19,11 +17,11 @@ fn with_workshop(folder: Folder, scene: fn()) {
   })
 }
 
-const headings = "T;Bezeichnung;Typ;D;Halter;Ausspannlänge;L"
-const with_angles = "T;Typ;D;Winkel;Schneidenlänge;Halter;Ausspannlänge;L\n"
+pub const headings = "T;Bezeichnung;Typ;D;Halter;Ausspannlänge;L"
+pub const with_angles = "T;Typ;D;Winkel;Schneidenlänge;Halter;Ausspannlänge;L\n"
 
 // A list of drills, from each one's number and diameter.
-fn drills(rows: [(Int, Int)]) -> Text {
+pub fn drills(rows: [(Int, Int)]) -> Text {
   "{headings}\n"
     + rows
       .map(((number, size)) => "{number};Bohrer {size};Bohrer;{size};ER32;55;12{size}\n")
@@ -31,19 +29,21 @@ fn drills(rows: [(Int, Int)]) -> Text {
 }
 
 // A job sheet, from rows such as A;12.
-fn steps(rows: Str) -> Text { "Maschine;Werkzeug\n{rows}" }
+pub fn steps(rows: Str) -> Text { "Maschine;Werkzeug\n{rows}" }
 
-const list_a = with_angles + "12;Schaftfräser;10;;22;ER32;35;105\n3;Bohrer;8,5;118;60;ER32;80;150\n"
+pub const list_a =
+  with_angles + "12;Schaftfräser;10;;22;ER32;35;105\n3;Bohrer;8,5;118;60;ER32;80;150\n"
+
 const list_b = with_angles + "12;Drill;8.501;118.5;60.5;ER 32;81;151\n"
-const job = "Schritt;Maschine;Werkzeug\nfräsen;A;T12\nschlichten;A;T12\nbohren;B;T12\n"
+pub const job = "Schritt;Maschine;Werkzeug\nfräsen;A;T12\nschlichten;A;T12\nbohren;B;T12\n"
 
 // A's T3 and B's T12 are one drill, though each of their sizes differs a little.
-const shared_drill = Folder {
+pub const shared_drill = Folder {
   files: [("machines/A.csv", list_a), ("machines/B.CSV", list_b), ("jobs/anna/1.csv", job)],
 }
 
 // A's T12 is a drill, and B's an end mill. With this sheet, B keeps its T12, and A's becomes T2.
-const two_twelves = Folder {
+pub const two_twelves = Folder {
   lists: [
     "{headings}\n1;SF10;Schaftfräser;10;ER32;35;101\n12;Bo5;Bohrer;5;ER32;50;112\n",
     "{headings}\n12;SF20;Schaftfräser;20;ER32;40;212\n",
@@ -51,13 +51,13 @@ const two_twelves = Folder {
   sheet: steps("B;12\nB;12\n"),
 }
 
-const four_drills = Folder {
+pub const four_drills = Folder {
   lists: [drills([(1, 5), (2, 6)]), drills([(1, 7), (40, 8)])],
   sheet: steps("A;1\nA;1\nB;1\nB;40\n"),
 }
 
 // The lines that a run prints, each without its label.
-data Summary {
+pub data Summary {
   read: Text,
   library: Text,
   renumbered: Text,
@@ -65,7 +65,7 @@ data Summary {
   skipped: Text = "0 files",
 }
 
-fn Summary.printed(self) -> CommandResult {
+pub fn Summary.printed(self) -> CommandResult {
   programs = @remapped.map(counts => "Remapped:   {counts}\n") else ""
   CommandResult {
     stdout: "Read:       {@read}\nLibrary:    {@library}\nRenumbered: {@renumbered}\n"
@@ -81,45 +81,11 @@ const drill_moved = Summary {
 }
 
 fn text_of(file: Str) -> Text { read_file(file) else panic("it's missing") }
-fn rows_of(file: Str) -> List<Text> { text_of(file).lines()[1..].map(line => copy line) }
-fn report() -> Text { text_of("out/report.txt") }
+pub fn rows_of(file: Str) -> List<Text> { text_of(file).lines()[1..].map(line => copy line) }
+pub fn report() -> Text { text_of("out/report.txt") }
 
-fn refused(messages: Str) -> CommandResult {
+pub fn refused(messages: Str) -> CommandResult {
   CommandResult { exit_code: 1, stderr: "{messages}\nunite-tools: nothing was written\n" }
-}
-
-test "the lists are united, the sheets remapped, and the workshop's files left alone"
-    with scenarios {
-  with_workshop(shared_drill, () => {
-    expect run_command("w out").exit_code == 0
-    expect read_file("out/jobs/anna/1.csv") == job.replace("B;T12", "B;T3")
-    expect rows_of("out/library/assemblies.csv")
-      == [`"3";"";"C1";"H1";"81";"A T3, B T12"`, "12;;C2;H1;35;A T12"]
-    expect rows_of("out/library/cutters.csv").size == 2
-      and rows_of("out/library/holders.csv").size == 1
-    expect rows_of("out/corrections/A.csv") == ["3;3;;80;150;;", "12;12;;35;105;;"]
-    expect rows_of("out/corrections/B.csv") == ["3;12;;81;151;;"]
-    expect read_file("w/machines/A.csv") == list_a and read_file("w/jobs/anna/1.csv") == job
-  })
-}
-
-test "the report states the tolerances, and names the files that were skipped" with scenarios {
-  with_workshop(shared_drill, () => {
-    write_file("w/jobs/ben.xlsx", "")
-    write_file("w/jobs/.old/ben.csv", "")
-    write_file("w/machines/._A.csv", "")
-    expect run_command("w out --angle-tolerance 1")
-      == Summary {
-        read: "2 lists, 1 job sheet",
-        library: "2 cutters, 1 holder, 2 assemblies",
-        renumbered: "1 of 3 tools, 1 of 3 job steps",
-        skipped: "1 file",
-      }.printed()
-
-    expect report().contains("\njobs/ben.xlsx\n")
-    expect report()
-      .contains("0,005 mm\nCutting and holder lengths: 0,5 mm\nReach: 2 mm\nAngles: 1°")
-  })
 }
 
 table Tighter | option: Str {
@@ -134,31 +100,6 @@ test "any tighter tolerance keeps the drills apart" with scenarios {
   with_workshop(shared_drill, () => {
     expect run_command("w out {option}").exit_code == 0
     expect rows_of("out/library/assemblies.csv").size == 3
-  })
-}
-
-test "mistakes in all the lists are named, and nothing is written" with scenarios {
-  with_workshop(shared_drill, () => {
-    write_file("w/machines/C.csv", with_angles + "1;Bohrer;;;;ER32;80;150\n")
-    write_file("w/machines/D.csv", with_angles + "1;Bohrer\n")
-    write_file("w/machines/old/a.csv", list_a)
-    expect run_command("w out") == refused("""
-      machines/C.csv: row 2: D has to be a number above 0, but is ""
-      machines/D.csv: a row has a different number of cells than the header, on line 2
-      machines/old/a.csv: A already has a list
-      """)
-    expect read_file("out/jobs/anna/1.csv") is none
-  })
-}
-
-test "a list without a name, or in another format, is refused" with scenarios {
-  with_workshop(shared_drill, () => {
-    write_file("w/machines/-.csv", list_a)
-    write_file("w/machines/C.csv", "T\u{0};\u{0}")
-    expect run_command("w out") == refused("""
-      machines/-.csv: a list has to be named after its machine
-      machines/C.csv: it isn't CSV in UTF-8 or Windows-1252
-      """)
   })
 }
 
@@ -177,50 +118,6 @@ test "one step with an unknown tool stops the whole run" with scenarios {
     write_file("w/jobs/ben.csv", "machine,tool\nB,3\n")
     expect run_command("w out") == refused("jobs/ben.csv: row 2: T3 isn't in the list of B")
     expect read_file("out/jobs/anna/1.csv") is none
-  })
-}
-
-test "a workshop needs a list" with scenarios {
-  with_workshop(shared_drill, () => {
-    write_file("v/machines/A.xlsx", "")
-    expect run_command("v out") == refused("machines: there's no .csv file in it")
-  })
-}
-
-test "a wrong command line changes nothing" with scenarios {
-  arguments = each(
-    "w",
-    "missing out",
-    "w w",
-    "w w/jobs/new",
-    "w w/machines/new",
-    "w out --reach-tolerance=-1",
-  )
-  with_workshop(shared_drill, () => {
-    expect run_command(arguments).exit_code == 2
-    expect read_file("w/jobs/anna/1.csv") == job
-  })
-}
-
-test "an earlier result isn't replaced" with scenarios {
-  with_workshop(shared_drill, () => {
-    write_file("out/notes.txt", "mine")
-    expect run_command("w out") == CommandResult {
-      exit_code: 2,
-      stderr: "unite-tools: out is already there, so name a new folder\n",
-    }
-
-    expect read_file("out/notes.txt") == "mine"
-  })
-}
-
-test "whatever fails, the result is whole or isn't there" with scenarios {
-  with_workshop(shared_drill, () => check_all_or_nothing("w out"))
-}
-
-test "two runs at once don't mix their results" with scenarios {
-  with_workshop(shared_drill, () => {
-    check_concurrent("w out", "w out --reach-tolerance 0", busy: ["busy"])
   })
 }
 
@@ -530,46 +427,6 @@ test "drills may share a cutter under two descriptions, and the report gives bot
   })
 }
 
-test "a tolerance may have a decimal comma" with scenarios {
-  list = "{headings}\n1;SF 10;Schaftfräser;10;ER32;"
-  lists: List<Text> = [list + "35;105\n", list + "35,5;106\n", list + "36,1;107\n"]
-  sheet = steps("A;1\nB;1\nC;1\n")
-  with_workshop(Folder { lists, sheet }, () => {
-    expect run_command("w out --reach-tolerance 0,5")
-      == Summary {
-        read: "3 lists, 1 job sheet",
-        library: "1 cutter, 1 holder, 2 assemblies",
-        renumbered: "1 of 3 tools, 1 of 3 job steps",
-      }.printed()
-  })
-}
-
-test "each tolerance is taken as the report prints it, and with a point" with scenarios {
-  (option, line) = each(
-    ("--diameter-tolerance", "corner radii: "),
-    ("--length-tolerance", "holder lengths: "),
-    ("--reach-tolerance", "Reach: "),
-    ("--angle-tolerance", "Angles: "),
-  )
-
-  (printed, mark) = (each("0,0001", "12,75"), each(",", "."))
-  with_workshop(shared_drill, () => {
-    expect run_command("w out {option} {printed.replace(",", mark)}").exit_code == 0
-    expect report().contains("{line}{printed}")
-  })
-}
-
-test "a tolerance that's negative, too fine or not one number is refused" with scenarios {
-  value = each("-0,5", "0,00001", "1.000,5", ",")
-  complaint = "has to be a number with at most 4 decimal places, and must be at least 0"
-  with_workshop(shared_drill, () => {
-    expect run_command("w out --reach-tolerance={value}") == CommandResult {
-      exit_code: 2,
-      stderr: "unite-tools: --reach-tolerance {complaint} (see --help)\n",
-    }
-  })
-}
-
 const flansch = """
   0 BEGIN PGM FLANSCH MM
   1 * - TOOL CALL 99 entfällt
@@ -669,46 +526,6 @@ test "two numbers can swap, in a workshop that has no jobs/" with scenarios {
     expect read_file("out/programs/fp42/o1.nc") == "T2 M6\nG43 H2 Z50.\nT1 M6\nG43 H1 Z50.\n"
     expect rows_of("out/corrections/FP4-2.csv")
       == ["1;2;Bohrer 5;55;126;;", "2;1;Bohrer 6;85;156;;"]
-  })
-}
-
-test "without the folder programs/, jobs/ is still needed" with scenarios {
-  folder = Folder { lists: two_twelves.lists, files: [(each("notes", "programs"), "")] }
-  with_workshop(folder, () => {
-    outcome = run_command("w out")
-    expect outcome.exit_code == 2 and outcome.stderr.contains("w/jobs")
-  })
-}
-
-test "the mistakes of all the job sheets and programs are listed together" with scenarios {
-  files: List<(Text, Text)> = [
-    ("programs/A.h", ""),
-    ("programs/A/a.h", "1 TOOL CALL Q5 Z S1000\n"),
-    ("programs/A/summe.mpf", "T=12+1\n"),
-    ("programs/B/o7.nc", "T12 M6\nG43 H12 Z50.\nG41 D1 X0.\n"),
-    ("programs/Maho/A/platte.h", ""),
-    ("programs/Maho/platte.h", "1 TOOL CALL 12 Z S1000\n"),
-  ]
-
-  with_workshop(Folder { ..two_twelves, sheet: steps("B;1\n"), files }, () => {
-    expect run_command("w out") == refused("""
-      jobs/1.csv: row 2: T1 isn't in the list of B
-      programs/A.h: a program has to be in its machine's folder, programs/MACHINE/
-      programs/A/a.h: line 1: the tool after TOOL CALL isn't a plain whole number or a quoted name
-      programs/A/summe.mpf: line 1: the tool after T isn't a plain whole number or a quoted name
-      programs/B/o7.nc: line 3: D1 isn't in the list of B
-      programs/Maho/A/platte.h: there's no list for the machine "Maho"
-      programs/Maho/platte.h: there's no list for the machine "Maho"
-      """)
-    expect read_file("out/report.txt") is none
-  })
-}
-
-test "OUT can't be inside programs/" with scenarios {
-  with_workshop(shared_drill, () => {
-    write_file("w/programs/A/1.h", "")
-    expect run_command("w w/programs/A/new")
-      == CommandResult { exit_code: 2, stderr: "unite-tools: OUT can't be inside programs/\n" }
   })
 }
 
@@ -907,22 +724,6 @@ test "a library is refused if only another tool's old number is left for an asse
   })
 }
 
-test "mistakes in the files come before a table that's too short" with scenarios {
-  with_workshop(Folder { lists: [drills([(1, 5), (2, 6)])], sheet: steps("A;3\n") }, () => {
-    expect run_command("w out --highest-number 1")
-      == refused("jobs/1.csv: row 2: T3 isn't in the list of A")
-  })
-}
-
-test "the highest number has to be a whole number of at least 1" with scenarios {
-  highest = each("0", "-4", "4.0", "4,5", "T32", "1e3", "0x20", "")
-  with_workshop(four_drills, () => {
-    outcome = run_command("w out --highest-number {highest}")
-    expect outcome.exit_code == 2 and outcome.stdout.is_empty()
-    expect outcome.stderr.contains("--highest-number") and read_file("out/report.txt") is none
-  })
-}
-
 test "the report gives the highest number, and lists a tool that moved as renumbered"
     with scenarios {
   with_workshop(four_drills, () => {
@@ -1049,18 +850,5 @@ test "a catalogue's cutting length l isn't the length correction" with scenarios
     expect run_command("w out") == refused(
       `machines/A.csv: no column has the heading "length correction" or "Längenkorrektur" or "L"`
     )
-  })
-}
-
-test "a machine's corrections stand under its own descriptions" with scenarios {
-  own = each("FR2", "")
-  a = "{headings}\n1;FR1;Schaftfräser;10;ER32;35;101\n2;FR2;Schaftfräser;20;ER32;60;126\n"
-  b = "{headings}\n1;FR1;Schaftfräser;20;ER32;60;131\n2;{own};Schaftfräser;10;ER32;35;106\n"
-  with_workshop(Folder { lists: [a, b], sheet: steps("A;1\nA;2\n") }, () => {
-    expect run_command("w out").exit_code == 0
-    expect rows_of("out/corrections/A.csv") == ["1;1;FR1;35;101;;", "2;2;FR2;60;126;;"]
-    expect rows_of("out/corrections/B.csv") == ["1;2;{own};35;106;;", "2;1;FR1;60;131;;"]
-    expect rows_of("out/library/assemblies.csv")
-      == [`"1";"FR1";"C1";"H1";"35";"A T1, B T2"`, `"2";"FR2";"C2";"H1";"60";"A T2, B T1"`]
   })
 }
