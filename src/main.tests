@@ -74,7 +74,7 @@ pub fn Summary.printed(self) -> CommandResult {
 }
 
 // The summary of `two_twelves` as it stands.
-const drill_moved = Summary {
+pub const drill_moved = Summary {
   read: "2 lists, 1 job sheet",
   library: "3 cutters, 1 holder, 3 assemblies",
   renumbered: "1 of 3 tools, 0 of 2 job steps",
@@ -88,33 +88,11 @@ pub fn refused(messages: Str) -> CommandResult {
   CommandResult { exit_code: 1, stderr: "{messages}\nunite-tools: nothing was written\n" }
 }
 
-test "the steps of all the job sheets together decide who keeps a number" with scenarios {
-  with_workshop(shared_drill, () => {
-    write_file("w/machines/B.CSV", with_angles + "12;Reibahle;10;;38;ER32;85;155\n")
-    write_file("w/jobs/ben/2.csv", "machine,tool\nB,12\n")
-    write_file("w/jobs/cem.csv", "machine,tool\nB,12\nA,-\nA,\n")
-    expect run_command("w out").exit_code == 0
-    expect read_file("out/jobs/anna/1.csv") == job.replace("A;T12", "A;T1")
-  })
-}
-
 test "one step with an unknown tool stops the whole run" with scenarios {
   with_workshop(shared_drill, () => {
     write_file("w/jobs/ben.csv", "machine,tool\nB,3\n")
     expect run_command("w out") == refused("jobs/ben.csv: row 2: T3 isn't in the list of B")
     expect read_file("out/jobs/anna/1.csv") is none
-  })
-}
-
-test "a tie for one number doesn't cost another that could be kept" with scenarios {
-  lists: List<Text> = [
-    "{headings}\n12;;Bohrer;5;ER32;40;110\n",
-    "{headings}\n12;;Schaftfräser;10;ER32;40;111\n5;;Bohrer;5;ER32;40;112\n",
-  ]
-
-  with_workshop(Folder { lists, sheet: steps("A;12\nA;12\nB;12\nB;12\nB;5\n") }, () => {
-    expect run_command("w out").exit_code == 0
-    expect rows_of("out/jobs/1.csv") == ["A;5", "A;5", "B;12", "B;12", "B;5"]
   })
 }
 
@@ -253,38 +231,6 @@ test "two numbers can swap, in a workshop that has no jobs/" with scenarios {
   })
 }
 
-test "a program counts as one step for each tool, however often it has its number" with scenarios {
-  call = "1 TOOL CALL 12 Z S1000\n"
-  files: List<(Text, Text)> = [
-    ("programs/A/1.h", call),
-    ("programs/A/2.h", call),
-    ("programs/A/3.h", call),
-    ("programs/B/o1.nc", "T12 M6\nG43 H12 Z50.\nG41 D12 X0.\nG42 D12 X9.\n"),
-  ]
-
-  with_workshop(Folder { ..two_twelves, sheet: steps("B;12\n"), files }, () => {
-    expect run_command("w out")
-      == Summary {
-        ..drill_moved,
-        renumbered: "1 of 3 tools, 1 of 1 job step",
-        remapped: "1 of 4 programs, 4 of 7 tool numbers",
-      }.printed()
-
-    expect rows_of("out/jobs/1.csv") == ["B;2"]
-    expect read_file("out/programs/B/o1.nc") == "T2 M6\nG43 H2 Z50.\nG41 D2 X0.\nG42 D2 X9.\n"
-  })
-}
-
-test "comments and names don't count towards keeping a number" with scenarios {
-  (used, mentioned) = each(("A", "B"), ("B", "A"))
-  names = ["programs/{used}/1.nc", "programs/{mentioned}/2.nc", "programs/{mentioned}/3.mpf"]
-  files: List<(Text, Text)> = [(names[0], "H12"), (names[1], "(T12)"), (names[2], `T="12" ; T12`)]
-  with_workshop(Folder { lists: two_twelves.lists, files }, () => {
-    expect run_command("w out").exit_code == 0
-    expect read_file("out/{names[0]}") == "H12"
-  })
-}
-
 test "the summary has its line for programs whenever there's a folder programs/" with scenarios {
   (name, counts) = each(
     ("programs/.old/A/1.nc", "0 of 0 programs, 0 of 0 tool numbers"),
@@ -333,144 +279,6 @@ test "without programs/, the report says nothing of programs" with scenarios {
   with_workshop(two_twelves, () => {
     expect run_command("w out").exit_code == 0
     expect not report().contains("program") and not report().contains("Comments")
-  })
-}
-
-test "a tool above the highest number moves, with its steps and corrections" with scenarios {
-  folder = Folder {
-    lists: [drills([(1, 5), (32, 6), (33, 7)])],
-    sheet: steps("A;33\nA;33\nA;32\n"),
-  }
-
-  with_workshop(folder, () => {
-    expect run_command("w out --highest-number 32")
-      == Summary {
-        read: "1 list, 1 job sheet",
-        library: "3 cutters, 1 holder, 3 assemblies",
-        renumbered: "1 of 3 tools, 2 of 3 job steps",
-      }.printed()
-
-    expect rows_of("out/jobs/1.csv") == ["A;2", "A;2", "A;32"]
-    expect rows_of("out/corrections/A.csv")
-      == ["1;1;Bohrer 5;55;125;;", "2;33;Bohrer 7;55;127;;", "32;32;Bohrer 6;55;126;;"]
-  })
-}
-
-test "an assembly keeps a little-used number if its other one is too high" with scenarios {
-  lists: List<Text> = [drills([(101, 5)]), drills([(5, 5)])]
-  with_workshop(Folder { lists, sheet: steps("A;101\n".repeat(3) + "B;5\n") }, () => {
-    expect run_command("w out --highest-number 32")
-      == Summary {
-        read: "2 lists, 1 job sheet",
-        library: "1 cutter, 1 holder, 1 assembly",
-        renumbered: "1 of 2 tools, 3 of 4 job steps",
-      }.printed()
-
-    expect rows_of("out/jobs/1.csv") == ["A;5", "A;5", "A;5", "B;5"]
-  })
-}
-
-test "the use of a number that's too high doesn't help to win another" with scenarios {
-  (fives, counts, rows) = each(
-    ("B;5\nB;5\nA;5\n", "5 of 7", "A;5 A;5 A;5 A;5 B;5 B;5 A;1"),
-    ("B;5\nA;5\nA;5\nA;5\n", "5 of 8", "A;1 A;1 A;1 A;1 B;1 A;5 A;5 A;5"),
-  )
-
-  lists: List<Text> = [drills([(5, 6), (101, 5)]), drills([(5, 5)])]
-  with_workshop(Folder { lists, sheet: steps("A;101\n".repeat(4) + fives) }, () => {
-    expect run_command("w out --highest-number 32")
-      == Summary {
-        read: "2 lists, 1 job sheet",
-        library: "2 cutters, 1 holder, 2 assemblies",
-        renumbered: "2 of 3 tools, {counts} job steps",
-      }.printed()
-
-    expect rows_of("out/jobs/1.csv").join(" ") == rows
-  })
-}
-
-test "programs follow a tool that was above the highest number" with scenarios {
-  program = "%\nO100\nT101 M6\nG43 H101 Z50.\nT1 M6\nM30\n%\n"
-  folder = Folder {
-    lists: [drills([(1, 5), (101, 6)])],
-    files: [
-      ("programs/A/a.nc", program),
-      ("programs/A/b.h", "0 BEGIN PGM B MM\n1 TOOL CALL 1 Z S1000\n2 END PGM B MM\n"),
-    ],
-  }
-
-  with_workshop(folder, () => {
-    expect run_command("w out --highest-number 99")
-      == Summary {
-        read: "1 list, 0 job sheets",
-        library: "2 cutters, 1 holder, 2 assemblies",
-        renumbered: "1 of 2 tools, 0 of 0 job steps",
-        remapped: "1 of 2 programs, 2 of 4 tool numbers",
-      }.printed()
-
-    expect read_file("out/programs/A/a.nc") == program.replace("101", "2")
-  })
-}
-
-test "a library may fill the whole table" with scenarios {
-  with_workshop(four_drills, () => {
-    expect run_command("w out --highest-number 4")
-      == Summary {
-        read: "2 lists, 1 job sheet",
-        library: "4 cutters, 1 holder, 4 assemblies",
-        renumbered: "2 of 4 tools, 2 of 4 job steps",
-      }.printed()
-
-    expect rows_of("out/jobs/1.csv") == ["A;1", "A;1", "B;3", "B;4"]
-  })
-}
-
-fn too_few(message: Str) -> CommandResult {
-  CommandResult { exit_code: 1, stderr: "unite-tools: {message}, so nothing was written\n" }
-}
-
-test "a library that's too large for the table is refused" with scenarios {
-  with_workshop(four_drills, () => {
-    expect run_command("w out --highest-number 3")
-      == too_few("the library's 4 assemblies don't fit within --highest-number 3")
-    expect read_file("out/report.txt") is none
-  })
-}
-
-test "a library is refused if only another tool's old number is left for an assembly"
-    with scenarios {
-  folder = Folder { lists: [drills([(1, 5), (101, 6)]), drills([(2, 5)])], sheet: steps("A;1\n") }
-  with_workshop(folder, () => {
-    expect run_command("w out --highest-number 2") == too_few(
-      "the library's 2 assemblies don't fit within --highest-number 2, "
-        + "where 1 old number that no assembly keeps can't go to another tool"
-    )
-  })
-}
-
-test "the report gives the highest number, and lists a tool that moved as renumbered"
-    with scenarios {
-  with_workshop(four_drills, () => {
-    expect run_command("w out --highest-number 32").exit_code == 0
-    expect report().contains("""
-      Highest tool number
-      -------------------
-      T32
-
-      Renumbered tools
-      ----------------
-      B T1 (Bohrer Ø7, ER32, reach 55) is now T3
-      B T40 (Bohrer Ø8, ER32, reach 55) is now T4
-      """)
-  })
-}
-
-test "a highest number that's kept anyway only adds its section to the report" with scenarios {
-  with_workshop(shared_drill, () => {
-    expect run_command("w out --highest-number 12") == run_command("w plain")
-    expect read_file("out/jobs/anna/1.csv") == read_file("plain/jobs/anna/1.csv")
-    expect report().replace("Highest tool number\n-------------------\nT12\n\n", "")
-      == read_file("plain/report.txt")
   })
 }
 
