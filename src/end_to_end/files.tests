@@ -1,8 +1,8 @@
 // Which of a workshop's files are read or skipped, and how their mistakes are listed.
 import server/scenarios { read_file, run_command, write_file }
 import ../main {
-  Folder, Summary, drills, list_a, refused, report, shared_drill, steps, two_twelves, with_angles,
-  with_workshop,
+  Folder, Summary, drill_moved, drills, list_a, refused, report, shared_drill, steps, two_twelves,
+  with_angles, with_workshop,
 }
 
 test "a workshop needs a list" with scenarios {
@@ -36,6 +36,33 @@ test "the report states the tolerances, and names the files that were skipped" w
     expect report().contains("\njobs/ben.xlsx\n")
     expect report()
       .contains("0,005 mm\nCutting and holder lengths: 0,5 mm\nReach: 2 mm\nAngles: 1°")
+  })
+}
+
+test "files may differ in their separators, and the skipped ones of all folders are counted"
+    with scenarios {
+  sheet = "machine,tool,note\nA,T012,bohren\nWerkbank,-,entgraten\nB,12,\nB,t 12,\n"
+  with_empty_pocket = two_twelves.lists[0] + "2;;;;;;\n"
+  folder = Folder {
+    lists: [with_empty_pocket.replace(";", "\t"), two_twelves.lists[1]],
+    files: [
+      ("jobs/anna/1.csv", sheet),
+      ("jobs/ben.xlsx", "x"),
+      ("jobs/.alt.csv", "x"),
+      ("programs/A/O1001", "T12 M6\n"),
+    ],
+  }
+
+  with_workshop(folder, () => {
+    expect run_command("w out")
+      == Summary {
+        ..drill_moved,
+        renumbered: "1 of 3 tools, 1 of 3 job steps",
+        remapped: "0 of 0 programs, 0 of 0 tool numbers",
+        skipped: "2 files",
+      }.printed()
+
+    expect read_file("out/jobs/anna/1.csv") == sheet.replace("T012", "T2")
   })
 }
 

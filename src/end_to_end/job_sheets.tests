@@ -25,6 +25,17 @@ test "a sheet's tools are under Werkzeug-Nr., and its depth t stays" with scenar
   })
 }
 
+test "Nr heads a list's tools, but a sheet's Nr, T [mm] and T2 stay" with scenarios {
+  list = "Nr;Typ;D;l;Halter;Ausspannlänge;L\n1;Schaftfräser;10;22;ER32;35;101\n"
+    + "12;Bohrer;5;40;ER32;50;112\n"
+  sheet = "Nr;Maschine;Werkzeug;T [mm];T2\n10;A;1;12;12\n20;A;12;1;1\n30;B;12;5;\n40;B;12;5;\n"
+  with_workshop(Folder { lists: [list, two_twelves.lists[1]], sheet }, () => {
+    expect run_command("w out")
+      == Summary { ..drill_moved, renumbered: "1 of 3 tools, 1 of 4 job steps" }.printed()
+    expect read_file("out/jobs/1.csv") == sheet.replace("A;12", "A;2")
+  })
+}
+
 test "an empty second tool column is accepted, and Werkzeug 12 in a remark is pointed out"
     with scenarios {
   sheet = """
@@ -63,5 +74,11 @@ test "one step with an unknown tool stops the whole run" with scenarios {
     write_file("w/jobs/ben.csv", "machine,tool\nB,3\n")
     expect run_command("w out") == refused("jobs/ben.csv: row 2: T3 isn't in the list of B")
     expect read_file("out/jobs/anna/1.csv") is none
+  })
+}
+
+test "a blank row counts when a mistake's row is named" with scenarios {
+  with_workshop(Folder { ..two_twelves, sheet: steps("A;1\n\nB;1\n") }, () => {
+    expect run_command("w out") == refused("jobs/1.csv: row 4: T1 isn't in the list of B")
   })
 }

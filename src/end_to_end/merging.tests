@@ -17,6 +17,39 @@ test "any tighter tolerance keeps the drills apart" with scenarios {
   })
 }
 
+test "a tool doesn't merge with one that only its neighbour is close to" with scenarios {
+  row = "SF10;Schaftfräser;10;ER32"
+  lists: List<Text> = [
+    "{headings}\n1;{row};30;100\n",
+    "{headings}\n2;{row};32;102\n",
+    "{headings}\n3;{row};34;104\n",
+  ]
+
+  with_workshop(Folder { lists, sheet: steps("A;1\nB;2\nB;2\nC;3\n") }, () => {
+    expect run_command("w out")
+      == Summary {
+        read: "3 lists, 1 job sheet",
+        library: "1 cutter, 1 holder, 2 assemblies",
+        renumbered: "1 of 3 tools, 1 of 4 job steps",
+      }.printed()
+
+    expect rows_of("out/jobs/1.csv") == ["A;2", "B;2", "B;2", "C;3"]
+  })
+}
+
+test "of two like tools on one machine, the namesake merges with another machine's" with scenarios {
+  row = "SF10;Schaftfräser;10;ER32;35"
+  lists: List<Text> = ["{headings}\n5;{row};105\n6;{row};106\n", "{headings}\n6;{row};206\n"]
+  with_workshop(Folder { lists, sheet: steps("A;5\nA;6\nB;6\n") }, () => {
+    expect run_command("w out")
+      == Summary {
+        read: "2 lists, 1 job sheet",
+        library: "1 cutter, 1 holder, 2 assemblies",
+        renumbered: "0 of 3 tools, 0 of 3 job steps",
+      }.printed()
+  })
+}
+
 test "T-slot cutters of two widths are two cutters" with scenarios {
   list = "{headings};Breite\n1;T-Nut;T-Nutenfräser;20;ER32;40;"
   folder = Folder {

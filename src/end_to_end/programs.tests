@@ -1,7 +1,8 @@
 // How NC programs are remapped and reported, and which are refused.
 import server/scenarios { read_file, run_command }
 import ../main {
-  Folder, Summary, drill_moved, headings, refused, report, rows_of, two_twelves, with_workshop,
+  Folder, Summary, drill_moved, headings, refused, report, rows_of, steps, two_twelves,
+  with_workshop,
 }
 
 const flansch = """
@@ -122,6 +123,30 @@ test "the names in a program stay as they are" with scenarios {
       == Summary { ..drill_moved, remapped: "1 of 3 programs, 1 of 4 tool numbers" }.printed()
     expect read_file("out/programs/A/p.mpf") == siemens.replace("N10T12M6", "N10T2M6")
     expect read_file("out/programs/A/p.nc") == fanuc
+    expect read_file("out/programs/A/p.h") == heidenhain
+  })
+}
+
+test "code that only resembles a tool command or a correction is accepted" with scenarios {
+  siemens = "TOOLCALL\nN10 TOOLDEF1\nÄ5T12\nT=12 M6\n"
+  fanuc = "G010 L02 P1 X0.\nT12 M6\n"
+  heidenhain = "1 TOOL CALL Z S3000\n2 TOOLCALL 1 Z\n"
+  files: List<(Text, Text)> = [
+    ("programs/A/p.mpf", siemens),
+    ("programs/A/p.nc", fanuc),
+    ("programs/A/p.h", heidenhain),
+  ]
+
+  with_workshop(Folder { ..two_twelves, sheet: steps("B;12\n".repeat(3)), files }, () => {
+    expect run_command("w out")
+      == Summary {
+        ..drill_moved,
+        renumbered: "1 of 3 tools, 0 of 3 job steps",
+        remapped: "2 of 3 programs, 2 of 3 tool numbers",
+      }.printed()
+
+    expect read_file("out/programs/A/p.mpf") == siemens.replace("T=12", "T=2")
+    expect read_file("out/programs/A/p.nc") == fanuc.replace("T12", "T2")
     expect read_file("out/programs/A/p.h") == heidenhain
   })
 }
