@@ -104,16 +104,26 @@ fn with_description(one: Placed) -> Text {
 // Only a step's tool column is remapped, since T12 in a remark could as well be a depth of 12 mm.
 fn stale_remarks(workshop: Workshop, library: Library) -> List<Text> {
   new_numbers = library.new_numbers()
-  var lines = List<Text>()
-  for job in workshop.jobs {
-    for mention in job.sheet.mentions(workshop.machines) {
-      if new_numbers.get(mention.tool) is some(number) and number != mention.tool.number {
-        lines.push("{job.file}, row {mention.row}: {mention.tool} is now T{number}")
-      }
-    }
-  }
+  workshop.jobs.flat_map(job => {
+    stale_mentions(job.file, job.sheet.mentions(workshop.machines), new_numbers)
+  })
+}
 
-  lines
+fn stale_comments(workshop: Workshop, library: Library) -> List<Text> {
+  new_numbers = library.new_numbers()
+  workshop.programs.flat_map(one => stale_mentions(one.file, one.program.mentions, new_numbers))
+}
+
+fn stale_mentions(
+  file: Str,
+  mentions: [Mention],
+  new_numbers: Map<ToolId, ToolNumber>,
+) -> List<Text> {
+  mentions.filter_map(mention => {
+    number = try new_numbers.get(mention.tool)
+    if number == mention.tool.number { return none }
+    "{file}, {mention.place}: {mention.tool} is now T{number}"
+  })
 }
 
 fn program_sections(workshop: Workshop, library: Library) -> List<Text> {
@@ -129,20 +139,6 @@ fn program_sections(workshop: Workshop, library: Library) -> List<Text> {
 
 fn named_tools(workshop: Workshop) -> List<Text> {
   workshop.programs.flat_map(one => {
-    one.program.named_tools.map(tool => "{one.file}, line {tool.line}: {tool.name}")
+    one.program.named_tools.map(tool => "{one.file}, {tool.place}: {tool.name}")
   })
-}
-
-fn stale_comments(workshop: Workshop, library: Library) -> List<Text> {
-  new_numbers = library.new_numbers()
-  var lines = List<Text>()
-  for one in workshop.programs {
-    for mention in one.program.mentions {
-      if new_numbers.get(mention.tool) is some(number) and number != mention.tool.number {
-        lines.push("{one.file}, line {mention.line}: {mention.tool} is now T{number}")
-      }
-    }
-  }
-
-  lines
 }

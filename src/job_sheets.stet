@@ -1,7 +1,8 @@
 // An apprentice's job sheet: a row for each step, which names a machine and one of its tools.
 import unicode
-import ./remarks
-import ./sheets { Problem, Row, Sheet }
+import ./problems { Problem }
+import ./remarks { Mention }
+import ./sheets { Row, Sheet }
 import ./terms
 import ./tool_lists { Machine }
 import ./tools { ToolId, ToolNumber }
@@ -170,8 +171,6 @@ fn renumbered(take row: Row, column: Size, number: ToolNumber) -> Row {
   row
 }
 
-pub data Mention { row: Size, tool: ToolId }
-
 // Finds words such as T12 outside the tool column. In a step, one means a tool of that step's
 // machine, and in any other row it could mean one of any machine that the sheet uses. It could also
 // mean one of any machine that its row names.
@@ -190,7 +189,7 @@ pub fn JobSheet.mentions(self, machines: Machines) -> List<Mention> {
       + row.cells.flat_map(cell => machines_in(cell, machines))
     for number in numbers {
       for machine in meant {
-        found.add(Mention { row: row.number, tool: ToolId { machine, number } })
+        found.add(Mention { place: :row(row.number), tool: ToolId { machine, number } })
       }
     }
   }

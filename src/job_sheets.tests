@@ -1,5 +1,5 @@
 import ./encodings { Encoding }
-import ./sheets { BadRows }
+import ./problems { Problems }
 
 const headings = "T;Typ;D;Halter;reach;L\n"
 
@@ -92,12 +92,12 @@ expect remap("machine;tool\rDMU50;1\r") fails Problem {
 }
 
 test "a step whose tool can't be found is refused" {
-  expect remap("machine;tool\nFP4;1\nFP5;12\n;12\nFP4;T12 T1\n") fails BadRows {
-    problems: [
-      Problem { row: some(2), message: "T1 isn't in the list of FP4" },
-      Problem { row: some(3), message: `there's no list for the machine "FP5"` },
-      Problem { row: some(4), message: `there's no list for the machine ""` },
-      Problem { row: some(5), message: `"T12 T1" isn't a tool number` },
+  expect remap("machine;tool\nFP4;1\nFP5;12\n;12\nFP4;T12 T1\n") fails Problems {
+    found: [
+      Problem { place: some(:row(2)), message: "T1 isn't in the list of FP4" },
+      Problem { place: some(:row(3)), message: `there's no list for the machine "FP5"` },
+      Problem { place: some(:row(4)), message: `there's no list for the machine ""` },
+      Problem { place: some(:row(5)), message: `"T12 T1" isn't a tool number` },
     ],
   }
 }

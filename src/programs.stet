@@ -3,8 +3,9 @@ import ./controls { Control, Span }
 import ./encodings
 import ./hazards
 import ./names
-import ./remarks
-import ./sheets { BadRows, Problem }
+import ./places { Place }
+import ./problems { Problem, Problems }
+import ./remarks { Mention }
 import ./tool_lists { Machine }
 import ./tool_words { ToolWord }
 import ./tools { ToolId, ToolNumber }
@@ -12,13 +13,12 @@ import ./tools { ToolId, ToolNumber }
 // One occurrence of a tool number other than 0.
 pub data Call { digits: Span, tool: ToolId }
 
-pub data NamedTool { line: Size, name: Text }  // The name has its quotes.
-pub data Mention { line: Size, tool: ToolId }
+pub data NamedTool { place: Place, name: Text }  // The name has its quotes.
 
 pub type Program {
   pub readonly calls: List<Call>,
   pub readonly named_tools: List<NamedTool>,
-  pub readonly mentions: List<Mention>,  // These are in comments, and needn't be in the list.
+  pub readonly mentions: List<Mention>,  // These are in comments.
   pub readonly bytes: List<u8>,
 }
   // The calls don't overlap, and each is made of the digits of its tool's old number.
@@ -29,7 +29,7 @@ spec fn number_at(digits: Span, bytes: [u8]) -> Int? {
   (try bytes.slice(digits.from, digits.to)).parse_digits(10)
 }
 
-// It goes on past a mistake, so that a person can mend them all at once. A problem's row is a line.
+// Goes on past a bad line, and fails with the problems of them all.
 pub fn parse(control: Control, bytes: [u8], machine: Machine) -> Program {
   claim if succeeds {
     result.bytes == bytes
@@ -55,29 +55,29 @@ pub fn parse(control: Control, bytes: [u8], machine: Machine) -> Program {
   (code, comments) = control.separate(bytes)
   lines = Lines(bytes)
   var calls = List<Call>(), named_tools = List<NamedTool>()
-  var problems = hazards.find(control, code).map(((at, hazard)) => {
-    Problem { row: lines.number_at(at), message: hazard.message }
+  var found = hazards.find(control, code).map(((at, hazard)) => {
+    Problem { place: lines.place_of(at), message: hazard.message }
   })
 
   words = tool_words.find(control, code)
   for done, word in words {
-    invariant if problems.is_empty() { are_calls_of(calls, words[..done], bytes) }
+    invariant if found.is_empty() { are_calls_of(calls, words[..done], bytes) }
 
-    line = lines.number_at(word.address.from)
+    place = lines.place_of(word.address.from)
     if word.form is :name {
-      named_tools.push(NamedTool { line, name: text_at(word.tool, bytes) })
+      named_tools.push(NamedTool { place, name: text_at(word.tool, bytes) })
       continue
     }
 
     called = tool_of(word, bytes, machine) catch problem {
-      problems.push(Problem { ..problem, row: line })
+      found.push(Problem { ..problem, place })
       continue
     }
 
     if called is some(tool) { calls.push(Call { digits: word.tool, tool }) }
   }
 
-  if not problems.is_empty() { fail BadRows { problems: by_line(problems) } }
+  if not found.is_empty() { fail Problems { found: by_line(found) } }
   Program { calls, named_tools, mentions: mentions_in(comments, bytes, lines, machine.name), bytes }
 }
 
@@ -92,8 +92,11 @@ spec fn are_calls_of(calls: [Call], words: [ToolWord], bytes: [u8]) -> Bool {
     }
 }
 
-fn by_line(problems: [Problem]) -> List<Problem> {
-  problems.sorted_by(problem => problem.row else panic("each of these has a line"))
+fn by_line(found: [Problem]) -> List<Problem> {
+  found.sorted_by(problem => {
+    some(:line(number)) = problem.place else panic("each of these has a line")
+    number
+  })
 }
 
 fn text_at(span: Span, bytes: [u8]) -> Text { encodings.text_of(bytes[span.from..span.to]) }
@@ -102,7 +105,7 @@ fn mentions_in(comments: [Span], bytes: [u8], lines: Lines, machine: Str) -> Lis
   var found = Set<Mention>()
   for comment in comments {
     for number in remarks.numbers_in_comment(text_at(comment, bytes)) {
-      found.add(Mention { line: lines.number_at(comment.from), tool: ToolId { machine, number } })
+      found.add(Mention { place: lines.place_of(comment.from), tool: ToolId { machine, number } })
     }
   }
 
@@ -214,4 +217,4 @@ fn Lines.new(bytes: [u8]) -> Lines {
   Lines { starts }
 }
 
-fn Lines.number_at(self, at: Size) -> Size { @starts.partition_point(start => start <= at) }
+fn Lines.place_of(self, at: Size) -> Place { :line(@starts.partition_point(start => start <= at)) }

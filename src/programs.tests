@@ -27,37 +27,41 @@ test "padding, and bytes of any encoding, stay" {
 
 test "a program in UTF-16 is refused" {
   wide = "TOOL CALL 12".bytes.flat_map(byte => concat([[0, byte]]))
-  expect program_of(:heidenhain, wide[each(0, 1)..]) fails Problem { row: none, .. }
+  expect program_of(:heidenhain, wide[each(0, 1)..]) fails Problem { place: none, .. }
 }
 
 test "every mistake is named with its line" {
   expected: List<Problem> = [
-    Problem { row: 1, message: "T9 isn't in the list of A" },
-    Problem { row: 3, message: "the tool after H isn't a plain whole number or a quoted name" },
-    Problem { row: 3, message: "d 03 isn't in the list of A" },
-    Problem { row: 4, message: "T18446744073709551617 isn't in the list of A" },
+    Problem { place: :line(1), message: "T9 isn't in the list of A" },
+    Problem {
+      place: :line(3),
+      message: "the tool after H isn't a plain whole number or a quoted name",
+    },
+    Problem { place: :line(3), message: "d 03 isn't in the list of A" },
+    Problem { place: :line(4), message: "T18446744073709551617 isn't in the list of A" },
   ]
 
-  _ = program_of(:fanuc, "T9\r\n\nT1 H#4 d 03\rT18446744073709551617") catch BadRows(bad) {
-    expect bad.problems == expected
+  _ = program_of(:fanuc, "T9\r\n\nT1 H#4 d 03\rT18446744073709551617") catch Problems(bad) {
+    expect bad.found == expected
     return
   }
 
   panic("it's refused")
 }
 
-expect program_of(:fanuc, "T9\nG10\nTOOL CALL 1\nT9") fails BadRows {
-  problems: [
-    Problem { row: some(1), .. },
-    Problem { row: some(2), .. },
-    Problem { row: some(3), .. },
-    Problem { row: some(4), .. },
+expect program_of(:fanuc, "T9\nG10\nTOOL CALL 1\nT9") fails Problems {
+  found: [
+    Problem { place: some(:line(1)), .. },
+    Problem { place: some(:line(2)), .. },
+    Problem { place: some(:line(3)), .. },
+    Problem { place: some(:line(4)), .. },
   ],
 }
 
 test "a comment's tools are found once for each line, in either encoding" {
   program = program_of(:fanuc, concat(["(T1) (t 1)\n(Ma", [0xdf], "t 4 T2) (Maßt 4) \"T1\""]))
-  expect program.mentions.map(one => "{one.line}: {one.tool}") == ["1: A T1", "2: A T2", "2: A T1"]
+  expect program.mentions.map(one => "{one.place}: {one.tool}")
+    == ["line 1: A T1", "line 2: A T2", "line 2: A T1"]
 }
 
 // A generated program is put together from parts whose meaning is known, so nothing has to read it
@@ -159,9 +163,9 @@ fn Layout.refuses(self, control: Control, block: Str) -> Bool {
   end = joined(["\n", "\r\n", "\r"], [@line_end])
   spaced = block.replace("~", joined(["", " ", " \t ", "\u{a0}"], [@gap]))
   line = "{end}{if @is_small { spaced.lower_ascii() } else { spaced }}{end}"
-  remapped = remap_text(control, above + line + below) catch BadRows(bad) {
+  remapped = remap_text(control, above + line + below) catch Problems(bad) {
     lines_above = (above + end).replace("\r\n", "\n").replace("\r", "\n").count("\n")
-    expect bad.problems is [problem] and problem.row == lines_above + 1
+    expect bad.found is [problem] and problem.place == :line(lines_above + 1)
     return true
   }
 

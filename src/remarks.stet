@@ -1,6 +1,10 @@
 // Tool numbers in text that's written for people, which are pointed out and never changed.
 import unicode
-import ./tools { ToolNumber }
+import ./places { Place }
+import ./tools { ToolId, ToolNumber }
+
+// A tool that a job sheet's remark or a program's comment may mean. It needn't be in any list.
+pub data Mention { place: Place, tool: ToolId }
 
 const tool_words: [Str] = ["T", "tool", "Werkzeug"]
 const tool_commands: [Str] = ["TOOL CALL", "TOOL DEF"]

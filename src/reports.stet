@@ -4,6 +4,7 @@ part follow_ups
 import printf
 import ./library { Library }
 import ./measures { Dimension, format }
+import ./remarks { Mention }
 import ./tables { cutter_name, old_names }
 import ./terms { Phrase }
 import ./tools { Cutter, Tool, ToolId, ToolNumber }

@@ -2,10 +2,8 @@
 import csv
 import unicode
 import ./encodings { Encoding }
+import ./problems { Problem, Problems }
 import ./terms
-
-// Something that a person has to mend in a file.
-pub data Problem { row: Size? = none, message: Text }
 
 // `number` is the one that a spreadsheet shows beside the row. There's a cell for each heading.
 pub data Row { number: Size, cells: List<Text> }
@@ -109,21 +107,19 @@ pub fn Sheet.required_column(self, names: [Str], allows_unit: Bool = true) -> Si
     else fail Problem { message: "no column has the heading \"{names.join("\" or \"")}\"" }
 }
 
-pub data BadRows { problems: List<Problem> }
-
-// Goes on past a bad row, so that a person can mend them all at once.
+// Goes on past a bad row, and fails with the problems of them all.
 pub fn Sheet.map_rows<T>(self, read_row: fn(Row) -> T fails Problem) -> List<T> {
-  var values = List<T>(), problems = List<Problem>()
+  var values = List<T>(), found = List<Problem>()
   for row in @rows {
     value = read_row(row) catch problem {
-      problems.push(Problem { ..problem, row: row.number })
+      found.push(Problem { ..problem, place: :row(row.number) })
       continue
     }
 
     values.push(value)
   }
 
-  if not problems.is_empty() { fail BadRows { problems } }
+  if not found.is_empty() { fail Problems { found } }
   values
 }
 

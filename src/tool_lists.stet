@@ -1,7 +1,8 @@
 // Reads one machine's tool list, and breaks each row down into its parts.
 import ./encodings
 import ./measures { Dimension, Measure }
-import ./sheets { Problem, Row, Sheet }
+import ./problems { Problem }
+import ./sheets { Row, Sheet }
 import ./terms { Phrase, Term }
 import ./tools { Corrections, Cutter, Holder, Setting, Tool, ToolId, ToolNumber }
 

@@ -1,6 +1,6 @@
 import random
 import ./encodings { Encoding }
-import ./sheets { BadRows }
+import ./problems { Problems }
 
 const german = "T;Bezeichnung;Typ;Durchmesser;Eckenradius;Winkel;Steigung;Schaftdurchmesser;Zähne;"
   + "Schneidstoff;Schneidenlänge;Breite;Halter;Aufnahme;Halterdurchmesser;A-Maß;Ausspannlänge;"
@@ -65,19 +65,22 @@ test "every bad row is reported" {
     9;Bohrer;5;ER16;40;;;-118
     """
 
-  _ = parse("A", short + rows) catch BadRows(bad) {
-    expect bad.problems == [
-      Problem { row: 3, message: "T1 is already in row 2" },
-      Problem { row: 4, message: `T has to be a tool number from 1, but is "0"` },
-      Problem { row: 5, message: `Typ has to be a name, but is "-"` },
-      Problem { row: 6, message: `D has to be a number above 0, but is "0"` },
-      Problem { row: 7, message: `reach has to be a number above 0, but is ""` },
+  _ = parse("A", short + rows) catch Problems(bad) {
+    expect bad.found == [
+      Problem { place: :row(3), message: "T1 is already in row 2" },
+      Problem { place: :row(4), message: `T has to be a tool number from 1, but is "0"` },
+      Problem { place: :row(5), message: `Typ has to be a name, but is "-"` },
+      Problem { place: :row(6), message: `D has to be a number above 0, but is "0"` },
+      Problem { place: :row(7), message: `reach has to be a number above 0, but is ""` },
       Problem {
-        row: 8,
+        place: :row(8),
         message: `L has to be a number with up to 4 decimal places, but is "1,00001"`,
       },
-      Problem { row: 9, message: `flutes has to be a whole number, but is "2,5"` },
-      Problem { row: 10, message: `angle has to be a number that isn't negative, but is "-118"` },
+      Problem { place: :row(9), message: `flutes has to be a whole number, but is "2,5"` },
+      Problem {
+        place: :row(10),
+        message: `angle has to be a number that isn't negative, but is "-118"`,
+      },
     ]
 
     return
@@ -98,7 +101,7 @@ test "a cutter whose diameter doesn't give its size needs the dimension that doe
 
   list = "T;Typ;D;Halter;reach;L;{needed}\n1;{kind};8;ER32;50;120;"
   expect parse("A", list + "1").size == 1
-  expect parse("A", list) fails BadRows { problems: [Problem { row: some(2), .. }] }
+  expect parse("A", list) fails Problems { found: [Problem { place: some(:row(2)), .. }] }
 }
 
 test "a tool is refused just if the size that its kind needs is blank or 0" {
@@ -119,14 +122,14 @@ test "a tool is refused just if the size that its kind needs is blank or 0" {
   cells = sizes.map(size => if size == unknown { nothing } else { "0,0001" })
   list = "T;Typ;D;Halter;reach;L;{sizes.join(";")}\n1;{kind};8;ER32;50;120;{cells.join(";")}"
   if unknown == needed {
-    expect parse("A", list) fails BadRows { problems: [Problem { row: some(2), .. }] }
+    expect parse("A", list) fails Problems { found: [Problem { place: some(:row(2)), .. }] }
   } else {
     expect parse("A", list).size == 1
   }
 }
 
-expect parse("A", "{short}1;tap;8;ER32;50;120;;") fails BadRows {
-  problems: [Problem { message: "this tap needs its pitch", .. }],
+expect parse("A", "{short}1;tap;8;ER32;50;120;;") fails Problems {
+  found: [Problem { message: "this tap needs its pitch", .. }],
 }
 
 // What a spreadsheet or a word processor may put between the parts of a word.

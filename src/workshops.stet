@@ -4,8 +4,8 @@ import io
 import ./controls { Control }
 import ./job_sheets { JobSheet, Machines }
 import ./library { Calls, Library }
+import ./problems { Problem, Problems }
 import ./programs { Program }
-import ./sheets { BadRows, Problem }
 import ./terms
 import ./tool_lists { Machine }
 import ./tools { Tool, ToolId }
@@ -214,12 +214,7 @@ fn machine_folder(file: Str) -> Str? {
   if below is none { none } else { name }
 }
 
-// `place` is what a message calls a part of one of its files.
-table Subfolder | place: Str {
-  machines      | "row"
-  jobs          | "row"
-  programs      | "line"
-}
+type Subfolder = machines | jobs | programs
 
 fn Subfolder.reads(self, file: Str) -> Bool {
   match self {
@@ -240,7 +235,7 @@ fn read_each(
   folder: Path,
   subfolder: Subfolder,
   edit messages: List<Text>,
-  add: fn(Str, [u8]) fails Problem | BadRows,
+  add: fn(Str, [u8]) fails Problem | Problems,
 ) -> List<Text> {
   var skipped = List<Text>()
   for entry in io.walk("{folder}/{subfolder.name}", below => not is_hidden(below)) {
@@ -254,8 +249,8 @@ fn read_each(
     bytes = io.read(folder.inside(file) else panic("a walk stays inside its folder"))
     add(file, bytes) catch e {
       match e {
-        Problem(problem) => messages.push(subfolder.describe(file, problem))
-        BadRows(bad) => messages += bad.problems.map(problem => subfolder.describe(file, problem))
+        Problem(problem) => messages.push(problem.describe(file))
+        Problems(bad) => messages += bad.found.map(problem => problem.describe(file))
       }
     }
   }
@@ -265,11 +260,3 @@ fn read_each(
 
 fn base_name(file: Str) -> Str { file.cut_last('/').1 else file }
 fn is_hidden(file: Str) -> Bool { base_name(file).starts_with(".") }
-
-fn Subfolder.describe(self, file: Str, problem: Problem) -> Text {
-  if problem.row is some(row) {
-    "{file}: {@place} {row}: {problem.message}"
-  } else {
-    "{file}: {problem.message}"
-  }
-}
