@@ -132,7 +132,7 @@ fn program_sections(workshop: Workshop, library: Library) -> List<Text> {
     section("Comments that may still name an old number", stale_comments(workshop, library)),
     section(
       "Files in programs/ that were skipped, and weren't remapped",
-      workshop.skipped_programs,
+      workshop.skipped_in_programs,
     ),
   ]
 }

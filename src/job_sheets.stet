@@ -18,14 +18,14 @@ pub type Machines = Map<Text, Machine>
 
 pub type JobSheet {
   // The tool that each row calls for. A step such as deburring by hand has none.
-  pub readonly calls_for: List<ToolId?>,
+  pub readonly row_tools: List<ToolId?>,
   sheet: Sheet,
   machine_column: Size,
   tool_column: Size,
 }
   // No row that names a tool is overlooked, and none is taken to mean another tool or machine.
-  claim @calls_for.size == @sheet.rows.size
-    and every at, row in @sheet.rows { names(row, @machine_column, @tool_column, @calls_for[at]) }
+  claim @row_tools.size == @sheet.rows.size
+    and every at, row in @sheet.rows { names(row, @machine_column, @tool_column, @row_tools[at]) }
   // No step has a second tool, which would keep its old number.
   claim has_no_further_tools(@sheet)
 
@@ -58,7 +58,7 @@ pub spec fn is_listed(id: ToolId, machines: Machines) -> Bool {
 pub fn parse(bytes: [u8], machines: Machines) -> JobSheet {
   proved require are_keyed_by_name(machines)
   claim if succeeds {
-    every tool in result.calls_for {
+    every tool in result.row_tools {
       if tool is some(id) { is_listed(id, machines) }
     }
   }
@@ -68,7 +68,7 @@ pub fn parse(bytes: [u8], machines: Machines) -> JobSheet {
   refuse_further_tools(sheet)
   tool_column = sheet.required_column(tool_headings, allows_unit: false)  // T [mm] is a depth.
   calls_for = sheet.map_rows(row => tool_of(row, machine_column, tool_column, machines))
-  JobSheet { calls_for, sheet, machine_column, tool_column }
+  JobSheet { row_tools: calls_for, sheet, machine_column, tool_column }
 }
 
 fn refuse_further_tools(sheet: Sheet) {
@@ -118,7 +118,7 @@ pub spec fn JobSheet.number_in(self, file: [u8], at: Int) -> ToolNumber? {
 pub spec fn JobSheet.has_other_cells_in(self, file: [u8]) -> Bool {
   rows = @sheet.rows_in(file) else return false
   rows.size == @sheet.rows.size and every at, row in @sheet.rows {
-    differs_only_in(rows[at], row, @tool_column) and (@calls_for[at] is not none or rows[at] == row)
+    differs_only_in(rows[at], row, @tool_column) and (@row_tools[at] is not none or rows[at] == row)
   }
 }
 
@@ -130,7 +130,7 @@ spec fn differs_only_in(a: Row, b: Row, column: Size) -> Bool {
 
 // Returns the file with each step's new number.
 pub fn JobSheet.remapped(self, new_numbers: Map<ToolId, ToolNumber>) -> List<u8> {
-  claim every at, tool in @calls_for {
+  claim every at, tool in @row_tools {
     if tool is some(id) {
       new_numbers.get(id) is some(number) and @number_in(result, at) == number
     }
@@ -143,7 +143,7 @@ pub fn JobSheet.remapped(self, new_numbers: Map<ToolId, ToolNumber>) -> List<u8>
     invariant rows.size == at
     invariant every done, new in rows { differs_only_in(new, @sheet.rows[done], @tool_column) }
     invariant every done, new in rows {
-      if @calls_for[done] is some(id) {
+      if @row_tools[done] is some(id) {
         new_numbers.get(id) is some(number)
           and new.cells.get(@tool_column) is some(cell)
           and tools.parse_number(cell) == number
@@ -152,7 +152,7 @@ pub fn JobSheet.remapped(self, new_numbers: Map<ToolId, ToolNumber>) -> List<u8>
       }
     }
 
-    if @calls_for[at] is some(id) and new_numbers[id] != id.number {
+    if @row_tools[at] is some(id) and new_numbers[id] != id.number {
       rows.push(renumbered(row, @tool_column, new_numbers[id]))
     } else {
       rows.push(row)
@@ -175,7 +175,7 @@ fn renumbered(take row: Row, column: Size, number: ToolNumber) -> Row {
 // machine, and in any other row it could mean one of any machine that the sheet uses. It could also
 // mean one of any machine that its row names.
 pub fn JobSheet.mentions(self, machines: Machines) -> List<Mention> {
-  used = Set.of(@calls_for.filter_map(tool => tool?.machine)).keys()
+  used = Set.of(@row_tools.filter_map(tool => tool?.machine)).keys()
   var found = Set<Mention>()
   for at, row in @sheet.rows {
     var numbers = List<ToolNumber>()
@@ -184,7 +184,7 @@ pub fn JobSheet.mentions(self, machines: Machines) -> List<Mention> {
     }
 
     if numbers.is_empty() { continue }
-    own = @calls_for[at]?.machine
+    own = @row_tools[at]?.machine
     meant = used.filter(machine => own is none or own == machine)
       + row.cells.flat_map(cell => machines_in(cell, machines))
     for number in numbers {

@@ -69,30 +69,31 @@ pub spec fn holds_exactly(library: Library, tools: [Tool]) -> Bool {
     and every assembly in library.assemblies, tool in assembly.tools { tools.has(tool) }
 }
 
-// How many job steps and programs call for each tool. One that none calls for may be left out.
-pub type Calls = Map<ToolId, Int>
+// How often each tool is used. Each job step that calls for it is one use, and so is each program
+// that does. A tool with no uses may be left out.
+pub type UseCounts = Map<ToolId, Int>
 
 // A tool's number changes only if its assembly keeps an old one that it uses at least as much, or
 // if the number stays with another assembly that uses it at least as much, or is above the highest.
 // A number that stays with none of the assemblies that had it isn't used again.
 pub spec fn keep_most_used_numbers(
   assemblies: [Assembly],
-  calls: Calls,
+  counts: UseCounts,
   highest_number: ToolNumber?,
 ) -> Bool {
   every assembly in assemblies, tool in assembly.tools {
-    spec lost = usage(assembly.tools, tool.id.number, calls)
+    spec lost = usage(assembly.tools, tool.id.number, counts)
     spec is_too_high = highest_number is some(highest) and tool.id.number > highest
-    (is_too_high or keeps_as_much(assembly, lost, calls) or any rival in assemblies {
-      rival.number == tool.id.number and keeps_as_much(rival, lost, calls)
+    (is_too_high or keeps_as_much(assembly, lost, counts) or any rival in assemblies {
+      rival.number == tool.id.number and keeps_as_much(rival, lost, counts)
     }) and every other in assemblies { other.number != tool.id.number or has_old_number(other) }
   }
 }
 
-// The job steps that call for these tools by this number, and the lists that give it to one.
-spec fn usage(tools: [Tool], number: ToolNumber, calls: Calls) -> (Int, Int) {
+// The uses of these tools by this number, and the lists that give it to one.
+spec fn usage(tools: [Tool], number: ToolNumber, counts: UseCounts) -> (Int, Int) {
   (
-    tools.sum(tool => if tool.id.number == number { calls.get(tool.id) else 0 } else { 0 }),
+    tools.sum(tool => if tool.id.number == number { counts.get(tool.id) else 0 } else { 0 }),
     tools.count(tool => tool.id.number == number),
   )
 }
@@ -101,9 +102,9 @@ spec fn has_old_number(assembly: Assembly) -> Bool {
   assembly.tools.any(tool => tool.id.number == assembly.number)
 }
 
-spec fn keeps_as_much(assembly: Assembly, lost: (Int, Int), calls: Calls) -> Bool {
-  (steps, lists) = usage(assembly.tools, assembly.number, calls)
-  has_old_number(assembly) and (steps > lost.0 or (steps == lost.0 and lists >= lost.1))
+spec fn keeps_as_much(assembly: Assembly, lost: (Int, Int), counts: UseCounts) -> Bool {
+  (uses, lists) = usage(assembly.tools, assembly.number, counts)
+  has_old_number(assembly) and (uses > lost.0 or (uses == lost.0 and lists >= lost.1))
 }
 
 // A tool, with the positions of the entries that stand for its parts.
@@ -111,7 +112,7 @@ data Member { tool: Tool, cutter: Size, holder: Size }
 
 pub fn unite(
   tools: [Tool],
-  calls: Calls,
+  counts: UseCounts,
   tolerances: Tolerances,
   highest_number: ToolNumber? = none,
 ) -> Library {
@@ -124,7 +125,7 @@ pub fn unite(
   }
 
   claim if succeeds {
-    keep_most_used_numbers(result.assemblies, calls, highest_number)
+    keep_most_used_numbers(result.assemblies, counts, highest_number)
   }
 
   (cutters, holders, members) = break_down(tools, tolerances)
@@ -142,7 +143,7 @@ pub fn unite(
     a.tool.id != b.tool.id or i == j
   }
 
-  assemblies = assemble_all(groups, calls, highest_number)
+  assemblies = assemble_all(groups, counts, highest_number)
   prove every assembly in assemblies, tool in assembly.tools {
     members.has(Member { tool, cutter: assembly.cutter, holder: assembly.holder })
   }
@@ -223,7 +224,7 @@ fn group_members(members: [Member], tolerances: Tolerances) -> List<List<Member>
 
 fn assemble_all(
   groups: [List<Member>],
-  calls: Calls,
+  counts: UseCounts,
   highest_number: ToolNumber?,
 ) -> List<Assembly> {
   claim if highest_number is none { succeeds }
@@ -235,44 +236,44 @@ fn assemble_all(
     every i in 0..result.size, j in 0..i { result[i].number != result[j].number }
   }
 
-  claim if succeeds { keep_most_used_numbers(result, calls, highest_number) }
+  claim if succeeds { keep_most_used_numbers(result, counts, highest_number) }
   claim if succeeds and highest_number is some(highest) {
     every assembly in result { assembly.number <= highest }
   }
 
-  wishes = wishes_of_all(groups, calls)
+  wishes = wishes_of_all(groups, counts)
   numbers = match highest_number {
     some(highest) => numbering.assign_up_to(highest, wishes)
     none => numbering.assign(wishes)
   }
 
   assemblies = List.filled_by(groups.size, at => assemble(groups[at], numbers[at]))
-  prove every at, assembly in assemblies { are_wishes_of(wishes[at], assembly.tools, calls) }
+  prove every at, assembly in assemblies { are_wishes_of(wishes[at], assembly.tools, counts) }
   assemblies
 }
 
-spec fn are_wishes_of(wishes: [Wish], tools: [Tool], calls: Calls) -> Bool {
+spec fn are_wishes_of(wishes: [Wish], tools: [Tool], counts: UseCounts) -> Bool {
   (every tool in tools { wishes.any(wish => wish.number == tool.id.number) })
     and every wish in wishes {
       tools.any(tool => tool.id.number == wish.number)
-        and usage(tools, wish.number, calls) == (wish.usage.steps, wish.usage.lists)
+        and usage(tools, wish.number, counts) == (wish.usage.uses, wish.usage.lists)
     }
 }
 
-fn wishes_of_all(groups: [List<Member>], calls: Calls) -> List<List<Wish>> {
+fn wishes_of_all(groups: [List<Member>], counts: UseCounts) -> List<List<Wish>> {
   tools_of = groups.map(group => group.map(member => member.tool))
-  tools_of.map(tools => wishes_of(tools, calls))
+  tools_of.map(tools => wishes_of(tools, counts))
 }
 
-fn wishes_of(tools: [Tool], calls: Calls) -> List<Wish> {
-  claim are_wishes_of(result, tools, calls)
+fn wishes_of(tools: [Tool], counts: UseCounts) -> List<Wish> {
+  claim are_wishes_of(result, tools, counts)
 
   var usage_of = Map<ToolNumber, Usage>()
   for at, tool in tools {
     invariant every number: ToolNumber {
-      usage(tools[..at], number, calls)
+      usage(tools[..at], number, counts)
         == if usage_of.get(number) is some(counted) {
-          (counted.steps, counted.lists)
+          (counted.uses, counted.lists)
         } else {
           (0, 0)
         }
@@ -281,8 +282,8 @@ fn wishes_of(tools: [Tool], calls: Calls) -> List<Wish> {
     invariant every done in tools[..at] { usage_of.has(done.id.number) }
     invariant every number, _ in usage_of { tools.any(one => one.id.number == number) }
 
-    edit counted = usage_of.get_or_insert(tool.id.number, Usage { steps: 0, lists: 0 })
-    counted.steps += calls.get(tool.id) else 0
+    edit counted = usage_of.get_or_insert(tool.id.number, Usage { uses: 0, lists: 0 })
+    counted.uses += counts.get(tool.id) else 0
     counted.lists += 1
   }
 
@@ -366,26 +367,26 @@ pub proof fn no_number_is_too_high(library: Library, number: ToolNumber, id: Too
 // assemblies are the same.
 pub proof fn high_limit_changes_nothing(
   tools: [Tool],
-  calls: Calls,
+  counts: UseCounts,
   tolerances: Tolerances,
   highest: ToolNumber,
 ) {
   require have_distinct_ids(tools) and tools.all(tool => tool.id.number <= highest)
-  require unite(tools, calls, tolerances).assemblies.all(assembly => assembly.number <= highest)
-  claim unite(tools, calls, tolerances, highest).assemblies
-    == unite(tools, calls, tolerances).assemblies
+  require unite(tools, counts, tolerances).assemblies.all(assembly => assembly.number <= highest)
+  claim unite(tools, counts, tolerances, highest).assemblies
+    == unite(tools, counts, tolerances).assemblies
 
   groups = group_members(break_down(tools, tolerances).2, tolerances)
   prove every group in groups, member in group { member.tool.id.number <= highest }
-  wishes = wishes_of_all(groups, calls)
+  wishes = wishes_of_all(groups, counts)
   prove every its_wishes in wishes, wish in its_wishes { wish.number <= highest }
-  assemblies = assemble_all(groups, calls, none)
-  prove unite(tools, calls, tolerances).assemblies
+  assemblies = assemble_all(groups, counts, none)
+  prove unite(tools, counts, tolerances).assemblies
     == assemblies.sorted_by(assembly => assembly.number)
   prove every assembly in assemblies { assembly.number <= highest }
   prove every at, number in numbering.assign(wishes) { assemblies[at].number == number }
   numbering.high_limit_changes_nothing(highest, wishes)
-  prove assemble_all(groups, calls, highest) == assemblies
+  prove assemble_all(groups, counts, highest) == assemblies
 }
 
 // Only its description may give the size of a cutter whose kind isn't standard.

@@ -3,8 +3,8 @@ import ./samples { end_mill }
 import ./terms { Term }
 import ./tool_lists
 
-fn outline(tools: [Tool], calls: Calls = Map()) -> List<Text> {
-  unite(tools, calls, Tolerances {}).assemblies.map(assembly => {
+fn outline(tools: [Tool], counts: UseCounts = Map()) -> List<Text> {
+  unite(tools, counts, Tolerances {}).assemblies.map(assembly => {
     "{assembly.number}: {assembly.tools.map(tool => "{tool.id}").sorted().join(", ")}"
   })
 }
@@ -58,13 +58,13 @@ data Sketch {
   reach: Level,
   cutting_length: Level,
   holder_length: Level,
-  calls: Level,
+  uses: Level,
 }
 
 const one_level = Tolerances { diameter: 1, length: 1, reach: 1 }
 
-fn workshop_of(sketches: [Sketch]) -> (List<Tool>, Calls) {
-  var tools = List<Tool>(), calls: Calls = Map()
+fn workshop_of(sketches: [Sketch]) -> (List<Tool>, UseCounts) {
+  var tools = List<Tool>(), counts: UseCounts = Map()
   for at, sketch in sketches {
     var tool = end_mill(
       "M{sketch.machine}",
@@ -77,11 +77,11 @@ fn workshop_of(sketches: [Sketch]) -> (List<Tool>, Calls) {
 
     if sketch.is_drill { tool.cutter.kind = Term("Bohrer") }
     tool.corrections.length = Dimension(100 + at)
-    calls[tool.id] = sketch.calls
+    counts[tool.id] = sketch.uses
     tools.push(tool)
   }
 
-  (tools, calls)
+  (tools, counts)
 }
 
 fn are_neighbours(a: Sketch, b: Sketch) -> Bool {
@@ -98,8 +98,8 @@ fn are_neighbours(a: Sketch, b: Sketch) -> Bool {
 test "any workshop can be united, and only neighbours on different machines merge" (
   sketches: List<Sketch>,
 ) {
-  (tools, calls) = workshop_of(sketches)
-  numbers = unite(tools, calls, one_level).new_numbers()
+  (tools, counts) = workshop_of(sketches)
+  numbers = unite(tools, counts, one_level).new_numbers()
   expect numbers.size == tools.size
   for i, a in sketches {
     for j, b in sketches[..i] {
@@ -113,12 +113,12 @@ test "any workshop can be united, and only neighbours on different machines merg
 test "machines with the same list merge completely, and keep every number" (
   sketches: List<Sketch>,
 ) {
-  (tools, calls) = workshop_of(sketches.flat_map(sketch => List.filled_by(3, machine => Sketch {
+  (tools, counts) = workshop_of(sketches.flat_map(sketch => List.filled_by(3, machine => Sketch {
     ..sketch,
     machine,
   })))
 
-  library = unite(tools, calls, one_level)
+  library = unite(tools, counts, one_level)
   expect library.assemblies.size == sketches.size
   expect library.new_numbers().all((id, number) => number == id.number)
 }

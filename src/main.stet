@@ -19,10 +19,10 @@ claim never uses files except [files.read, results.save]
 // given.
 claim before results.save(_, made) inside run {
   any workshops.load(_) returned workshop {
-    any library.unite(_, calls, _, _) returned united {
+    any library.unite(_, counts, _, _) returned united {
       workshop.is_united_in(united)
-        and workshop.is_counted_in(calls)
-        and library.keep_most_used_numbers(united.assemblies, calls, united.highest_number)
+        and workshop.is_counted_in(counts)
+        and library.keep_most_used_numbers(united.assemblies, counts, united.highest_number)
         and results.serve_every_job(made, workshop, united)
         and results.serve_every_program(made, workshop, united)
         and results.keep_every_correction(made, workshop, united)
@@ -105,8 +105,12 @@ fn run(options: Options) {
   if io.is_within(out, "{source}/programs") { fail OutAmongInputs { folders: "programs/" } }
 
   workshop = workshops.load(source)
-  united =
-    library.unite(workshop.tools(), workshop.calls(), options.tolerances(), options.highest_number)
+  united = library.unite(
+    workshop.tools(),
+    workshop.use_counts(),
+    options.tolerances(),
+    options.highest_number,
+  )
   prove workshop.is_united_in(united)
   results.save(out, results.files(workshop, united))
   Console.print(reports.summary(workshop, united))

@@ -2,8 +2,9 @@
 import ./matching { Pair }
 import ./tools { ToolNumber }
 
-// How much an old number is used for one assembly. Job steps count first, and then the lists.
-pub data Usage { steps: Int, lists: Int }
+// How much an old number is used for one assembly. Its uses in job steps and programs count first,
+// and then the lists that have it.
+pub data Usage { uses: Int, lists: Int }
 
 pub Usage is Ordered
 
@@ -177,7 +178,7 @@ fn most_used_first(wishes: [List<Wish>]) -> List<(Size, Wish)> {
 
   preferred = tie_breaks(wishes)
   queue.sort_by(((assembly, wish)) => {
-    (-wish.usage.steps, -wish.usage.lists, preferred[assembly] != wish.number)
+    (-wish.usage.uses, -wish.usage.lists, preferred[assembly] != wish.number)
   })
 
   queue
@@ -221,7 +222,7 @@ fn add_new_numbers(edit owners: Owners, wishes: [List<Wish>]) {
   for assembly in 0..wishes.size {
     if numbered.has(assembly) { continue }
     while old_numbers.has(next) { next += 1 }
-    owners[next] = Owner { assembly, usage: Usage { steps: 0, lists: 0 } }
+    owners[next] = Owner { assembly, usage: Usage { uses: 0, lists: 0 } }
     next += 1
   }
 }

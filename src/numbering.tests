@@ -1,7 +1,7 @@
 import random
 
-fn wish(number: ToolNumber, steps: Int, lists: Int = 1) -> Wish {
-  Wish { number, usage: Usage { steps, lists } }
+fn wish(number: ToolNumber, uses: Int, lists: Int = 1) -> Wish {
+  Wish { number, usage: Usage { uses, lists } }
 }
 
 test "a number goes to the assembly that most job steps mean by it, and then most lists" {
@@ -27,15 +27,15 @@ test "a new number is the lowest that no list has had" {
 }
 
 type Few = Int where 0 <= it <= 5
-type Steps = Int where 0 <= it <= 2
+type Uses = Int where 0 <= it <= 2
 
 test "a number is only lost to an assembly that uses it at least as much" (
-  drawn: List<(Few, Few, Steps)>,
+  drawn: List<(Few, Few, Uses)>,
 ) {
   var wishes = List.filled(6, List<Wish>())
-  for (assembly, below, steps) in drawn {
+  for (assembly, below, uses) in drawn {
     if wishes[assembly].all(had => had.number != below + 1) {
-      wishes[assembly].push(wish(below + 1, steps))
+      wishes[assembly].push(wish(below + 1, uses))
     }
   }
 

@@ -23,10 +23,10 @@ fn Placed.is_renumbered(self) -> Bool { @number != @tool.id.number }
 pub fn summary(workshop: Workshop, library: Library) -> Text {
   placed = place(workshop, library)
   renumbered = placed.filter(one => one.is_renumbered())
-  calls = workshop.job_steps()
-  changed_steps = renumbered.sum(one => calls.get(one.tool.id) else 0)
+  step_counts = workshop.step_counts()
+  changed_steps = renumbered.sum(one => step_counts.get(one.tool.id) else 0)
   parts = "{count(library.cutters.size, "cutter")}, {count(library.holders.size, "holder")}"
-  all_steps = count(calls.values().sum(), "job step")
+  all_steps = count(step_counts.values().sum(), "job step")
   var lines: List<Text> = [
     "Read:       {count(workshop.machines.size, "list")}, {count(workshop.jobs.size, "job sheet")}",
     "Library:    {parts}, {count(library.assemblies.size, "assembly", "assemblies")}",
@@ -37,7 +37,7 @@ pub fn summary(workshop: Workshop, library: Library) -> Text {
     lines.push("Remapped:   {remapped_counts(workshop, library)}")
   }
 
-  skipped = workshop.skipped_files.size + workshop.skipped_programs.size
+  skipped = workshop.skipped_in_machines_and_jobs.size + workshop.skipped_in_programs.size
   lines.push("Skipped:    {count(skipped, "file")}")
   lines.join("\n")
 }
@@ -80,7 +80,10 @@ pub fn write(workshop: Workshop, library: Library) -> Text {
     section("Equivalent tools that were kept apart", kept_apart(placed, library)),
     section("Tools that only their descriptions keep apart", apart_by_description(placed, library)),
     section("Remarks that may still name an old number", stale_remarks(workshop, library)),
-    section("Files that were skipped, since they aren't CSV", workshop.skipped_files),
+    section(
+      "Files that were skipped, since they aren't CSV",
+      workshop.skipped_in_machines_and_jobs,
+    ),
   ]
 
   if workshop.has_programs_folder { sections += program_sections(workshop, library) }

@@ -7,7 +7,7 @@ fn report_of(lists: [Str], steps: Str = "") -> Text {
   var workshop = Workshop()
   for at, rows in lists { workshop.add_list("M{at + 1}.csv", headings + rows) }
   workshop.add_job("jobs/a.csv", "machine;tool;note\n{steps}")
-  write(workshop, library.unite(workshop.tools(), workshop.calls(), Tolerances {}))
+  write(workshop, library.unite(workshop.tools(), workshop.use_counts(), Tolerances {}))
 }
 
 fn lines_under(title: Str, report: Str) -> List<Text> {

@@ -25,7 +25,7 @@ pub spec fn serve_every_job(made: [File], workshop: Workshop, library: Library) 
 }
 
 spec fn serves_every_step(file: [u8], sheet: JobSheet, library: Library) -> Bool {
-  every at, called in sheet.calls_for {
+  every at, called in sheet.row_tools {
     if called is some(id) {
       sheet.number_in(file, at) is some(number) and library.serves(number, id)
     }

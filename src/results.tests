@@ -68,7 +68,7 @@ fn unite(sketches: [Sketch], highest_number: ToolNumber? = none) -> List<File> {
     workshop.add_job("jobs/{machine}.csv", job_of(machine, sketches))
   }
 
-  files(workshop, library.unite(workshop.tools(), workshop.calls(), stated, highest_number))
+  files(workshop, library.unite(workshop.tools(), workshop.use_counts(), stated, highest_number))
 }
 
 fn text_of(made: [File], name: Str) -> Text {

@@ -3,7 +3,7 @@
 import io
 import ./controls { Control }
 import ./job_sheets { JobSheet, Machines }
-import ./library { Calls, Library }
+import ./library { UseCounts, Library }
 import ./problems { Problem, Problems }
 import ./programs { Program }
 import ./terms
@@ -17,15 +17,15 @@ pub data ProgramFile { file: Text, program: Program }
 pub type Workshop {
   pub readonly machines: Machines = Map(),
   pub readonly jobs: List<Job> = [],
-  pub readonly skipped_files: List<Text> = [],  // Those in machines/ and jobs/.
+  pub readonly skipped_in_machines_and_jobs: List<Text> = [],
   pub readonly has_programs_folder: Bool = false,
   pub readonly programs: List<ProgramFile> = [],
-  pub readonly skipped_programs: List<Text> = [],
+  pub readonly skipped_in_programs: List<Text> = [],
 }
   // No two machines have one name.
   claim job_sheets.are_keyed_by_name(@machines)
   // Every job step calls for a tool that's in its machine's list.
-  claim every job in @jobs, tool in job.sheet.calls_for {
+  claim every job in @jobs, tool in job.sheet.row_tools {
     if tool is some(id) { job_sheets.is_listed(id, @machines) }
   }
   // So does every tool number of a program, whose machine is that of its folder.
@@ -71,68 +71,68 @@ pub spec fn Workshop.is_united_in(self, library: Library) -> Bool {
     }
 }
 
-// For each tool, `calls` has the number of rows that call for it in all of the job sheets, plus the
-// number of programs that do.
-pub spec fn Workshop.is_counted_in(self, calls: Calls) -> Bool {
+// For each tool, `counts` has the number of rows that call for it in all of the job sheets, plus
+// the number of programs that do.
+pub spec fn Workshop.is_counted_in(self, counts: UseCounts) -> Bool {
   every id: ToolId {
-    (calls.get(id) else 0) == steps_for(id, @jobs) + programs_for(id, @programs)
+    (counts.get(id) else 0) == steps_for(id, @jobs) + programs_for(id, @programs)
   }
 }
 
 spec fn steps_for(id: ToolId, jobs: [Job]) -> Int {
-  jobs.sum(job => job.sheet.calls_for.count(tool => tool == id))
+  jobs.sum(job => job.sheet.row_tools.count(tool => tool == id))
 }
 
 spec fn programs_for(id: ToolId, files: [ProgramFile]) -> Int {
   files.count(one => one.program.calls_for(id))
 }
 
-pub fn Workshop.calls(self) -> Calls {
+pub fn Workshop.use_counts(self) -> UseCounts {
   claim @is_counted_in(result)
 
-  var calls = @job_steps()
+  var counts = @step_counts()
   for done, one in @programs {
     // The earlier programs are counted, and in the inner loop this one's earlier tools too.
     invariant every id: ToolId {
-      (calls.get(id) else 0) == steps_for(id, @jobs) + programs_for(id, @programs[..done])
+      (counts.get(id) else 0) == steps_for(id, @jobs) + programs_for(id, @programs[..done])
     }
 
-    spec before = calls
+    spec before = counts
     called = one.program.tools()
     for tool in called {
       invariant every id: ToolId {
-        (calls.get(id) else 0)
+        (counts.get(id) else 0)
           == (before.get(id) else 0) + if called.has(id) and not _rest.has(id) { 1 } else { 0 }
       }
 
-      calls.get_or_insert(tool, 0) += 1
+      counts.get_or_insert(tool, 0) += 1
     }
   }
 
-  calls
+  counts
 }
 
-// The calls of the job sheets alone.
-pub fn Workshop.job_steps(self) -> Calls {
+// The uses in the job sheets alone.
+pub fn Workshop.step_counts(self) -> UseCounts {
   claim every id: ToolId { (result.get(id) else 0) == steps_for(id, @jobs) }
 
-  var calls: Calls = Map()
+  var counts: UseCounts = Map()
   for done, job in @jobs {
     // The earlier sheets are counted, and in the inner loop this one's earlier rows too.
-    invariant every id: ToolId { (calls.get(id) else 0) == steps_for(id, @jobs[..done]) }
+    invariant every id: ToolId { (counts.get(id) else 0) == steps_for(id, @jobs[..done]) }
 
-    for row, tool in job.sheet.calls_for {
+    for row, tool in job.sheet.row_tools {
       invariant every id: ToolId {
-        (calls.get(id) else 0)
+        (counts.get(id) else 0)
           == steps_for(id, @jobs[..done])
-            + job.sheet.calls_for[..row].count(earlier => earlier == id)
+            + job.sheet.row_tools[..row].count(earlier => earlier == id)
       }
 
-      if tool is some(id) { calls.get_or_insert(id, 0) += 1 }
+      if tool is some(id) { counts.get_or_insert(id, 0) += 1 }
     }
   }
 
-  calls
+  counts
 }
 
 // The job sheets and programs wait until the lists are sound, or one bad row would be blamed on all
@@ -155,13 +155,13 @@ pub fn load(folder: Path) -> Workshop {
   }
 
   if workshop.has_programs_folder {
-    workshop.skipped_programs = read_each(folder, :programs, edit messages, (file, bytes) => {
+    workshop.skipped_in_programs = read_each(folder, :programs, edit messages, (file, bytes) => {
       workshop.add_program(file, bytes)
     })
   }
 
   if not messages.is_empty() { fail Mistakes { messages } }
-  workshop.skipped_files = skipped
+  workshop.skipped_in_machines_and_jobs = skipped
   workshop
 }
 
