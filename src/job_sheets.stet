@@ -24,8 +24,9 @@ pub type JobSheet {
   tool_column: Size,
 }
   // No row that names a tool is overlooked, and none is taken to mean another tool or machine.
-  claim @row_tools.size == @sheet.rows.size
-    and every at, row in @sheet.rows { names(row, @machine_column, @tool_column, @row_tools[at]) }
+  claim @row_tools.size == @sheet.rows.size and every at, row in @sheet.rows {
+    row_calls_for(row, @machine_column, @tool_column, @row_tools[at])
+  }
   // No step has a second tool, which would keep its old number.
   claim has_no_further_tools(@sheet)
 
@@ -37,7 +38,7 @@ spec fn has_no_further_tools(sheet: Sheet) -> Bool {
   }
 }
 
-spec fn names(row: Row, machine_column: Size, tool_column: Size, tool: ToolId?) -> Bool {
+spec fn row_calls_for(row: Row, machine_column: Size, tool_column: Size, tool: ToolId?) -> Bool {
   cell = row.cells.get(tool_column) else return false
   id = tool else return cell is "" | "-" | "–"
   tools.parse_number(cell) == id.number
@@ -93,7 +94,7 @@ fn is_blank_or_dash(cell: Str) -> Bool { cell is "" | "-" | "–" }
 
 fn tool_of(row: Row, machine_column: Size, tool_column: Size, machines: Machines) -> ToolId? {
   claim if succeeds and are_keyed_by_name(machines) {
-    names(row, machine_column, tool_column, result)
+    row_calls_for(row, machine_column, tool_column, result)
       and if result is some(id) { is_listed(id, machines) }
   }
 

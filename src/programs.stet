@@ -1,13 +1,14 @@
 // An NC program of one machine, and the tools that it calls for.
-import ./controls { Control, Span }
 import ./encodings
-import ./hazards
-import ./names
+import ./nc/characters { Span }
+import ./nc/controls { Control }
+import ./nc/hazards
+import ./nc/names
+import ./nc/tool_words { ToolWord }
 import ./places { Place }
 import ./problems { Problem, Problems }
 import ./remarks { Mention }
 import ./tool_lists { Machine }
-import ./tool_words { ToolWord }
 import ./tools { ToolId, ToolNumber }
 
 // One occurrence of a tool number other than 0.

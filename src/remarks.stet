@@ -6,19 +6,19 @@ import ./tools { ToolId, ToolNumber }
 // A tool that a job sheet's remark or a program's comment may mean. It needn't be in any list.
 pub data Mention { place: Place, tool: ToolId }
 
-const tool_words: [Str] = ["T", "tool", "Werkzeug"]
-const tool_commands: [Str] = ["TOOL CALL", "TOOL DEF"]
+const words_for_a_tool: [Str] = ["T", "tool", "Werkzeug"]
+const heidenhain_keywords: [Str] = ["TOOL CALL", "TOOL DEF"]
 const gaps = ascii_set(" -=")
 const digits = ascii_set("0123456789")
 
 // Finds T12, t 12, T-12, T=12 and Werkzeug 12, even in N10T12M6, but not at the end of a word, as
 // in St 37.
-pub fn numbers_in(remark: Str) -> List<ToolNumber> { numbers_after(tool_words, remark) }
+pub fn numbers_in(remark: Str) -> List<ToolNumber> { numbers_after(words_for_a_tool, remark) }
 
 // A program's comment may also be a block that's switched off for now.
 pub fn numbers_in_comment(comment: Str) -> List<ToolNumber> {
   single_spaced = comment.words().list().join(" ")
-  numbers_in(single_spaced) + numbers_after(tool_commands, single_spaced)
+  numbers_in(single_spaced) + numbers_after(heidenhain_keywords, single_spaced)
 }
 
 fn numbers_after(words: [Str], remark: Str) -> List<ToolNumber> {

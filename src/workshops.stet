@@ -1,9 +1,9 @@
 // Reads the workshop's folder, which has a list in machines/ for each machine, job sheets
 // anywhere below jobs/, and NC programs anywhere below programs/MACHINE/.
 import io
-import ./controls { Control }
 import ./job_sheets { JobSheet, Machines }
-import ./library { UseCounts, Library }
+import ./library { Library, UseCounts }
+import ./nc/controls { Control }
 import ./problems { Problem, Problems }
 import ./programs { Program }
 import ./terms

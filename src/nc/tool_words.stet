@@ -1,7 +1,9 @@
 // Finds the words that give a tool, such as T12 or TOOL CALL 12, in the code that
 // `Control.separate` returns.
-import ./controls { Control, Span }
+import ./characters { Span, blanks, digits, is_letter_at, leading_letters }
+import ./controls { Control }
 import ./names
+import ./tool_commands
 
 // How a word gives its tool.
 pub type Form = number | name | other
@@ -9,13 +11,8 @@ pub type Form = number | name | other
 // `address` is where T or TOOL CALL stands, and `tool` where the digits or the name do.
 pub data ToolWord { address: Span, tool: Span, form: Form }
 
-pub const blanks = ascii_set(" \t")
-pub const digits = ascii_set("0123456789")
-const letters = ascii_set("ABCDEFGHIJKLMNOPQRSTUVWXYZ_")
-const axes = ascii_set("XYZUVW")
 const operators = ascii_set(".+-*/=<>[#")
 const operator_words: [Str] = ["DIV", "MOD", "EX", "AND", "OR", "XOR", "B_AND", "B_OR", "B_XOR"]
-const call_settings: [Str] = ["", "S", "VC", "F", "FU", "FZ", "DL", "DR"]
 
 // A T, or in a .nc file an H or D too, that touches no letter or underscore and isn't in a name.
 spec fn is_tool_letter(control: Control, code: [u8], at: Int) -> Bool {
@@ -74,38 +71,8 @@ fn address_end(control: Control, code: [u8], at: Size) -> Size? {
 
   is_address = code[at] == 'T' or (control is :fanuc and code[at] is 'H' | 'D')
   if not is_address or is_letter_at(code, at - 1) { return none }
-  if control is :heidenhain { return tool_command_end(code, at) }
+  if control is :heidenhain { return tool_commands.keywords_end_before_tool(code, at) }
   if is_letter_at(code, at + 1) { none } else { at + 1 }
-}
-
-pub fn is_letter_at(code: [u8], at: Int) -> Bool {
-  code.get(at) is some(byte) and letters.has(byte)
-}
-
-// Returns none unless TOOL CALL or TOOL DEF starts here.
-pub fn command_end(code: [u8], at: Size) -> Size? {
-  gap = try after("TOOL", code, at)
-  verb = code.skip(gap, blanks)
-  if verb == gap and not controls.starts_block(code, at) { return none }  // As in PGM TOOLDEF1.
-  after("DEF", code, verb) else after("CALL", code, verb)
-}
-
-// The same, but a TOOL CALL that has no tool doesn't count.
-fn tool_command_end(code: [u8], at: Size) -> Size? {
-  end = try command_end(code, at)
-  if code[..end].ends_with("CALL") and has_no_tool(code[code.skip(end, blanks)..]) { return none }
-  end
-}
-
-fn after(word: Str, code: [u8], at: Size) -> Size? {
-  if code[at..].starts_with(word) { at + word.size } else { none }
-}
-
-// Whether the rest of a TOOL CALL is empty, or starts with an axis or a setting, as in Z or SQ5.
-fn has_no_tool(rest: [u8]) -> Bool {
-  if rest.first() is none | some('\r' | '\n') { return true }
-  (word, _) = rest[..rest.skip(0, letters)].cut('Q')
-  not word.is_empty() and call_settings.any(setting => setting.bytes == word.trim_start_chars(axes))
 }
 
 fn read_word(control: Control, code: [u8], address: Span) -> ToolWord {
@@ -134,6 +101,6 @@ fn continues_value(rest: [u8]) -> Bool {
   if rest is ['_', ..] | [',', '0'..='9', ..] { return true }
   next = rest.trim_start_chars(blanks)
   first = next.first() else return false
-  word = next[..next.skip(0, letters)]
+  word = leading_letters(next)
   first.is_digit() or operators.has(first) or operator_words.any(known => known.bytes == word)
 }

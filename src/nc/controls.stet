@@ -1,5 +1,6 @@
 // The controls whose NC programs are remapped, and what each of them takes for a comment.
 import unicode
+import ./characters { Span, line_ends, starts_block }
 
 pub type Control = heidenhain | fanuc | siemens
 
@@ -12,13 +13,8 @@ pub fn Control.of_file(name: Str) -> Control? {
   }
 }
 
-// The bytes from..to of a program.
-pub data Span { from: Size, to: Size }
-
-pub const line_ends = ascii_set("\r\n")
 const quote_ends = ascii_set("\"\r\n")
 const parenthesis_ends = ascii_set(")\r\n")
-const block_number = ascii_set("0123456789/ \t")  // A slash marks a block that may be skipped.
 
 // Returns a program's code, and where its comments are. The code is for finding words in, and has a
 // byte for each of the program's. It's in capitals, a quoted text is all quotes, and any other
@@ -55,12 +51,6 @@ fn Control.comment_end(self, code: [u8], at: Size) -> Size? {
 
   end = at + 1 + code[at + 1..].find_in_or_end(ends)
   if code.get(end) is some('"' | ')') { end + 1 } else { end }
-}
-
-// Whether at most a block number comes before this in its line.
-pub fn starts_block(code: [u8], at: Size) -> Bool {
-  before = code[..at].last_where(byte => not block_number.has(byte)) else return true
-  line_ends.has(before)
 }
 
 // Turns a letter beyond ASCII into underscores, and such a space or a byte-order mark into spaces.
