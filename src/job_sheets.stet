@@ -1,5 +1,6 @@
 // An apprentice's job sheet: a row for each step, which names a machine and one of its tools.
 import unicode
+import ./known_headings { Headings, further_tools, tools_in_job_sheet }
 import ./problems { Problem }
 import ./remarks { Mention }
 import ./sheets { Row, Sheet }
@@ -7,11 +8,7 @@ import ./terms
 import ./tool_lists { Machine }
 import ./tools { ToolId, ToolNumber }
 
-const machine_headings: [Str] = ["machine", "Maschine"]
-const tool_headings: [Str] = ["T", "tool", "T-Nr", "Werkzeug", "Werkzeugnummer", "Werkzeug-Nr."]
-
-// With a number, these head a further tool. T isn't among them, since t2 may be a depth.
-const further_tool_headings: [Str] = ["tool", "T-Nr", "Werkzeug", "Werkzeugnummer", "Werkzeug-Nr."]
+const machine_headings = Headings(["machine", "Maschine"])
 
 // The keys are folded names, so that a sheet may write "dmu 50" for DMU50.
 pub type Machines = Map<Text, Machine>
@@ -32,9 +29,7 @@ pub type JobSheet {
 
 spec fn has_no_further_tools(sheet: Sheet) -> Bool {
   every column, heading in sheet.headings, row in sheet.rows {
-    if sheets.is_numbered(heading, further_tool_headings) {
-      row.cells.get(column) is some("" | "-" | "–")
-    }
+    if further_tools.has_with_number(heading) { row.cells.get(column) is some("" | "-" | "–") }
   }
 }
 
@@ -67,7 +62,7 @@ pub fn parse(bytes: [u8], machines: Machines) -> JobSheet {
   sheet = sheets.parse(bytes, landmark: machine_headings)
   machine_column = sheet.required_column(machine_headings)
   refuse_further_tools(sheet)
-  tool_column = sheet.required_column(tool_headings, allows_unit: false)  // T [mm] is a depth.
+  tool_column = sheet.required_column(tools_in_job_sheet)
   calls_for = sheet.map_rows(row => tool_of(row, machine_column, tool_column, machines))
   JobSheet { row_tools: calls_for, sheet, machine_column, tool_column }
 }
@@ -77,7 +72,7 @@ fn refuse_further_tools(sheet: Sheet) {
 
   var filled = List<Text>()
   for column, heading in sheet.headings {
-    if sheets.is_numbered(heading, further_tool_headings)
+    if further_tools.has_with_number(heading)
         and sheet.rows.any(row => not is_blank_or_dash(row.cells[column])) {
       filled.push("\"{heading}\"")
     }

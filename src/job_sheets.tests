@@ -108,7 +108,8 @@ test "a depth isn't taken for a tool number" {
 }
 
 test "no heading with a unit is that of the tools, in a job sheet or in a list" {
-  size = "{each(tool_headings)}{each(" (mm)", "[mm]", " in mm", "/mm", " °", " (Grad)")}"
+  size =
+    "{each(tools_in_job_sheet.spellings)}{each(" (mm)", "[mm]", " in mm", "/mm", " °", " (Grad)")}"
   expect remap("machine;{size};tool\nDMU50;12;1\n") == "machine;{size};tool\nDMU50;12;12\n"
 
   [listed] =

@@ -2,8 +2,8 @@
 import csv
 import unicode
 import ./encodings { Encoding }
+import ./known_headings { Headings }
 import ./problems { Problem, Problems }
-import ./terms
 
 // `number` is the one that a spreadsheet shows beside the row. There's a cell for each heading.
 pub data Row { number: Size, cells: List<Text> }
@@ -17,7 +17,7 @@ pub type Sheet {
 }
 
 // `landmark` has the headings of a column that the file needs, which shows what its separator is.
-pub fn parse(bytes: [u8], landmark: [Str] = []) -> Sheet {
+pub fn parse(bytes: [u8], landmark: Headings = Headings([])) -> Sheet {
   (text, encoding) = encodings.decode(bytes)
     else fail Problem { message: "it isn't CSV in UTF-8 or Windows-1252" }
   separator = find_separator(text, landmark)
@@ -26,12 +26,12 @@ pub fn parse(bytes: [u8], landmark: [Str] = []) -> Sheet {
 }
 
 // A guess alone can be misled by a heading such as "n, f, ap, ae".
-fn find_separator(text: Str, landmark: [Str]) -> csv.Separator {
+fn find_separator(text: Str, landmark: Headings) -> csv.Separator {
   guess = csv.guess_separator(text)
   candidates: List<csv.Separator> = [guess, ';', '\t', ',']
   for separator in candidates {
     reader = csv.named_reader(text, separator) catch _ { continue }
-    if reader.names.any(heading => is_one_of(heading, landmark)) { return separator }
+    if reader.names.any(heading => landmark.has(heading)) { return separator }
   }
 
   guess
@@ -51,45 +51,11 @@ fn read_rows(text: Str, separator: csv.Separator) -> (List<Text>, List<Row>) {
 
 fn trimmed(cells: [Text]) -> List<Text> { cells.map(cell => copy unicode.trim(cell)) }
 
-// Any other unit stays in the key, so that a column of inches isn't read as millimetres.
-fn heading_key(heading: Str, allows_unit: Bool) -> Text {
-  var key = terms.fold(heading).replace(".", "")
-  if not allows_unit { return key }
-  for unit in ["inmm", "in°", "ingrad", "/mm", "/°", "/grad", "mm", "°", "grad"] {
-    key = key.replace("({unit})", "").replace("[{unit}]", "").trim_suffix(unit)
-  }
-
-  key
-}
-
-fn is_one_of(heading: Str, names: [Str], allows_unit: Bool = true) -> Bool {
-  key = heading_key(heading, allows_unit)
-  names.any(name => heading_key(name, allows_unit) == key) and not is_small_symbol(heading, key)
-}
-
-// A lone t is a depth, and a catalogue's d and l may be the shank and the cutting length.
-fn is_small_symbol(heading: Str, key: Str) -> Bool {
-  if key is not "t" | "d" | "l" { return false }
-
-  // The d of a unit, as in "D (Grad)", comes later.
-  heading.char_list().first_where(letter => terms.fold("{letter}") == key) is some(symbol)
-    and unicode.is_lower(symbol)
-}
-
-// One of these names and then a number, as in "Werkzeug 2". With a unit, it's some size.
-pub fn is_numbered(heading: Str, names: [Str]) -> Bool {
-  key = heading_key(heading, allows_unit: false)
-  names.any(name => {
-    number = key.strip_prefix(heading_key(name, allows_unit: false)) else return false
-    not number.is_empty() and number.chars.all(unicode.is_digit)
-  })
-}
-
 // Finds the column that has one of these headings. It fails if two do, and doesn't guess.
-pub fn Sheet.find_column(self, names: [Str], allows_unit: Bool = true) -> Size? {
+pub fn Sheet.find_column(self, known: Headings) -> Size? {
   var found: Size? = none
   for at, heading in @headings {
-    if not is_one_of(heading, names, allows_unit) { continue }
+    if not known.has(heading) { continue }
     if found is some(first) {
       fail Problem {
         message: "the headings \"{@headings[first]}\" and \"{heading}\" mean the same",
@@ -102,9 +68,10 @@ pub fn Sheet.find_column(self, names: [Str], allows_unit: Bool = true) -> Size? 
   found
 }
 
-pub fn Sheet.required_column(self, names: [Str], allows_unit: Bool = true) -> Size {
-  @find_column(names, allows_unit)
-    else fail Problem { message: "no column has the heading \"{names.join("\" or \"")}\"" }
+pub fn Sheet.required_column(self, known: Headings) -> Size {
+  @find_column(known) else fail Problem {
+    message: "no column has the heading \"{known.spellings.join("\" or \"")}\"",
+  }
 }
 
 // Goes on past a bad row, and fails with the problems of them all.

@@ -8,17 +8,18 @@ test "rows have a spreadsheet's numbers, whatever separates the cells" {
 
 test "a heading may be spelled freely, but not have another unit" {
   sheet = parse("T-Nr.;AUSSPANNLAENGE [mm];Diameter (inch)\n")
-  expect sheet.find_column(["T Nr"]) == 0 and sheet.find_column(["reach", "Ausspannlänge"]) == 1
-  expect sheet.required_column(["diameter", "D"]) fails Problem {
+  expect sheet.find_column(Headings(["T Nr"])) == 0
+    and sheet.find_column(Headings(["reach", "Ausspannlänge"])) == 1
+  expect sheet.required_column(Headings(["diameter", "D"])) fails Problem {
     message: `no column has the heading "diameter" or "D"`,
     ..,
   }
 }
 
-expect parse("Eckenradius 1_2\n").find_column(["Eckenradius 12"]) == 0
-expect parse("DIN;D (in);D in cm;D mm/min;L/D\n").find_column(["D", "L"]) is none
+expect parse("Eckenradius 1_2\n").find_column(Headings(["Eckenradius 12"])) == 0
+expect parse("DIN;D (in);D in cm;D mm/min;L/D\n").find_column(Headings(["D", "L"])) is none
 
-expect parse("T;Werkzeug\n").find_column(["Werkzeug", "T"]) fails Problem {
+expect parse("T;Werkzeug\n").find_column(Headings(["Werkzeug", "T"])) fails Problem {
   message: `the headings "T" and "Werkzeug" mean the same`,
   ..,
 }

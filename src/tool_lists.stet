@@ -1,5 +1,6 @@
 // Reads one machine's tool list, and breaks each row down into its parts.
 import ./encodings
+import ./known_headings { Headings, tools_in_list }
 import ./measures { Dimension, Measure }
 import ./problems { Problem }
 import ./sheets { Row, Sheet }
@@ -8,30 +9,28 @@ import ./tools { Corrections, Cutter, Holder, Setting, Tool, ToolId, ToolNumber 
 
 // The length correction's column is required, so that a misspelled heading can't leave a machine
 // without its corrections.
-table Column        | is_required: Bool | headings: Str {
-  number            | true              | "T,number,tool,T-Nr,Nr,Werkzeug,Werkzeugnummer,Werkzeug-Nr."
-  description       | false             | "description,name,Bezeichnung"
-  kind              | true              | "kind,type,Typ,Art"
-  diameter          | true              | "diameter,Durchmesser,D,Ø"
-  corner_radius     | false             | "corner radius,Eckenradius,Eckradius,R2"
-  angle             | false             | "angle,Winkel,Spitzenwinkel"
-  pitch             | false             | "pitch,Steigung"
-  shank_diameter    | false             | "shank diameter,Schaftdurchmesser"
-  flutes            | false             | "flutes,Schneiden,Zähne"
-  material          | false             | "material,Schneidstoff"
-  cutting_length    | false             | "cutting length,Schneidenlänge,LCUTS"
-  width             | false             | "width,Breite,Schneidenbreite"
-  holder            | true              | "holder,Halter"
-  taper             | false             | "taper,Aufnahme,Kegel"
-  holder_diameter   | false             | "holder diameter,Halterdurchmesser"
-  holder_length     | false             | "holder length,Halterlänge,A-Maß"
-  reach             | true              | "reach,Ausspannlänge,Auskraglänge"
-  length_correction | true              | "length correction,Längenkorrektur,L"
-  length_wear       | false             | "length wear,Längenverschleiß,DL"
-  radius_correction | false             | "radius correction,Radiuskorrektur,DR"
+table Column        | is_required: Bool | headings: Headings {
+  number            | true              | tools_in_list
+  description       | false             | Headings(["description", "name", "Bezeichnung"])
+  kind              | true              | Headings(["kind", "type", "Typ", "Art"])
+  diameter          | true              | Headings(["diameter", "Durchmesser", "D", "Ø"])
+  corner_radius     | false             | Headings(["corner radius", "Eckenradius", "Eckradius", "R2"])
+  angle             | false             | Headings(["angle", "Winkel", "Spitzenwinkel"])
+  pitch             | false             | Headings(["pitch", "Steigung"])
+  shank_diameter    | false             | Headings(["shank diameter", "Schaftdurchmesser"])
+  flutes            | false             | Headings(["flutes", "Schneiden", "Zähne"])
+  material          | false             | Headings(["material", "Schneidstoff"])
+  cutting_length    | false             | Headings(["cutting length", "Schneidenlänge", "LCUTS"])
+  width             | false             | Headings(["width", "Breite", "Schneidenbreite"])
+  holder            | true              | Headings(["holder", "Halter"])
+  taper             | false             | Headings(["taper", "Aufnahme", "Kegel"])
+  holder_diameter   | false             | Headings(["holder diameter", "Halterdurchmesser"])
+  holder_length     | false             | Headings(["holder length", "Halterlänge", "A-Maß"])
+  reach             | true              | Headings(["reach", "Ausspannlänge", "Auskraglänge"])
+  length_correction | true              | Headings(["length correction", "Längenkorrektur", "L"])
+  length_wear       | false             | Headings(["length wear", "Längenverschleiß", "DL"])
+  radius_correction | false             | Headings(["radius correction", "Radiuskorrektur", "DR"])
 }
-
-fn Column.names(self) -> List<Str> { @headings.split(',').list() }
 
 pub type Machine { pub readonly name: Text, pub readonly tools: List<Tool> }
   claim tools.have_distinct_ids(@tools) and every tool in @tools { tool.id.machine == @name }
@@ -51,7 +50,7 @@ pub fn parse(machine: Str, bytes: [u8]) -> List<Tool> {
     tools.have_distinct_ids(result) and every tool in result { tool.id.machine == machine }
   }
 
-  sheet = sheets.parse(bytes, landmark: Column.reach.names())
+  sheet = sheets.parse(bytes, landmark: Column.reach.headings)
   positions = find_columns(sheet)
   var listed = List<Tool>(), row_of = Map<ToolNumber, Size>()
   sheet.each_row(row => {
@@ -114,10 +113,9 @@ fn find_columns(sheet: Sheet) -> Map<Column, Size> {
 
   var positions = Map<Column, Size>()
   for column in Column.all {
-    names = column.names()
     if column.is_required {
-      positions[column] = sheet.required_column(names, allows_unit: column != :number)
-    } else if sheet.find_column(names) is some(at) {
+      positions[column] = sheet.required_column(column.headings)
+    } else if sheet.find_column(column.headings) is some(at) {
       positions[column] = at
     }
   }

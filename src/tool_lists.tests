@@ -179,8 +179,8 @@ test "a list in UTF-8 that has been added to in Windows-1252 is refused" {
 
 test "whatever its encodings, a list is read with all of its columns, or is refused" {
   column = each(Column.all)
-  name = each(column.names())
-  names = Column.all.map(other => if other == column { name } else { other.names()[0] })
+  name = each(column.headings.spellings)
+  names = Column.all.map(other => if other == column { name } else { other.headings.spellings[0] })
   row = "\n12;Ø8;Bohrer;8;1;60;2;10;3;VHM;22;4;ER32;SK40;50;70;35;105;5;6"
   (above, below) = (each(Encoding.all), each(Encoding.all))
   list = above.encode(names.join(";")) + below.encode(row)
@@ -193,12 +193,12 @@ test "whatever its encodings, a list is read with all of its columns, or is refu
 
 test "any heading may be in small letters, but a lone t, d or l is an unknown one" {
   column = each(Column.all)
-  name = each(column.names())
+  name = each(column.headings.spellings)
   unit = if column is :number { "" } else { each(unit_styles).replace("U", each("mm", "GRAD")) }
   small = "{name.lower_ascii()}{each("", ".")}{unit}"
   [as_given, in_small] = ["{name}{unit}", small].map(heading => {
     Column.all
-      .map(other => "\"{if other == column { heading } else { other.names()[0] }}\"")
+      .map(other => "\"{if other == column { heading } else { other.headings.spellings[0] }}\"")
       .join(";")
   }) else panic("there are two")
 
