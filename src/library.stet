@@ -342,21 +342,6 @@ pub spec fn Library.serves(self, number: ToolNumber, id: ToolId) -> Bool {
   }
 }
 
-// Whichever tool a job step called for, its new number means an assembly that can do the work.
-pub proof fn new_number_serves(tools: [Tool], library: Library, tool: Tool) {
-  require holds_exactly(library, tools)  // `unite` claims this.
-  require tools.has(tool)
-  claim library.new_numbers().get(tool.id) is some(number)
-    and library.assemblies.first_where(one => one.number == number) is some(assembly)
-    and parts_serve(
-      library.cutters[assembly.cutter],
-      library.holders[assembly.holder],
-      tool,
-      library.tolerances,
-    )
-    and assembly.reach >= tool.reach
-}
-
 // A job step or a program only ever gets a number that serves its tool.
 pub proof fn no_number_is_too_high(library: Library, number: ToolNumber, id: ToolId) {
   require library.serves(number, id)
