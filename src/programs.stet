@@ -103,14 +103,14 @@ fn by_line(found: [Problem]) -> List<Problem> {
 fn text_at(span: Span, bytes: [u8]) -> Text { encodings.text_of(bytes[span.from..span.to]) }
 
 fn mentions_in(comments: [Span], bytes: [u8], lines: Lines, machine: Str) -> List<Mention> {
-  var found = Set<Mention>()
+  var found = Set<(Place, ToolNumber)>()
   for comment in comments {
     for number in remarks.numbers_in_comment(text_at(comment, bytes)) {
-      found.add(Mention { place: lines.place_of(comment.from), tool: ToolId { machine, number } })
+      found.add((lines.place_of(comment.from), number))
     }
   }
 
-  found.keys()
+  found.keys().map(((place, number)) => Mention { place, tool: ToolId { machine, number } })
 }
 
 // Zero bytes alone don't show this, since a control may pad a program with them.
