@@ -1,14 +1,82 @@
 # unite-tools
 
-Combines the tool lists of a workshop's machines into one numbered library of cutters, holders and
-assemblies, and remaps the apprentices' job sheets and NC programs to match.
+In a training workshop, tool 12 often means a different cutter on every milling machine. This command
+combines the machines' tool lists into one numbered library, in which a number means the same tool
+everywhere. It writes new copies of the apprentices' job sheets and NC programs with those numbers,
+and a report for the instructor. It never changes the workshop's own files.
 
-Build it with `stet build -o tmp/unite-tools`, and try it on the example workshop:
+It's proved that each tool number that it finds still means a tool of the same kind and size, with at
+least the same reach, and that measured corrections stay with their own machine. Reading the files
+and finding the numbers in them is mostly only tested. [How sure it is](#how-sure-it-is) has the
+details.
 
+## The workshop folder
+
+Put the workshop's files into one folder, as example/ has them:
+
+    example/
+      machines/     one tool list for each machine, which is named after it
+        DMU50.csv
+        FP4.csv
+        Hermle.csv
+      jobs/         the job sheets, in any subfolders
+        anna/flansch.csv
+        mehmet/spannpratze.csv
+      programs/     the NC programs, if there are any, in a folder for each machine
+        DMU50/anna/flansch.mpf
+        FP4/mehmet/spannpratze.nc
+        Hermle/mehmet/spannpratze.h
+
+Lists and job sheets are CSV files, as a spreadsheet saves them. A list has a row for each tool, with
+its number, kind, diameter, holder, reach and length correction. A job sheet has a row for each step,
+with its machine and its tool.
+
+## An example
+
+From this project's folder, build the command, and then give it the workshop and a new folder for the
+result:
+
+    stet build -o tmp/unite-tools
     tmp/unite-tools example tmp/united
-    cat tmp/united/report.txt
-    tmp/unite-tools example tmp/strict --diameter-tolerance 0 --reach-tolerance 0.5
-    tmp/unite-tools example tmp/short --highest-number 10
+
+The second command prints this summary:
+
+    Read:       3 lists, 2 job sheets
+    Library:    6 cutters, 3 holders, 8 assemblies
+    Renumbered: 3 of 11 tools, 3 of 10 job steps
+    Remapped:   2 of 3 programs, 7 of 10 tool numbers
+    Skipped:    0 files
+
+An assembly is a cutter in a holder, at a certain reach, and it's what gets a number. Here the three
+machines' 11 tools turn out to be 8 assemblies. All three had a different T12. The DMU50's is used
+most and keeps that number, and tmp/united/report.txt says which tools have moved:
+
+    FP4 T5 (Schaftfraeser Ø9,998, ER 32, reach 36) is now T12
+    FP4 T12 (Bohrer Ø6,8, ER 32, reach 79,5) is now T3
+    Hermle T12 (ball end mill Ø6, Weldon 6, reach 25) is now T2
+
+## What to do with the result
+
+1. Read report.txt. Check that tools which merged under different descriptions really are the same.
+   If they aren't, or if one tool was kept apart from its twin, mend the lists and run the command
+   again, into a new folder.
+2. Look through the workshop for the cases under [Limits](#limits), since most give no warning.
+3. Enter each machine's new numbers and corrections into its control, from corrections/NAME.csv.
+   library/ says how each assembly is to be set up. Where the report says that a tool differs from
+   its assembly, measure it again when you set it up that way.
+4. In the new jobs/ and programs/, mend the remarks and comments that the report points out. Remap by
+   hand any files that it says were skipped.
+5. Replace the old job sheets and programs with the new ones, at the same time as the machine's tool
+   table. An old number may now mean another tool, as T12 does on the FP4.
+
+The rest of this page is for reference.
+
+## The command line
+
+    unite-tools WORKSHOP OUT [OPTIONS]
+
+Four options set the tolerances within which tools count as the same. They take a decimal comma or
+point, as in `--reach-tolerance 0,5`.
 
 | Option | Default | Applies to |
 |-|-|-|
@@ -17,51 +85,20 @@ Build it with `stet build -o tmp/unite-tools`, and try it on the example worksho
 | `--reach-tolerance` | 2 mm | how far a cutter sticks out of its holder |
 | `--angle-tolerance` | 0.5° | point and chamfer angles |
 
-These options take a decimal comma or point. Kind, material, flutes, pitch, kind of holder and taper
-have to be the same.
-
 **`--highest-number N`** is for a control whose tool table ends at N, which is a whole number of at
 least 1. It holds for the whole workshop: every assembly gets a number from 1 to N, and the job
 sheets, programs and corrections follow. An old number above N is given up, and its use counts for
 nothing. The others are settled by their use as usual, and the same tools merge. An assembly that's
-left over takes the lowest number that no list had.
+left over takes the lowest number that no list had, as it does without this option.
 
 If there's no such number up to N, nothing is written. That can happen with N assemblies or fewer,
 since an old number that no assembly keeps never goes to another tool. The message then says how many
 of those there are.
 
-Eight standard kinds are compared by their columns alone: end mill, ball end mill, bull nose end
-mill, face mill, chamfer mill, drill, spot drill and countersink, under the German and English words
-in src/terms.stet. Taps, reamers and cutters of any other kind, such as a Gewindefräser or a Senker,
-also need the same description. A blank matches only a blank.
-
-In the words of cutters and holders, case, spaces, hyphens, underscores and ä/ae don't matter, so
-"ER 32" is "ER32". But between two digits, any number of spaces, hyphens and underscores is one
-break: "R1_5", "R1 5" and "r 1 - 5" are the same, and "R15" is another.
-
-**These limits remain,** and each can give a step the wrong cutter:
-
-- For the eight standard kinds, a hand or a size that only the description gives isn't compared. So
-  "Bohrer 5" and "Linksbohrer 5" may become one cutter. The report gives both descriptions.
-- A space beside a comma is no break, so "6, 8" is "6,8", even if it means a step drill of 6 and 8.
-- Unknown columns aren't compared. The report lists their values as settings.
-- A tool number under some other heading of a job sheet, such as "Wkz 2", or in a heading, isn't
-  remapped. The report points out T12, Werkzeug 12 or tool 12 in a cell, but not a bare 12, and
-  nothing in a heading.
-- H and D in a .nc file are taken to be tool numbers. One that means something else, such as a
-  macro's argument, is renumbered too, or refused if the list has no such tool.
-- Parentheses don't nest in a .nc file, so a comment ends at its first `)`. The D10 in
-  `(FRAESER (VHM) D10)` is a tool number, and is renumbered, or refused if the list has no T10.
-- A wrong ending is noticed only by `TOOL CALL` or `TOOL DEF` outside a .h file, or a line of G-code
-  in one. Other mix-ups aren't noticed, so a Fanuc program in a .mpf file keeps its H and D numbers.
-- Other ways to set corrections than G10 and a numbered `$TC_DP` variable aren't noticed, such as
-  `#2012=112.` or `$TC_DP3[R1,1]=112`. They go on setting those of the old number.
-- A tool number in a cycle's parameter or any other system variable isn't seen, and stays as it is.
-
-It exits with 1 for mistakes in the workshop's files, which it lists, or else for a library that
-doesn't fit within `--highest-number`. It exits with 2 for a wrong command line or a file that can't
-be read, and with 3 if the result couldn't be saved. If only the summary can't be printed, the result
-is saved, and it exits with 101, or with 141 for a closed pipe.
+The command exits with 1 for mistakes in the workshop's files, which it lists, or else for a library
+that doesn't fit within `--highest-number`. It exits with 2 for a wrong command line or a file that
+can't be read, and with 3 if the result couldn't be saved. If only the summary can't be printed, the
+result is saved, and it exits with 101, or with 141 for a closed pipe.
 
 ## What it reads
 
@@ -101,6 +138,7 @@ corner radius. A blank or a 0 there is refused.
 
 **WORKSHOP/jobs/** holds the job sheets, in any subfolders. Each has a column **machine** (or
 Maschine), a column **tool** (or T, T-Nr, Werkzeug, Werkzeugnummer, Werkzeug-Nr.), and any others.
+A step whose tool is blank or a dash is left alone, and an unknown machine or tool stops the run.
 
 A step has one tool. A sheet is refused if it has more than a blank or a dash under a heading such
 as "Werkzeug 2", which is Werkzeug, Werkzeugnummer, Werkzeug-Nr., T-Nr or tool and then a number.
@@ -136,9 +174,27 @@ keep an old tool number:
 - A Siemens `$TC_DP` variable whose first index begins with a digit, as in `$TC_DP3[12,1]`.
   `$TC_DP6[$P_TOOLNO,1]` is accepted.
 
+## Which tools merge
+
+Tools of different machines can become one assembly if every pair of them is within the tolerances.
+Their kind, material, flutes, pitch, kind of holder and taper have to be the same. Two tools of one
+machine never merge, since each has its own corrections, but they may share a cutter or a holder.
+
+Eight standard kinds are compared by their columns alone: end mill, ball end mill, bull nose end
+mill, face mill, chamfer mill, drill, spot drill and countersink, under the German and English words
+in src/terms.stet. Taps, reamers and cutters of any other kind, such as a Gewindefräser or a Senker,
+also need the same description. A blank matches only a blank.
+
+In the words of cutters and holders, case, spaces, hyphens, underscores and ä/ae don't matter, so
+"ER 32" is "ER32". But between two digits, any number of spaces, hyphens and underscores is one
+break: "R1_5", "R1 5" and "r 1 - 5" are the same, and "R15" is another.
+
 ## What it writes
 
-OUT has to be a new or empty folder.
+OUT has to be a new or empty folder. What the command writes is in English, and its tables have
+semicolons and decimal commas, for a German spreadsheet. In them, a description that a spreadsheet
+could run, such as `=A1` or a lone `-`, gets a `'` before that sign. Don't enter that mark into a
+control.
 
 - **library/** has cutters.csv, holders.csv and assemblies.csv. A cutter has a description only if
   its kind is outside the eight.
@@ -155,6 +211,27 @@ OUT has to be a new or empty folder.
   description with its tools. For programs, it gives the file and line of each tool that's called by
   name and each renumbered tool in a comment, and names the files that weren't remapped. It
   gives any `--highest-number`, and the tools that had to move are among the renumbered ones.
+
+## Limits
+
+Each of these can give a step the wrong cutter:
+
+- For the eight standard kinds, a hand or a size that only the description gives isn't compared. So
+  "Bohrer 5" and "Linksbohrer 5" may become one cutter. The report gives both descriptions.
+- A space beside a comma is no break, so "6, 8" is "6,8", even if it means a step drill of 6 and 8.
+- Unknown columns aren't compared. The report lists their values as settings.
+- A tool number under some other heading of a job sheet, such as "Wkz 2", or in a heading, isn't
+  remapped. The report points out T12, Werkzeug 12 or tool 12 in a cell, but not a bare 12, and
+  nothing in a heading.
+- H and D in a .nc file are taken to be tool numbers. One that means something else, such as a
+  macro's argument, is renumbered too, or refused if the list has no such tool.
+- Parentheses don't nest in a .nc file, so a comment ends at its first `)`. The D10 in
+  `(FRAESER (VHM) D10)` is a tool number, and is renumbered, or refused if the list has no T10.
+- A wrong ending is noticed only by `TOOL CALL` or `TOOL DEF` outside a .h file, or a line of G-code
+  in one. Other mix-ups aren't noticed, so a Fanuc program in a .mpf file keeps its H and D numbers.
+- Other ways to set corrections than G10 and a numbered `$TC_DP` variable aren't noticed, such as
+  `#2012=112.` or `$TC_DP3[R1,1]=112`. They go on setting those of the old number.
+- A tool number in a cycle's parameter or any other system variable isn't seen, and stays as it is.
 
 ## How sure it is
 
@@ -252,6 +329,7 @@ which OUT is put together.
 - That it doesn't crash, and that saving puts these files in OUT, whole or not at all, even after a
   kill or a power cut.
 
+The tests in src/end_to_end/ run the whole command on a simulated machine, with a file for each topic.
 src/results.tests checks the rules on the files of generated workshops. test/large.py does so for
 10,000 tools, 50,000 job steps and a million lines of programs, which take about a second to unite.
 src/programs.tests remaps generated programs for each control.
