@@ -214,17 +214,37 @@ control.
 
 ## Limits
 
-Each of these can give a step the wrong cutter:
+Unless it says otherwise, each of these ends with exit 0.
+
+**Different tools can merge, or a size can be wrong.**
 
 - For the eight standard kinds, a hand or a size that only the description gives isn't compared. So
-  "Bohrer 5" and "Linksbohrer 5" may become one cutter. The report gives both descriptions.
+  "Bohrer 5" and "Linksbohrer 5" may become one cutter, and one machine's "Schruppen" may be paired
+  with another's "Schlichten". The report gives both descriptions.
+- Two taps with no description merge if their columns agree, and so do reamers and other kinds. That
+  includes "M8" and "M8 LH" under an unknown heading, such as Benennung.
 - A space beside a comma is no break, so "6, 8" is "6,8", even if it means a step drill of 6 and 8.
 - Unknown columns aren't compared. The report lists their values as settings.
-- A tool number under some other heading of a job sheet, such as "Wkz 2", or in a heading, isn't
-  remapped. The report points out T12, Werkzeug 12 or tool 12 in a cell, but not a bare 12, and
-  nothing in a heading.
-- H and D in a .nc file are taken to be tool numbers. One that means something else, such as a
-  macro's argument, is renumbered too, or refused if the list has no such tool.
+- A list that's cut short inside its last cell is accepted, so a correction of 105 may be read as 10.
+
+**An old number can stay in a job sheet.**
+
+- A tool number isn't remapped under any other heading, such as H, "2. Werkzeug", "Werkzeug #2" or
+  "Wkz 2", or in a heading.
+- Two ditto marks (`"`) that were typed in a text editor read as one quoted cell. The steps after the
+  first mark, up to the second, keep their old numbers.
+- The report points out T12, Werkzeug 12 or tool 12 in a cell, but nothing in a heading. It misses a
+  bare 12, "H12 D12", "Werkzeug: 12", "Werkzeug Nr. 12", "Werkzeugnummer 12" and "T-Nr. 12".
+- It also misses a remark with a line break or a no-break space before the number, and a program's
+  comment with such a space. And it misses a remark if its row names no machine, and the sheet names
+  the tool's machine only in steps without a tool.
+
+**An old number can stay in a program, or another number can change.**
+
+- A semicolon starts a comment in a .nc line too. So in `T12 M6; G43 H12 Z5.;` the T changes, and the
+  H doesn't.
+- H and D in a .nc file are taken to be tool numbers. One that means something else, as in
+  `M98 P100 H12`, is renumbered too, or refused if the list has no such tool.
 - Parentheses don't nest in a .nc file, so a comment ends at its first `)`. The D10 in
   `(FRAESER (VHM) D10)` is a tool number, and is renumbered, or refused if the list has no T10.
 - A wrong ending is noticed only by `TOOL CALL` or `TOOL DEF` outside a .h file, or a line of G-code
@@ -232,6 +252,28 @@ Each of these can give a step the wrong cutter:
 - Other ways to set corrections than G10 and a numbered `$TC_DP` variable aren't noticed, such as
   `#2012=112.` or `$TC_DP3[R1,1]=112`. They go on setting those of the old number.
 - A tool number in a cycle's parameter or any other system variable isn't seen, and stays as it is.
+
+**The wrong files can be read.**
+
+- Where case matters in file names, a folder spelled Programs/ is left out, and so is Jobs/ beside
+  programs/. Their files don't count as skipped.
+- An archived list, such as machines/alt/A 2019.csv, becomes a machine and takes up numbers. Another
+  machine's archived program below programs/A/ gets A's numbers.
+- If a list's file name is in Windows-1252, an umlaut in its machine's name is garbled, and a step on
+  that machine is refused.
+
+**The result can mislead, or be open to the wrong people.**
+
+- The report's reason for keeping equivalent tools apart can be false. Their cutters or holders may
+  just have been grouped with those of other tools. A stricter tolerance can then merge them.
+- The result doesn't keep the permissions or the group of a prepared OUT, or the permissions of a
+  private sheet. So anyone who can reach OUT may be able to read an exam's solution.
+
+**Some sound workshops are refused.**
+
+- A job sheet in which two columns have exactly the same heading, such as Soll, ends with exit 1.
+- A link to a folder ends with exit 2 if it's named like a sheet or a program, as jobs/y.csv is.
+- A tab or another control character in a sheet's name ends with exit 3.
 
 ## How sure it is
 
