@@ -4,86 +4,80 @@
 None.
 
 ## Rules that always hold
-1. Every job step still calls for a tool of the same kind and size, with at least the same reach.
-2. A measured length correction stays with its own tool on its own machine, unchanged.
+1. Every job step, and every tool number in a program, still calls for a tool of the same kind and
+   size, with at least the same reach. "The same size" includes the width, and means within the
+   tolerances. Tolerances of 0 make it exact.
+2. Each tool keeps its own measured corrections and description, unchanged, under its new number in
+   its own machine's table.
 3. Tools merge only when every pair in the group is within tolerance, and so do cutters and holders.
-4. A number means one assembly in the whole workshop, and every tool has just one.
-5. A tool's number changes only if its assembly keeps one that's used at least as much, or that
+4. Two taps, two reamers, or two cutters of any other kind outside README.md's eight share a library
+   entry only if their descriptions are the same.
+5. When cutters or holders are compared by their words, digits that form different numbers never
+   count as the same.
+6. A number means one assembly in the whole workshop, and every tool has just one. So a program and a
+   job sheet that named the same tool still do.
+7. A tool's number changes only if its assembly keeps one that's used at least as much, or that
    number stays with another assembly that uses it at least as much, or it's above
    `--highest-number`. No old number comes to mean an assembly that never had it.
-6. Nothing is lost silently: a job sheet changes only in its tool numbers, and a setting that has no
-   place in the library is in the report.
-7. The workshop's own files are never changed, and the result appears whole or not at all.
-8. No job step gets a cutter whose width is out of tolerance of the one that it called for.
-9. No tool is accepted with a blank or a 0 for a size that its kind needs.
-10. Two taps, two reamers, or two cutters of any other kind outside README.md's eight share a
-    library entry only if their descriptions are the same.
-11. When cutters or holders are compared by their words, digits that form different numbers never
-    count as the same.
+8. With `--highest-number N`, no assembly, job step or program gets a tool number above N. Where the
+   lists and the library already stay within N, the option changes no number.
+9. A job sheet or a program changes only in its tool numbers, and never in a name.
+10. A setting that has no place in the library is in the report.
+11. No tool is accepted with a blank or a 0 for a size that its kind needs.
 12. No accepted job sheet has a tool in a second, numbered tool column.
-13. Every tool number in a program still means a tool of the same kind and size, with at least the
-    same reach, and the same measured corrections on that machine.
-14. A program changes only in its tool numbers.
-15. A program and a job sheet that named the same tool still do.
-16. With `--highest-number N`, no assembly, job step or program gets a tool number above N.
-17. Where the lists and the library already stay within N, that option changes no number.
-18. No name in a program is changed.
-19. In a machine's table of corrections, each tool has the description and corrections that it had on
-    that machine.
+13. The workshop's own files are never changed, and the result appears whole or not at all.
 
 ## Other rules
-- "The same size" means within the tolerances. Tolerances of 0 make it exact.
-- The output's words are English. Its tables have semicolons and decimal commas, for a German
-  spreadsheet. No control's own tool table is read.
+
+### Files and the command line
+- No control's own tool table is read.
+- Files in machines/ and jobs/ that don't end in .csv are skipped and named in the report. So are
+  those in programs/ with no control's ending, even outside a machine's folder. Hidden ones are
+  ignored.
+- A link to a folder is skipped and named too, and a link to a .csv file or a program outside
+  WORKSHOP is refused.
+- A CSV file whose lines end in a CR alone is refused. In a program, LF, CR LF and CR each end a line.
+- The mistakes in job sheets and programs are listed together, once the lists are sound.
+- OUT can't be `.` or inside machines/, jobs/ or programs/, even one that isn't there yet, and the
+  folder that holds it has to exist.
+- Tool numbers start at 1, and none can be 2^63 or more. Such a `--highest-number` is a wrong command
+  line.
+
+### Headings
+- Case, spaces, line breaks, hyphens, underscores and ä/ae don't matter in machine names and headings,
+  even between digits: "FP4-2" is "FP42". README.md's T, D and L are the one exception.
+- A heading may give the unit mm, ° or Grad, as in "Breite (mm)", "Breite [mm]", "Breite/mm",
+  "Breite mm" or "Breite in mm". Any other unit makes the column unknown. A heading with a unit, such
+  as "T [mm]", is never that of the tool numbers.
+- Two headings that mean the same column, such as Breite and Schneidenbreite, are refused.
+- A list with a heading that's garbled by a mix of encodings, such as "ZÃ¤hne", is refused.
+- A numbered tool column is spelled as freely as any heading, as in "t-nr. 2", and "Werkzeug 1" is
+  one too. "Werkzeug (2)" and "Werkzeug 2 (mm)" are other headings.
+
+### Cells
+- A list's row that has only a number is an empty pocket, and is ignored.
+- Diameter and reach have to be above 0. More than four decimal places are refused.
+- A kind whose name contains the German word for one that needs a size needs it too, as
+  Maschinengewindebohrer does, or by chance Titanbohrer. A Gewindeformer needs a pitch. Where a kind
+  doesn't need a size, 0 is accepted there, and doesn't match a blank.
+- Common German and English words for a kind of cutter are synonyms (src/terms.stet), but they don't
+  make two descriptions the same. A description of only hyphens or underscores is a blank.
+- In a part's words, a line break is a space. A break isn't a comma, and a comma isn't a point:
+  "R1_5", "R1,5" and "R1.5" all differ.
+- A dash in a job sheet is one - or –.
+
+### Merging and numbering
 - Job steps and programs don't decide which tools merge, only which numbers they get afterwards. A
-  program counts as one step for each tool whose number it has outside its comments, however often.
-- Two tools of one machine never merge, since each has its own corrections. They may share parts.
+  program is one use of a number however often it has it, and its comments don't count.
 - Parts are grouped first, by kind and size, and tools merge only if both their parts did. Tools that
   share a number merge before others. So the library isn't always the smallest possible.
 - A library part is the longest real part of its group, with that part's sizes and spelling. An
   assembly has the longest reach of its tools, and the description that most lists give.
-- In the tables that are written, a description that a spreadsheet could run, such as `=A1` or a lone
-  `-`, gets a `'` before that sign. It isn't part of the description.
-- A blank matches only a blank. A description of only hyphens or underscores is a blank, and
-  synonyms such as tap and Gewindebohrer don't make two descriptions the same.
-- The report says that only descriptions keep two tools apart by looking at that pair alone. It does
-  so even if one of them has merged with another tool of the other's machine.
-- A shared cutter's descriptions are those of all its tools, without the blanks. Spellings that
-  count as the same get one line in the report, in the spelling of the first tool by machine and
-  number.
-- A tap needs a pitch, a chamfer mill, countersink or spot drill an angle, and a bull nose end mill a
-  corner radius. So does a kind whose name contains the German word, as Maschinengewindebohrer does,
-  or by chance Titanbohrer, and a Gewindeformer needs a pitch.
-- Where a kind doesn't need a size, 0 is accepted there, and doesn't match a blank.
-- Diameter and reach have to be above 0. More than four decimal places are refused.
-- Case, spaces, hyphens, underscores and ä/ae don't matter in machine names and headings, even
-  between digits: "FP4-2" is "FP42". Only the headings T, D and L need their case.
-- In a part's words, a break isn't a comma, and a comma isn't a point: "R1_5", "R1,5" and "R1.5" all
-  differ.
-- Common German and English words for a kind of cutter are synonyms (src/terms.stet), and any other
-  kind is accepted.
-- A line break counts as a space, and a heading may give the unit mm, ° or Grad, as in "Breite (mm)",
-  "Breite [mm]", "Breite/mm", "Breite mm" or "Breite in mm". Any other unit makes the column unknown.
-- A heading with a unit, such as "T [mm]", is never that of the tool numbers.
-- Two headings that mean the same column, such as Breite and Schneidenbreite, are refused.
 - A tie for a number is settled so that as many as possible of the most-used numbers are kept, then
   of the next most used, and so on.
-- An assembly that can keep none of its numbers gets the lowest that no listed tool had.
-- With `--highest-number N`, the old numbers up to N are settled as if those above it weren't there.
-  An old number that no assembly keeps isn't free, and a more-used number isn't given up to make the
-  library fit.
-- No tool number can be 2^63 or more, so such an N is a wrong command line.
-- Tool numbers start at 1. A list's row that has only a number is an empty pocket, and is ignored.
-- A job step whose tool is blank or a dash is left alone. An unknown machine or tool stops the run.
-  A dash in a job sheet is one - or –.
-- A numbered tool column is spelled as freely as any heading, as in "t-nr. 2", and "Werkzeug 1" is
-  one too. "Werkzeug (2)" and "Werkzeug 2 (mm)" are other headings.
-- T12, t 12, T-12 or T=12 in a remark isn't changed, and nor is Werkzeug 12 or tool 12, in capitals
-  or not. The report points it out if it was renumbered on a machine that its row names, or, in a
-  row without a tool, on any that the sheet uses. The end of a word, as in Spannwerkzeug 12, doesn't
-  count.
-- A list with a heading that's garbled by a mix of encodings, such as "ZÃ¤hne", is refused.
-- A CSV file whose lines end in a CR alone is refused. In a program, LF, CR LF and CR each end a line.
+- A more-used number isn't given up to make the library fit within `--highest-number`.
+
+### Programs
 - A program in UTF-16 is refused, since its tools wouldn't be seen. Zero bytes as padding are kept.
 - An umlaut is a letter, so a T that touches one is no tool word. Since no address is an umlaut, one
   is enough to start a Siemens name, as in `Ä5T12`.
@@ -100,11 +94,14 @@ None.
 - G10, L2 and L20 go by their values, so `G010`, `G 10` and `G10.0` are G10. They don't count inside a
   name. A block is one line.
 - A `$TC_DP` variable is any whose name begins so, such as `$TC_DPC1`, whether it's set or read.
-- In a comment, the report points out what it does in a remark, and also `TOOL CALL 12` and
-  `TOOL DEF 12`. It doesn't point out H12 or D12, which is usually a diameter there.
-- The mistakes in job sheets and programs are listed together, once the lists are sound.
-- Files that don't end in .csv, or in programs/ in a control's ending, are skipped and named in the
-  report, even outside a machine's folder. Hidden ones are ignored. A link to a folder is skipped and
-  named too, and a link to a .csv file or a program outside WORKSHOP is refused.
-- OUT can't be `.` or inside machines/, jobs/ or programs/, even one that isn't there yet, and the
-  folder that holds it has to exist.
+
+### The report
+- It says that only descriptions keep two tools apart by looking at that pair alone. It does so even
+  if one of them has merged with another tool of the other's machine.
+- A shared cutter's descriptions are those of all its tools, without the blanks. Spellings that
+  count as the same get one line, in the spelling of the first tool by machine and number.
+- It points out T12, t 12, T-12, T=12, Werkzeug 12 or tool 12 in a remark, in capitals or not, if that
+  tool was renumbered on a machine that the row names, or, in a row without a tool, on any that the
+  sheet uses. The end of a word, as in Spannwerkzeug 12, doesn't count.
+- In a comment, it points out the same, and also `TOOL CALL 12` and `TOOL DEF 12`. It doesn't point
+  out H12 or D12, which is usually a diameter there.
